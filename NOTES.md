@@ -1,0 +1,13 @@
+# Notes
+
+## Open questions
+- **Should a fetch stop at the end of the file?** The spec gives no file size and says that fetches are aligned, so the last one may run past the end, to the end of its block. A short answer is accepted if it holds all that was wanted.
+- **May a request be split between fetches when it would fit in one?** The spec speaks of a request's pieces and asks for the cheapest plan, so it may.
+
+## Rules that must always hold
+1. I get back exactly what I asked for: a request's pieces, joined in order, are that range of the file.
+2. A request is refused if it touches a forbidden block, and for no other reason.
+3. Nothing forbidden is ever fetched, not even as filler or padding.
+4. Every fetch starts and ends on a block boundary, and is no larger than my maximum.
+5. I never pay more than I would by fetching each request separately, and no other legal set of fetches is cheaper.
+6. The cost that I'm told is what the fetches cost.
