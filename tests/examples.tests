@@ -1,0 +1,64 @@
+import readplan { Piece, Source, plan }
+import ./model { span }
+
+const last = Int.max_value()
+
+// Only the units cost anything, so no gap is worth reading.
+const metered = Source { cost_per_fetch: 0, cost_per_unit: 1 }
+
+test "nothing wanted, nothing fetched" {
+  planned = plan([], metered)
+  expect planned.fetches == [] and planned.outcomes == [] and planned.cost == 0
+}
+
+test "requests that repeat or overlap share a fetch, and keep their order" {
+  planned = plan([span(14, 20), span(10, 16), span(14, 20)], metered)
+  expect planned.fetches == [span(10, 20)]
+  expect planned.outcomes == [
+    :pieces([Piece { fetch: 0, start: 4, end: 10 }]),
+    :pieces([Piece { fetch: 0, start: 0, end: 6 }]),
+    :pieces([Piece { fetch: 0, start: 4, end: 10 }]),
+  ]
+}
+
+test "a long request is split into as many whole blocks as the maximum holds" {
+  planned = plan([span(13, 44)], Source { ..metered, block_size: 10, max_fetch_size: 29 })
+  expect planned.fetches == [span(10, 30), span(30, 50)]
+  expect planned.outcomes
+    == [:pieces([Piece { fetch: 0, start: 3, end: 20 }, Piece { fetch: 1, start: 0, end: 14 }])]
+}
+
+test "a request that only shares a block with a forbidden region is refused, and isn't fetched" {
+  source = Source { ..metered, block_size: 10, forbidden: [span(29, 30)] }
+  planned = plan([span(5, 21), span(30, 31)], source)
+  expect planned.fetches == [span(30, 40)]
+  expect planned.outcomes == [:forbidden, :pieces([Piece { fetch: 0, start: 0, end: 1 }])]
+}
+
+test "an empty request needs nothing, and an empty region forbids nothing" {
+  source = Source { ..metered, block_size: 10, forbidden: [span(0, 10), span(15, 15)] }
+  planned = plan([span(5, 5), span(14, 16), span(99, 99)], source)
+  expect planned.fetches == [span(10, 20)]
+  expect planned.outcomes
+    == [:pieces([]), :pieces([Piece { fetch: 0, start: 4, end: 6 }]), :pieces([])]
+}
+
+test "everything from a position on can be forbidden" {
+  source = Source { ..metered, block_size: 10, forbidden: [span(100, last)] }
+  planned = plan([span(90, 100), span(100, 101)], source)
+  expect planned.fetches == [span(90, 100)] and planned.outcomes[1] == :forbidden
+}
+
+test "a maximum that holds no block is refused" {
+  expect plan([], Source { ..metered, block_size: 10, max_fetch_size: 9 }) fails :no_block_fits
+}
+
+test "a block that would end past the largest Int is refused" {
+  source = Source { ..metered, block_size: 2 }
+  expect plan([span(0, 1), span(last - 1, last)], source) fails :too_far(1)
+}
+
+test "the largest sizes and costs don't overflow" {
+  planned = plan([span(0, last)], Source { cost_per_fetch: last, cost_per_unit: last })
+  expect planned.cost == i128(last) + i128(last) * i128(last)
+}
