@@ -5,6 +5,7 @@
 
 pub module
 
+import ./groups
 import ./ranges
 
 // The positions from `start` up to, but not including, `end`.
@@ -47,7 +48,8 @@ PlanError is Shown {
   }
 }
 
-// Plans the fetches for the wanted ranges, which may be in any order, overlap or be empty.
+// Plans the cheapest fetches for the wanted ranges, which may be in any order, overlap or be empty.
+// Of equally cheap plans, it returns one that reads the fewest units.
 pub fn plan(wanted: [Range], source: Source) -> Plan fails PlanError {
   if source.max_fetch_size < source.block_size { fail :no_block_fits }
   longest = source.max_fetch_size / source.block_size * source.block_size
@@ -65,8 +67,16 @@ pub fn plan(wanted: [Range], source: Source) -> Plan fails PlanError {
     }
   }
 
+  prices = groups.Prices {
+    per_fetch: source.cost_per_fetch,
+    per_unit: source.cost_per_unit,
+    longest,
+  }
+
   var fetches = List<Range>()
-  for run in ranges.merged(needed) { add_fetches(edit fetches, run, longest) }
+  for group in groups.cheapest(ranges.merged(needed), forbidden, prices) {
+    add_fetches(edit fetches, group, longest)
+  }
 
   for index, request in wanted {
     if outcomes[index] is :pieces(_) { outcomes[index] = :pieces(pieces_of(request, fetches)) }

@@ -62,3 +62,38 @@ test "the largest sizes and costs don't overflow" {
   planned = plan([span(0, last)], Source { cost_per_fetch: last, cost_per_unit: last })
   expect planned.cost == i128(last) + i128(last) * i128(last)
 }
+
+// A fetch costs as much as ten units.
+const remote = Source { cost_per_fetch: 10, cost_per_unit: 1 }
+
+test "a gap is read through only if that saves something" {
+  expect plan([span(0, 5), span(14, 20)], remote).fetches == [span(0, 20)]
+  expect plan([span(0, 5), span(15, 20)], remote).fetches == [span(0, 5), span(15, 20)]
+}
+
+test "a forbidden gap isn't read through, however small" {
+  source = Source { ..remote, forbidden: [span(5, 6)] }
+  expect plan([span(0, 5), span(6, 9)], source).fetches == [span(0, 5), span(6, 9)]
+}
+
+test "it does better than filling each fetch from the left" {
+  planned = plan([span(0, 1), span(8, 9), span(10, 11)], Source { ..remote, max_fetch_size: 10 })
+  expect planned.fetches == [span(0, 1), span(8, 11)]
+}
+
+test "a request that would fit in one fetch is split if that saves a fetch" {
+  planned = plan([span(0, 6), span(7, 13), span(14, 20)], Source { ..remote, max_fetch_size: 10 })
+  expect planned.fetches == [span(0, 10), span(10, 20)]
+}
+
+test "free units still aren't read for nothing" {
+  source = Source { cost_per_fetch: 1, cost_per_unit: 0, max_fetch_size: 10 }
+  planned = plan([span(0, 1), span(8, 9), span(10, 11)], source)
+  expect planned.fetches == [span(0, 1), span(8, 11)]
+}
+
+test "the largest costs are compared exactly, at the far end of the positions" {
+  source = Source { cost_per_fetch: last, cost_per_unit: last - 1, max_fetch_size: 3 }
+  planned = plan([span(0, 1), span(last - 3, last - 2), span(last - 1, last)], source)
+  expect planned.fetches == [span(0, 1), span(last - 3, last)]
+}

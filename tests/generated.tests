@@ -32,3 +32,32 @@ test "a plan keeps every rule" (seed: u32) {
   Case { wanted, source } = random_case(edit rng)
   model.expect_sound(plan(wanted, source), wanted, source)
 }
+
+fn expect_cheapest(wanted: [Range], source: Source) {
+  planned = plan(wanted, source)
+  (cost, units) = model.least_cost_and_units(wanted, source)
+  expect planned.cost == cost and planned.fetches.sum(fetch => fetch.size()) == units
+  expect planned.cost <= model.separate_cost(wanted, source)
+}
+
+test "no plan is cheaper, or as cheap with fewer units" (seed: u32) {
+  var rng = random.new(seed)
+  for _ in 0..5 {
+    Case { wanted, source } = random_case(edit rng)
+    expect_cheapest(wanted, source)
+  }
+}
+
+test "every set of wanted positions in a tiny file gets a sound and cheapest plan" {
+  max_fetch_size = each(1..=5)
+  (cost_per_fetch, cost_per_unit) = each((0, 0), (1, 0), (2, 1), (5, 2))
+  forbidden: List<Range> = each([], [span(3, 4)])
+  source = Source { cost_per_fetch, cost_per_unit, max_fetch_size, forbidden }
+
+  for chosen in 0..256 {
+    units = List.filled_by(8, position => span(position, position + 1))
+    wanted = units.filter(unit => ((chosen >> unit.start) & 1) == 1)
+    model.expect_sound(plan(wanted, source), wanted, source)
+    expect_cheapest(wanted, source)
+  }
+}

@@ -42,3 +42,42 @@ pub fn expect_sound(plan: Plan, wanted: [Range], source: Source) {
     }
   }
 }
+
+// What it costs to fetch the blocks of each request that may be fetched, with no sharing.
+pub fn separate_cost(wanted: [Range], source: Source) -> Int {
+  allowed = wanted.filter(request => not touches_forbidden_block(request, source))
+  allowed.sum(request => {
+    count = blocks(request, source).size
+    fetches = count.ceil_div(source.max_fetch_size / source.block_size)
+    fetches * source.cost_per_fetch + count * source.block_size * source.cost_per_unit
+  })
+}
+
+// The least cost of any legal set of fetches, and the fewest units that it can be had with. This
+// tries every legal fetch that ends at every block.
+pub fn least_cost_and_units(wanted: [Range], source: Source) -> (Int, Int) {
+  var needed = Set<Int>(), forbidden = Set<Int>()
+  for region in source.forbidden { forbidden.add_all(blocks(region, source)) }
+  for request in wanted {
+    if not touches_forbidden_block(request, source) { needed.add_all(blocks(request, source)) }
+  }
+
+  last_needed = needed.keys().max() else return (0, 0)
+
+  // best[n] covers what's needed of the first n blocks.
+  var best: List<(Int, Int)> = [(0, 0)]
+  for last in 0..=last_needed {
+    var options = List<(Int, Int)>()
+    if not needed.has(last) { options.push(best[last]) }
+    for first in reverse 0..=last {
+      size = (last + 1 - first) * source.block_size
+      if forbidden.has(first) or size > source.max_fetch_size { break }
+      (cost, units) = best[first]
+      options.push((cost + source.cost_per_fetch + size * source.cost_per_unit, units + size))
+    }
+
+    best.push(options.min() else panic("a needed block can be fetched alone"))
+  }
+
+  best[last_needed + 1]
+}
