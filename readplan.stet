@@ -114,3 +114,37 @@ fn cost_of(fetches: [Range], source: Source) -> i128 {
   units = fetches.sum(fetch => fetch.size())
   i128(source.cost_per_fetch) * i128(fetches.size) + i128(source.cost_per_unit) * i128(units)
 }
+
+// The number in a case is the index of the fetch that's at fault.
+pub type RebuildError =
+  | forbidden         // The request touches a forbidden block, so it has no pieces.
+  | incomplete(Size)  // A fetch's answer is missing, or stops before the end of a piece.
+  | too_long(Size)    // An answer is larger than its fetch, as when a server sends the whole file.
+
+RebuildError is Shown {
+  fn text(self) -> Text {
+    match self {
+      :forbidden => "the request touches a forbidden block"
+      :incomplete(fetch) => "fetch {fetch} returned less than the request needs"
+      :too_long(fetch) => "fetch {fetch} returned more than was asked for"
+    }
+  }
+}
+
+// Joins the pieces of the request with this index. `answers` holds what each fetch returned, in the
+// order of `fetches`. An answer may be short, as at the end of a file, if the pieces are all there.
+pub fn Plan.rebuild<T: Copy + Owned>(self, request: Size, answers: [List<T>]) -> List<T>
+    fails RebuildError {
+  require request < @outcomes.size
+
+  :pieces(pieces) = @outcomes[request] else fail :forbidden
+  var joined = List<T>()
+  for piece in pieces {
+    answer = answers.get(piece.fetch) else fail :incomplete(piece.fetch)
+    if answer.size < piece.end { fail :incomplete(piece.fetch) }
+    if answer.size > @fetches[piece.fetch].size() { fail :too_long(piece.fetch) }
+    joined.extend(answer[piece.start..piece.end])
+  }
+
+  joined
+}

@@ -61,3 +61,19 @@ test "every set of wanted positions in a tiny file gets a sound and cheapest pla
     expect_cheapest(wanted, source)
   }
 }
+
+test "each request that isn't forbidden is rebuilt from a file that ends with the last" (
+  seed: u32,
+) {
+  var rng = random.new(seed)
+  Case { wanted, source } = random_case(edit rng)
+  file = List.filled_by(wanted.map(request => request.end).max() else 0, position => position)
+  planned = plan(wanted, source)
+  answers = planned.fetches.map(fetch => copy file[fetch.start..min(fetch.end, file.size)])
+
+  for index, request in wanted {
+    if planned.outcomes[index] is :pieces(_) {
+      expect planned.rebuild(index, answers) == file[request.start..request.end]
+    }
+  }
+}

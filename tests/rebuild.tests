@@ -1,0 +1,45 @@
+import readplan { Plan, Source, plan }
+import ./model { span }
+
+// The fetches are 0..4 and 4..8. Request 0 is in both, 1 is in the first and 2 is forbidden.
+fn sample() -> Plan {
+  source = Source {
+    cost_per_fetch: 10,
+    cost_per_unit: 1,
+    block_size: 4,
+    max_fetch_size: 4,
+    forbidden: [span(9, 10)],
+  }
+
+  plan([span(2, 6), span(0, 1), span(8, 9)], source)
+}
+
+fn answers(texts: [Str]) -> List<List<u8>> { texts.map(text => copy text.bytes) }
+
+test "a request is joined from its pieces" {
+  expect sample().rebuild(0, answers(["abcd", "efgh"])) == "cdef".bytes
+}
+
+test "the file may end inside the last block" {
+  expect sample().rebuild(0, answers(["abcd", "ef"])) == "cdef".bytes
+}
+
+test "an answer that's short or missing fails only the requests that need it" {
+  given = each(answers(["abcd", "e"]), answers(["abcd"]))
+  expect sample().rebuild(0, given) fails :incomplete(1)
+  expect sample().rebuild(1, given) == "a".bytes
+}
+
+test "the whole file isn't mistaken for the range that was asked for" {
+  expect sample().rebuild(0, answers(["abcd", "abcdefgh"])) fails :too_long(1)
+}
+
+test "a forbidden request can't be rebuilt" {
+  expect sample().rebuild(2, answers(["abcd", "efgh"])) fails :forbidden
+}
+
+test "units needn't be bytes" {
+  planned = plan([span(2, 3), span(0, 1)], Source { cost_per_fetch: 10, cost_per_unit: 1 })
+  rows: List<List<Text>> = [["heron", "otter", "gull"]]
+  expect planned.rebuild(0, rows) == ["gull"]
+}
