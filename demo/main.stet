@@ -1,0 +1,41 @@
+// Reads five words from a "remote" text in two fetches, and keeps clear of a secret.
+import readplan { Range, Source }
+
+const file = "The quick brown fox [PIN 4921] jumps over the very lazy dog."
+
+// A real program would send an HTTP range request here, or read from a disk.
+fn fetch(range: Range) -> List<u8> { copy file.bytes[range.start..min(range.end, file.size)] }
+
+fn main() {
+  wanted = [
+    Range { start: 56, end: 59 },
+    Range { start: 4, end: 9 },
+    Range { start: 25, end: 29 },
+    Range { start: 16, end: 19 },
+    Range { start: 37, end: 41 },
+    Range { start: 51, end: 55 },
+  ]
+
+  source = Source {
+    cost_per_fetch: 20,
+    cost_per_unit: 1,
+    block_size: 4,
+    max_fetch_size: 32,
+    forbidden: [Range { start: 20, end: 30 }],
+  }
+
+  plan = readplan.plan(wanted, source)
+  for range in plan.fetches { Console.print("fetch {range.start}..{range.end}") }
+  Console.print("cost {plan.cost}")
+
+  answers = plan.fetches.map(fetch)
+  for index, range in wanted {
+    match plan.outcomes[index] {
+      :forbidden => Console.print("{range.start}..{range.end} is forbidden")
+      :pieces(_) => {
+        word = plan.rebuild(index, answers).utf8_lossy()
+        Console.print("{range.start}..{range.end} is \"{word}\"")
+      }
+    }
+  }
+}

@@ -1,0 +1,19 @@
+import system { FakeLog, FakeStdout }
+
+test "the demo reads five words in two fetches, and leaves the secret alone" {
+  var stdout = FakeStdout.new()
+  code = with Console = edit stdout, Log = FakeLog.new() { main() }
+  expect code == 0
+  expect stdout.out.utf8_lossy() == """
+    fetch 4..20
+    fetch 36..60
+    cost 80
+    56..59 is "dog"
+    4..9 is "quick"
+    25..29 is forbidden
+    16..19 is "fox"
+    37..41 is "over"
+    51..55 is "lazy"
+
+    """
+}
