@@ -1,0 +1,93 @@
+// Checks and times plans for a million requests, in shapes that strain different parts of the
+// planner.
+import random
+import readplan { Range, Source }
+
+const requests = 1_000_000
+
+data WrongPlan { name: Text, fault: Text }
+
+// Plans, prints how long that took, and returns the cost.
+fn run(name: Str, wanted: [Range], source: Source) -> i128 {
+  started = Clock.monotonic()
+  plan = readplan.plan(wanted, source)
+  elapsed = Clock.monotonic() - started
+  Console.print("{name}: {plan.fetches.size} fetches in {elapsed.ms()} ms")
+
+  var separate_cost: i128 = 0
+  for index, request in wanted {
+    :pieces(pieces) = plan.outcomes[index] else continue
+    var at = request.start
+    for piece in pieces {
+      fetch = plan.fetches[piece.fetch]
+      if fetch.start + piece.start != at or piece.end > fetch.size() {
+        fail WrongPlan { name, fault: "a piece of request {index} is misplaced" }
+      }
+
+      at = fetch.start + piece.end
+    }
+
+    if at != request.end {
+      fail WrongPlan { name, fault: "request {index} isn't whole" }
+    }
+
+    blocks = request.end.ceil_div(source.block_size) - request.start / source.block_size
+    separate_cost += blocks.ceil_div(source.max_fetch_size / source.block_size)
+      * source.cost_per_fetch
+    separate_cost += blocks * source.block_size * source.cost_per_unit
+  }
+
+  if plan.cost > separate_cost {
+    fail WrongPlan { name, fault: "separate fetches are cheaper" }
+  }
+
+  plan.cost
+}
+
+// Runs a case whose least cost was worked out by hand.
+fn run_known(name: Str, wanted: [Range], fetches: Int, units: Int) {
+  source = Source { cost_per_fetch: 1_000_000_000, cost_per_unit: 1, max_fetch_size: 1_000_000 }
+  cost = run(name, wanted, source)
+  if cost != fetches * source.cost_per_fetch + units {
+    fail WrongPlan { name, fault: "it costs {cost}" }
+  }
+}
+
+fn spaced(count: Size, step: Int, size: Int) -> List<Range> {
+  List.filled_by(count, i => Range { start: i * step, end: i * step + size })
+}
+
+fn scattered(edit rng: random.Rng, count: Size) -> List<Range> {
+  List.filled_by(count, _ => {
+    start = rng.below(1 << 40)
+    Range { start, end: start + 1 + rng.below(16_000) }
+  })
+}
+
+fn main() {
+  var rng = random.new(1)
+  store = Source {
+    cost_per_fetch: 30_000_000,
+    cost_per_unit: 10,
+    block_size: 4096,
+    max_fetch_size: 8 << 20,
+    forbidden: scattered(edit rng, requests / 10),
+  }
+
+  _ = run("scattered over a terabyte", scattered(edit rng, requests), store)
+
+  // Every gap is worth reading, and each fetch could start at any of 100,000 requests.
+  run_known("dense", spaced(requests, 10, 5), fetches: 10, units: 10 * 999_995)
+
+  // No start can be ruled out, and it takes a group of 999,999 requests to save one fetch.
+  nearly_full = spaced(requests, 999_999, 999_998)
+  run_known("nearly a fetch each", nearly_full, fetches: 999_999, units: 999_999_000_000 - 2)
+
+  run_known("all the same", spaced(requests, 0, 5), fetches: 1, units: 5)
+  run_known(
+    "one huge request",
+    spaced(1, 0, 1_000_000_000_000),
+    fetches: 1_000_000,
+    units: 1_000_000_000_000,
+  )
+}
