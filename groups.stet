@@ -13,55 +13,155 @@
 import ./ranges { Range }
 import ./staircase { Offer, Score, Staircase }
 
+part proofs/groups
+
 pub data Prices {
   per_fetch: Int where it >= 0,
   per_unit: Int where it >= 0,
   longest: Int where it >= 1,  // The size of the largest fetch.
 }
 
+// The cheapest cover of the runs up to one of them: where its last group starts, and what it costs.
+type Cover { first_run: Size, cost: ProofOnly<i128> }
+
 // Returns the groups that cover the runs most cheaply without overlapping a forbidden range, in
-// order. Both lists are as `ranges.merged` returns them. Of equally cheap answers, it chooses one
-// that reads the fewest units.
+// order. Of equally cheap answers, it chooses one that reads the fewest units.
 pub fn cheapest(runs: [Range], forbidden: [Range], prices: Prices) -> List<Range> {
-  firsts = first_runs(runs, forbidden, prices)
+  proved require ranges.are_runs(runs)
+    and ranges.are_runs(forbidden)
+    and ranges.all_clear(runs, forbidden)
+  claim ranges.are_runs(result) and ranges.all_clear(result, forbidden)
+  claim every run in runs { ranges.is_inside_one(run, result) }
+  claim every group in result {
+    any run in runs { run.start == group.start }
+  }
+
+  claim every group in result {
+    any run in runs { run.end == group.end }
+  }
+
+  claim every others: List<Range> {
+    if is_cover(others, runs, forbidden) {
+      total_price(result, prices) <= total_price(others, prices)
+    }
+  }
+
+  covers = cheapest_covers(runs, forbidden, prices)
 
   var groups = List<Range>(), left = runs.size
   while left > 0 {
-    first = firsts[left - 1]
+    invariant 0 <= left <= runs.size
+    invariant every j, group in groups {
+      group.start < group.end and every i in 0..j { group.end < groups[i].start }
+    }
+
+    invariant every group in groups { left == 0 or runs[left - 1].end < group.start }
+    invariant ranges.all_clear(groups, forbidden)
+    invariant every i in left..runs.size { ranges.is_inside_one(runs[i], groups) }
+    invariant every group in groups {
+      any run in runs { run.start == group.start }
+    }
+
+    invariant every group in groups {
+      any run in runs { run.end == group.end }
+    }
+
+    invariant cost_before(covers, left) + total_price(groups, prices)
+      == cost_before(covers, runs.size)
+    decreases left
+
+    first = covers[left - 1].first_run
     groups.push(Range { start: runs[first].start, end: runs[left - 1].end })
     left = first
+  }
+
+  prove every others: List<Range> {
+    if is_cover(others, runs, forbidden) {
+      cost_before(covers, runs.size) <= total_price(others, prices)
+    }
+  } by {
+    no_cover_is_cheaper(covers, runs, forbidden, prices, others)
   }
 
   groups.reverse()
   groups
 }
 
-// For each run, returns the index of the run at which its group starts, in the cheapest cover of
-// the runs up to it.
-fn first_runs(runs: [Range], forbidden: [Range], prices: Prices) -> List<Size> {
-  var firsts = List<Size>(), starts = Staircase.new(), so_far = Score { cost: 0, units: 0 }
+fn cheapest_covers(runs: [Range], forbidden: [Range], prices: Prices) -> List<Cover> {
+  proved require ranges.are_runs(runs)
+    and ranges.are_runs(forbidden)
+    and ranges.all_clear(runs, forbidden)
+  claim result.size == runs.size and are_cheapest(result, runs, forbidden, prices)
+
+  var covers = List<Cover>(), starts = Staircase.new(), so_far = Score { cost: 0, units: 0 }
+  spec var earliest = 0  // The first run after the last forbidden gap.
+  spec var offers = List<Offer>()
   for index, run in runs {
+    invariant covers.size == index and offers.size == index and 0 <= earliest <= max(index - 1, 0)
+    invariant are_cheapest(covers, runs, forbidden, prices)
+    invariant so_far.cost == cost_before(covers, index)
+    invariant index == 0 or ranges.is_clear(forbidden, runs[earliest].start, runs[index - 1].end)
+    invariant earliest == 0
+      or not ranges.is_clear(forbidden, runs[earliest - 1].end, runs[earliest].start)
+    invariant every i, offer in offers {
+      offer.id == i and is_start(offer, runs[i].start, cost_before(covers, i), prices)
+    }
+
+    invariant every offer: Offer {
+      if starts.has(offer) { earliest <= offer.id < index and offers[offer.id] == offer }
+    }
+
+    invariant every i in earliest..index { starts.can_match(offers[i]) }
+
     if index > 0
         and ranges.overlaps_any(forbidden, Range { start: runs[index - 1].end, end: run.start }) {
       starts.clear()
+      spec earliest = index
     }
 
-    starts.add(start_at(run.start, index, so_far, prices))
+    own_start = start_at(run.start, index, so_far, prices)
+    starts.add(own_start)
+    spec offers = offers + [own_start]
+    prove ranges.is_clear(forbidden, runs[earliest].start, run.end)
+    prove every i in earliest..=index { starts.can_match(offers[i]) }
+
     start = best_start(starts, run.end, prices)
     so_far = score_up_to(run.end, start, prices)
-    firsts.push(start.id)
+    prove every i in 0..=index {
+      cost_up_to(run.end, offers[i], prices)
+        == cost_before(covers, i) + price(runs[i].start, run.end, prices)
+    } by {
+      price_from_terms(runs[i].start, run.end, prices)
+    }
+
+    prove earliest <= start.id <= index and offers[start.id] == start
+    spec before = covers
+    covers.push(Cover { first_run: start.id, cost: proof_only(so_far.cost) })
+    prove is_cheapest(covers, index, runs, forbidden, prices)
+    proof earlier_covers_stay(before, covers, runs, forbidden, prices)
   }
 
-  firsts
+  covers
 }
 
 // Offers a start for a group, given the score of covering the runs before it.
 fn start_at(start: Int, run: Size, before: Score, prices: Prices) -> Offer {
+  require start >= 0
+  claim result.id == run and result.key >= 0 and is_start(result, start, before.cost, prices)
+
   score = Score { cost: before.cost - term(start, prices), units: before.units - start }
   Offer { key: start % prices.longest, score, id: run }
 }
 
 fn best_start(starts: Staircase, end: Int, prices: Prices) -> Offer {
+  require end >= 0
+  claim starts.has(result)
+  claim every other: Offer {
+    if other.key >= 0 and starts.can_match(other) {
+      cost_up_to(end, result, prices) <= cost_up_to(end, other, prices)
+    }
+  }
+
   overall = starts.best_from(0) else panic("the run's own start was just offered")
   in_phase = starts.best_from(end % prices.longest) else return overall
   is_better = score_up_to(end, overall, prices).beats(score_up_to(end, in_phase, prices))
@@ -70,11 +170,36 @@ fn best_start(starts: Staircase, end: Int, prices: Prices) -> Offer {
 
 // The score of covering the runs up to `end`, if the last group has this start.
 fn score_up_to(end: Int, start: Offer, prices: Prices) -> Score {
+  require end >= 0
+  claim result.cost == cost_up_to(end, start, prices)
+
   extra_fetch = if end % prices.longest > start.key { prices.per_fetch } else { 0 }
   Score { cost: start.score.cost + term(end, prices) + extra_fetch, units: start.score.units + end }
 }
 
 fn term(position: Int, prices: Prices) -> i128 {
+  claim result == exact_term(position, prices)
+
   laps = position / prices.longest
   i128(prices.per_fetch) * i128(laps) + i128(prices.per_unit) * i128(position)
+}
+
+// The terms that claims use.
+
+// What it costs to read from `start` up to `end` in as few fetches as possible.
+pub spec fn price(start: Int, end: Int, prices: Prices) -> Int {
+  opaque
+  prices.per_fetch * (end - start).ceil_div(prices.longest) + prices.per_unit * (end - start)
+}
+
+pub spec fn total_price(groups: [Range], prices: Prices) -> Int {
+  groups.sum(group => price(group.start, group.end, prices))
+}
+
+// Whether the groups, which may overlap and be in any order, hold every position of the runs and
+// no forbidden one.
+pub spec fn is_cover(groups: [Range], runs: [Range], forbidden: [Range]) -> Bool {
+  ranges.all_clear(groups, forbidden) and every position: Int {
+    if ranges.holds(runs, position) { ranges.holds(groups, position) }
+  }
 }

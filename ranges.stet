@@ -6,6 +6,9 @@ pub data Range { start: Int, end: Int } where 0 <= start <= end
 // Returns the `size` positions that begin at `start`, or none if either number is negative or the
 // end doesn't fit in an Int. Use this for numbers that come from outside, such as a file's index.
 pub fn Range.at(start: Int, size: Int) -> Range? {
+  claim (result is not none) == (start >= 0 and size >= 0 and start + size <= Int.max_value())
+  claim if result is some(range) { range.start == start and range.end == start + size }
+
   if start < 0 or size < 0 { return none }
   Range { start, end: try start.checked_add(size) }
 }
@@ -18,6 +21,10 @@ pub fn Range.is_empty(self) -> Bool { @start == @end }
 // Int. An empty range touches no block, so it stays empty.
 pub fn whole_blocks(range: Range, block_size: Int) -> Range? {
   require block_size > 0
+  claim (result is none) == (blocks_end(range, block_size) > Int.max_value())
+  claim if result is some(blocks) {
+    blocks.start == blocks_start(range, block_size) and blocks.end == blocks_end(range, block_size)
+  }
 
   start = range.start / block_size * block_size
   if range.is_empty() { return Range { start, end: start } }
@@ -26,10 +33,39 @@ pub fn whole_blocks(range: Range, block_size: Int) -> Range? {
 
 // Returns the same positions as runs: ranges that are in order, aren't empty and don't touch.
 pub fn merged(take ranges: List<Range>) -> List<Range> {
+  claim are_runs(result)
+  claim every range in old ranges { range.is_empty() or is_inside_one(range, result) }
+  claim every position: Int { holds(result, position) == holds(old ranges, position) }
+  claim every run in result {
+    any range in old ranges { range.start == run.start }
+  }
+
+  claim every run in result {
+    any range in old ranges { range.end == run.end }
+  }
+
   ranges.sort_by_int(range => range.start)
 
   var runs = List<Range>()
-  for range in ranges {
+  for at, range in ranges {
+    invariant are_runs(runs)
+    invariant every i in at..ranges.size {
+      runs.is_empty() or runs[runs.size - 1].start <= ranges[i].start
+    }
+
+    invariant every i in 0..at { ranges[i].is_empty() or is_inside_one(ranges[i], runs) }
+    invariant every position: Int {
+      if holds(runs, position) { holds(ranges, position) }
+    }
+
+    invariant every run in runs {
+      any other in ranges { other.start == run.start }
+    }
+
+    invariant every run in runs {
+      any other in ranges { other.end == run.end }
+    }
+
     if range.is_empty() { continue }
 
     if runs.last() is some(last) and range.start <= last.end {
@@ -44,6 +80,76 @@ pub fn merged(take ranges: List<Range>) -> List<Range> {
 
 // Whether a range shares a position with any of the runs, which are as `merged` returns them.
 pub fn overlaps_any(runs: [Range], range: Range) -> Bool {
+  proved require are_runs(runs)
+  claim result == not is_clear(runs, range.start, range.end)
+
   next = runs.partition_point(run => run.end <= range.start)
   not range.is_empty() and next < runs.size and runs[next].start < range.end
+}
+
+// The terms that claims use.
+
+pub spec fn blocks_start(range: Range, block_size: Int) -> Int {
+  require block_size > 0
+
+  range.start / block_size * block_size
+}
+
+pub spec fn blocks_end(range: Range, block_size: Int) -> Int {
+  require block_size > 0
+
+  if range.is_empty() {
+    blocks_start(range, block_size)
+  } else {
+    range.end.ceil_div(block_size) * block_size
+  }
+}
+
+pub spec fn are_runs(runs: [Range]) -> Bool {
+  every j, run in runs {
+    run.start < run.end and every i in 0..j { runs[i].end < run.start }
+  }
+}
+
+pub spec fn holds(ranges: [Range], position: Int) -> Bool {
+  any range in ranges { range.start <= position < range.end }
+}
+
+pub spec fn is_inside_one(range: Range, ranges: [Range]) -> Bool {
+  any outer in ranges { outer.start <= range.start and range.end <= outer.end }
+}
+
+// Whether none of the ranges has a position from `start` up to `end`.
+pub spec fn is_clear(ranges: [Range], start: Int, end: Int) -> Bool {
+  every range in ranges { min(range.end, end) <= max(range.start, start) }
+}
+
+pub spec fn all_clear(ranges: [Range], forbidden: [Range]) -> Bool {
+  every range in ranges { is_clear(forbidden, range.start, range.end) }
+}
+
+// Whether ranges are clear of each other depends only on the positions that they hold.
+pub proof fn stays_clear(
+  ranges: [Range],
+  forbidden: [Range],
+  fewer: [Range],
+  fewer_forbidden: [Range],
+) {
+  require all_clear(ranges, forbidden)
+  require every position: Int {
+    if holds(fewer, position) { holds(ranges, position) }
+  }
+
+  require every position: Int {
+    if holds(fewer_forbidden, position) { holds(forbidden, position) }
+  }
+
+  claim all_clear(fewer, fewer_forbidden)
+
+  prove every range in fewer {
+    every region in fewer_forbidden {
+      not (holds(fewer, max(range.start, region.start))
+        and holds(fewer_forbidden, max(range.start, region.start)))
+    }
+  }
 }

@@ -25,7 +25,7 @@ test "ranges that overlap, touch or nest become one run" {
 
 type Position = Int where 0 <= it <= 20
 
-fn holds(ranges: [Range], position: Int) -> Bool {
+fn has_position(ranges: [Range], position: Int) -> Bool {
   ranges.any(range => range.start <= position < range.end)
 }
 
@@ -36,10 +36,13 @@ test "runs hold the positions that the ranges held" (
 ) {
   ranges = ends.map(((x, y)) => span(min(x, y), max(x, y)))
   runs = merged(ranges)
-  for position in 0..=20 { expect holds(runs, position) == holds(ranges, position) }
+  for position in 0..=20 {
+    expect has_position(runs, position) == has_position(ranges, position)
+  }
+
   for i in 1..runs.size { expect runs[i - 1].start < runs[i - 1].end < runs[i].start }
 
   probe = span(min(a, b), max(a, b))
   positions = List.filled_by(probe.size(), i => probe.start + i)
-  expect overlaps_any(runs, probe) == positions.any(position => holds(ranges, position))
+  expect overlaps_any(runs, probe) == positions.any(position => has_position(ranges, position))
 }

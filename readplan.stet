@@ -58,6 +58,8 @@ pub fn plan(wanted: [Range], source: Source) -> Plan fails PlanError {
   // Whole blocks include a forbidden one exactly when they overlap a forbidden region.
   var needed = List<Range>(), outcomes = List<Outcome>()
   for index, request in wanted {
+    invariant ranges.all_clear(needed, forbidden)
+
     blocks = ranges.whole_blocks(request, source.block_size) else fail :too_far(index)
     if ranges.overlaps_any(forbidden, blocks) {
       outcomes.push(:forbidden)
@@ -73,8 +75,12 @@ pub fn plan(wanted: [Range], source: Source) -> Plan fails PlanError {
     longest,
   }
 
+  spec unmerged = needed
+  runs = ranges.merged(needed)
+  proof ranges.stays_clear(unmerged, forbidden, runs, forbidden)
+
   var fetches = List<Range>()
-  for group in groups.cheapest(ranges.merged(needed), forbidden, prices) {
+  for group in groups.cheapest(runs, forbidden, prices) {
     add_fetches(edit fetches, group, longest)
   }
 

@@ -1,0 +1,197 @@
+// Why the groups are the cheapest.
+part of groups
+
+spec fn exact_term(position: Int, prices: Prices) -> Int {
+  opaque
+  prices.per_fetch * (position / prices.longest) + prices.per_unit * position
+}
+
+// Whether an offer stands for a group from `start`, after runs that cost `before` to cover.
+spec fn is_start(offer: Offer, start: Int, before: Int, prices: Prices) -> Bool {
+  offer.key == start % prices.longest
+    and offer.key >= 0
+    and offer.score.cost == before - exact_term(start, prices)
+}
+
+spec fn cost_up_to(end: Int, start: Offer, prices: Prices) -> Int {
+  extra_fetch = if end % prices.longest > start.key { prices.per_fetch } else { 0 }
+  start.score.cost + exact_term(end, prices) + extra_fetch
+}
+
+// The cost of covering the first `count` runs.
+spec fn cost_before(covers: [Cover], count: Int) -> Int {
+  if 0 < count <= covers.size { covers[count - 1].cost } else { 0 }
+}
+
+// Whether a cover's last group is allowed, its cost is right, and no other start would be cheaper.
+spec fn is_cheapest(
+  covers: [Cover],
+  last: Int,
+  runs: [Range],
+  forbidden: [Range],
+  prices: Prices,
+) -> Bool {
+  if not 0 <= last < covers.size <= runs.size { return false }
+  first = covers[last].first_run
+  cost = covers[last].cost
+  end = runs[last].end
+
+  first <= last
+    and ranges.is_clear(forbidden, runs[first].start, end)
+    and cost == cost_before(covers, first) + price(runs[first].start, end, prices)
+    and every other in 0..=last {
+      if ranges.is_clear(forbidden, runs[other].start, end) {
+        cost <= cost_before(covers, other) + price(runs[other].start, end, prices)
+      }
+    }
+}
+
+spec fn are_cheapest(covers: [Cover], runs: [Range], forbidden: [Range], prices: Prices) -> Bool {
+  every last in 0..covers.size { is_cheapest(covers, last, runs, forbidden, prices) }
+}
+
+proof fn earlier_covers_stay(
+  before: [Cover],
+  after: [Cover],
+  runs: [Range],
+  forbidden: [Range],
+  prices: Prices,
+) {
+  require after.size == before.size + 1 and after[..before.size] == before
+  require are_cheapest(before, runs, forbidden, prices)
+  require is_cheapest(after, before.size, runs, forbidden, prices)
+  claim are_cheapest(after, runs, forbidden, prices)
+
+  prove every count in 0..=before.size { cost_before(after, count) == cost_before(before, count) }
+}
+
+proof fn price_from_terms(start: Int, end: Int, prices: Prices) {
+  require 0 <= start <= end
+
+  spec extra = if end % prices.longest > start % prices.longest { 1 } else { 0 }
+  claim price(start, end, prices)
+    == exact_term(end, prices)
+      - exact_term(start, prices)
+      + (if extra == 1 { prices.per_fetch } else { 0 })
+
+  prove (end - start).ceil_div(prices.longest)
+    == end / prices.longest - start / prices.longest + extra
+}
+
+proof fn less_costs_less(start: Int, end: Int, outer_start: Int, outer_end: Int, prices: Prices) {
+  require outer_start <= start <= end <= outer_end
+  claim 0 <= price(start, end, prices) <= price(outer_start, outer_end, prices)
+
+  prove 0
+    <= (end - start).ceil_div(prices.longest)
+    <= (outer_end - outer_start).ceil_div(prices.longest)
+}
+
+proof fn joining_costs_no_more(start: Int, middle: Int, end: Int, prices: Prices) {
+  require start <= middle <= end
+  claim price(start, end, prices) <= price(start, middle, prices) + price(middle, end, prices)
+
+  prove (end - start).ceil_div(prices.longest)
+    <= (middle - start).ceil_div(prices.longest) + (end - middle).ceil_div(prices.longest)
+}
+
+// The price of the groups that start before a position.
+spec fn paid_before(groups: [Range], position: Int, prices: Prices) -> Int {
+  groups.sum(group => if group.start < position {
+    price(group.start, group.end, prices)
+  } else {
+    0
+  })
+}
+
+proof fn prices_are_natural(groups: [Range], prices: Prices) {
+  claim every group in groups { price(group.start, group.end, prices) >= 0 }
+}
+
+proof fn paid_grows(groups: [Range], low: Int, high: Int, prices: Prices) {
+  require low <= high
+  claim 0
+    <= paid_before(groups, low, prices)
+    <= paid_before(groups, high, prices)
+    <= total_price(groups, prices)
+
+  prices_are_natural(groups, prices)
+}
+
+proof fn paid_includes(groups: [Range], index: Int, position: Int, prices: Prices) {
+  require 0 <= index < groups.size and groups[index].start < position
+
+  spec group = groups[index]
+  claim paid_before(groups, group.start, prices) + price(group.start, group.end, prices)
+    <= paid_before(groups, position, prices)
+
+  paid_grows(groups.without(index), group.start, position, prices)
+}
+
+// Walks back from the end of run `last` through the groups of another cover, to `position`, which
+// isn't past the end of run `near`. Where the walk reaches a gap, what it has passed would serve as
+// one group, which was among those that were compared.
+proof fn walk_back(
+  covers: [Cover],
+  runs: [Range],
+  forbidden: [Range],
+  prices: Prices,
+  others: [Range],
+  last: Int,
+  near: Int,
+  position: Int,
+) {
+  require covers.size == runs.size and are_cheapest(covers, runs, forbidden, prices)
+  require ranges.are_runs(runs) and is_cover(others, runs, forbidden)
+  require 0 <= near <= last < runs.size and 0 <= position <= runs[near].end
+  require ranges.is_clear(forbidden, position, runs[last].end)
+  claim covers[last].cost
+    <= paid_before(others, position, prices) + price(position, runs[last].end, prices)
+  decreases last + near + position
+
+  end = runs[last].end
+  if near > 0 and position < runs[near - 1].end {
+    walk_back(covers, runs, forbidden, prices, others, last, near - 1, position)
+  } else if position > runs[near].start {
+    prove ranges.holds(runs, position - 1)
+    prove ranges.holds(others, position - 1)
+    if others.find_where(other => other.start < position <= other.end) is some(index) {
+      group = others[index]
+      prove ranges.is_clear(forbidden, group.start, group.end)
+      walk_back(covers, runs, forbidden, prices, others, last, near, group.start)
+      paid_includes(others, index, position, prices)
+      less_costs_less(group.start, position, group.start, group.end, prices)
+      joining_costs_no_more(group.start, position, end, prices)
+    }
+  } else {
+    prove is_cheapest(covers, last, runs, forbidden, prices)
+    prove ranges.is_clear(forbidden, runs[near].start, end)
+    less_costs_less(runs[near].start, end, position, end, prices)
+    paid_grows(others, position, position, prices)
+    if near > 0 {
+      gap = runs[near - 1].end
+      walk_back(covers, runs, forbidden, prices, others, near - 1, near - 1, gap)
+      prove price(gap, gap, prices) == 0
+      paid_grows(others, gap, position, prices)
+    }
+  }
+}
+
+proof fn no_cover_is_cheaper(
+  covers: [Cover],
+  runs: [Range],
+  forbidden: [Range],
+  prices: Prices,
+  others: [Range],
+) {
+  require covers.size == runs.size and are_cheapest(covers, runs, forbidden, prices)
+  require ranges.are_runs(runs) and is_cover(others, runs, forbidden)
+  claim cost_before(covers, runs.size) <= total_price(others, prices)
+
+  end = runs.last()?.end else 0
+  paid_grows(others, end, end, prices)
+  if runs.size > 0 {
+    walk_back(covers, runs, forbidden, prices, others, runs.size - 1, runs.size - 1, end)
+    prove price(end, end, prices) == 0
+  }
+}
