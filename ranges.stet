@@ -153,3 +153,11 @@ pub proof fn stays_clear(
     }
   }
 }
+
+pub proof fn equally_clear(one: [Range], other: [Range], range: Range) {
+  require every position: Int { holds(one, position) == holds(other, position) }
+  claim is_clear(one, range.start, range.end) == is_clear(other, range.start, range.end)
+
+  if is_clear(one, range.start, range.end) { stays_clear([range], one, [range], other) }
+  if is_clear(other, range.start, range.end) { stays_clear([range], other, [range], one) }
+}

@@ -8,6 +8,8 @@ pub module
 import ./groups
 import ./ranges
 
+part rules, proofs/readplan
+
 // The positions from `start` up to, but not including, `end`.
 pub type Range = ranges.Range
 
@@ -51,16 +53,40 @@ PlanError is Shown {
 // Plans the cheapest fetches for the wanted ranges, which may be in any order, overlap or be empty.
 // Of equally cheap plans, it returns one that reads the fewest units.
 pub fn plan(wanted: [Range], source: Source) -> Plan fails PlanError {
+  claim fails
+    == (source.max_fetch_size < source.block_size
+      or any request in wanted { is_too_far(request, source) })
+  claim if succeeds {
+    are_in_order(result.fetches) and every fetch in result.fetches { is_legal(fetch, source) }
+  }
+
+  claim if succeeds { result.cost == total_cost(result.fetches, source) }
+  claim if succeeds {
+    result.outcomes.size == wanted.size and every index, request in wanted {
+      is_right(result.outcomes[index], request, result.fetches, source)
+    }
+  }
+
   if source.max_fetch_size < source.block_size { fail :no_block_fits }
-  longest = source.max_fetch_size / source.block_size * source.block_size
   forbidden = ranges.merged(source.forbidden)
 
   // Whole blocks include a forbidden one exactly when they overlap a forbidden region.
   var needed = List<Range>(), outcomes = List<Outcome>()
   for index, request in wanted {
-    invariant ranges.all_clear(needed, forbidden)
+    invariant ranges.all_clear(needed, forbidden) and all_aligned(needed, source)
+    invariant outcomes.size == index
+    invariant every i in 0..index { not is_too_far(wanted[i], source) }
+    invariant every i in 0..index {
+      (outcomes[i] is :forbidden) == touches_forbidden_block(wanted[i], source)
+    }
 
+    invariant every i in 0..index {
+      outcomes[i] is :forbidden or wanted[i].is_empty() or ranges.is_inside_one(wanted[i], needed)
+    }
+
+    proof widening_is_exact(request, source)
     blocks = ranges.whole_blocks(request, source.block_size) else fail :too_far(index)
+    proof ranges.equally_clear(forbidden, source.forbidden, blocks)
     if ranges.overlaps_any(forbidden, blocks) {
       outcomes.push(:forbidden)
     } else {
@@ -69,43 +95,106 @@ pub fn plan(wanted: [Range], source: Source) -> Plan fails PlanError {
     }
   }
 
-  prices = groups.Prices {
-    per_fetch: source.cost_per_fetch,
-    per_unit: source.cost_per_unit,
-    longest,
-  }
-
   spec unmerged = needed
   runs = ranges.merged(needed)
   proof ranges.stays_clear(unmerged, forbidden, runs, forbidden)
+  prove all_aligned(runs, source)
 
-  var fetches = List<Range>()
-  for group in groups.cheapest(runs, forbidden, prices) {
-    add_fetches(edit fetches, group, longest)
+  chosen = groups.cheapest(runs, forbidden, source.prices())
+  prove all_aligned(chosen, source)
+  fetches = split(chosen, source)
+  proof ranges.stays_clear(chosen, forbidden, fetches, source.forbidden)
+  prove every position: Int {
+    if ranges.holds(unmerged, position) { ranges.holds(chosen, position) }
   }
 
+  prove every fetch in fetches { is_legal(fetch, source) } by { widening_is_exact(fetch, source) }
+
   for index, request in wanted {
+    invariant outcomes.size == wanted.size
+    invariant every i, outcome in outcomes {
+      (outcome is :forbidden) == touches_forbidden_block(wanted[i], source)
+    }
+
+    invariant every i in 0..index { is_right(outcomes[i], wanted[i], fetches, source) }
+
     if outcomes[index] is :pieces(_) { outcomes[index] = :pieces(pieces_of(request, fetches)) }
   }
 
   Plan { fetches, outcomes, cost: cost_of(fetches, source) }
 }
 
-// Covers a range with as few fetches as possible.
-fn add_fetches(edit fetches: List<Range>, range: Range, longest: Int) {
-  var start = range.start
-  while start < range.end {
-    end = start + min(longest, range.end - start)
-    fetches.push(Range { start, end })
-    start = end
+fn Source.prices(self) -> groups.Prices {
+  require @max_fetch_size >= @block_size
+
+  longest = @max_fetch_size / @block_size * @block_size
+  groups.Prices { per_fetch: @cost_per_fetch, per_unit: @cost_per_unit, longest }
+}
+
+// Splits each group into as few fetches as possible.
+fn split(chosen: [Range], source: Source) -> List<Range> {
+  require source.max_fetch_size >= source.block_size
+  proved require ranges.are_runs(chosen) and all_aligned(chosen, source)
+  claim are_in_order(result) and all_aligned(result, source)
+  claim every fetch in result { fetch.size() <= source.max_fetch_size }
+  claim every position: Int {
+    ranges.holds(result, position) == ranges.holds(chosen, position)
   }
+
+  longest = source.prices().longest
+  prove longest % source.block_size == 0 and longest <= source.max_fetch_size
+  var fetches = List<Range>()
+  for index, group in chosen {
+    invariant are_in_order(fetches) and all_aligned(fetches, source)
+    invariant every fetch in fetches {
+      fetch.size() <= longest and index > 0 and fetch.end <= chosen[index - 1].end
+    }
+
+    invariant every position: Int {
+      ranges.holds(fetches, position) == ranges.holds(chosen[..index], position)
+    }
+
+    var start = group.start
+    while start < group.end {
+      invariant group.start <= start <= group.end and start % source.block_size == 0
+      invariant are_in_order(fetches) and all_aligned(fetches, source)
+      invariant every fetch in fetches { fetch.size() <= longest and fetch.end <= start }
+      invariant every position: Int {
+        ranges.holds(fetches, position)
+          == (ranges.holds(chosen[..index], position) or group.start <= position < start)
+      }
+
+      decreases group.end - start
+
+      end = start + min(longest, group.end - start)
+      prove (start + longest) % source.block_size == 0
+      fetches.push(Range { start, end })
+      start = end
+    }
+  }
+
+  fetches
 }
 
 // Cuts a request out of fetches that cover it.
 fn pieces_of(request: Range, fetches: [Range]) -> List<Piece> {
+  proved require are_in_order(fetches)
+  proved require every position in request.start..request.end { ranges.holds(fetches, position) }
+  claim make_up(result, request.start, request.end, fetches)
+
   var pieces = List<Piece>(), start = request.start
   var index = fetches.partition_point(fetch => fetch.end <= request.start)
   while start < request.end {
+    invariant request.start <= start <= request.end and 0 <= index <= fetches.size
+    invariant make_up(pieces, request.start, start, fetches)
+    invariant if start < request.end {
+      every i, fetch in fetches { (i < index) == (fetch.end <= start) }
+    }
+
+    decreases request.end - start
+
+    prove ranges.holds(fetches, start)
+    prove index < fetches.size and fetches[index].start <= start < fetches[index].end
     fetch = fetches[index]
     end = min(request.end, fetch.end)
     pieces.push(Piece { fetch: index, start: start - fetch.start, end: end - fetch.start })
@@ -117,6 +206,8 @@ fn pieces_of(request: Range, fetches: [Range]) -> List<Piece> {
 }
 
 fn cost_of(fetches: [Range], source: Source) -> i128 {
+  claim result == total_cost(fetches, source)
+
   units = fetches.sum(fetch => fetch.size())
   i128(source.cost_per_fetch) * i128(fetches.size) + i128(source.cost_per_unit) * i128(units)
 }

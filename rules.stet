@@ -1,0 +1,69 @@
+// The terms in which the package's claims are stated. None of this is compiled.
+part of readplan
+
+// The numbers of the first and last blocks of a range that isn't empty.
+spec fn first_block(range: Range, source: Source) -> Int { range.start / source.block_size }
+spec fn last_block(range: Range, source: Source) -> Int { (range.end - 1) / source.block_size }
+
+pub spec fn is_too_far(request: Range, source: Source) -> Bool {
+  request.start < request.end
+    and (last_block(request, source) + 1) * source.block_size > Int.max_value()
+}
+
+pub spec fn touches_forbidden_block(range: Range, source: Source) -> Bool {
+  any region in source.forbidden { share_a_block(range, region, source) }
+}
+
+spec fn share_a_block(a: Range, b: Range, source: Source) -> Bool {
+  a.start < a.end
+    and b.start < b.end
+    and first_block(a, source) <= last_block(b, source)
+    and first_block(b, source) <= last_block(a, source)
+}
+
+pub spec fn is_legal(fetch: Range, source: Source) -> Bool {
+  is_aligned(fetch, source)
+    and fetch.end - fetch.start <= source.max_fetch_size
+    and not touches_forbidden_block(fetch, source)
+}
+
+spec fn is_aligned(range: Range, source: Source) -> Bool {
+  range.start % source.block_size == 0 and range.end % source.block_size == 0
+}
+
+// Whether the fetches are in order, and none is empty or overlaps another.
+pub spec fn are_in_order(fetches: [Range]) -> Bool {
+  every j, fetch in fetches {
+    fetch.start < fetch.end and every i in 0..j { fetches[i].end <= fetch.start }
+  }
+}
+
+pub spec fn total_cost(fetches: [Range], source: Source) -> Int {
+  fetches.sum(fetch => source.cost_per_fetch + source.cost_per_unit * (fetch.end - fetch.start))
+}
+
+pub spec fn is_right(outcome: Outcome, request: Range, fetches: [Range], source: Source) -> Bool {
+  match outcome {
+    :forbidden => touches_forbidden_block(request, source)
+    :pieces(pieces) => not touches_forbidden_block(request, source)
+      and make_up(pieces, request.start, request.end, fetches)
+  }
+}
+
+// Whether the pieces lie inside their fetches, and run from `start` to `end` with no gap or repeat.
+spec fn make_up(pieces: [Piece], start: Int, end: Int, fetches: [Range]) -> Bool {
+  reached(pieces, pieces.size, start, fetches) == end and every i, piece in pieces {
+    piece.fetch < fetches.size
+      and 0 <= piece.start < piece.end <= fetches[piece.fetch].size()
+      and fetches[piece.fetch].start + piece.start == reached(pieces, i, start, fetches)
+  }
+}
+
+// The position in the source at which the first `count` pieces end.
+spec fn reached(pieces: [Piece], count: Int, start: Int, fetches: [Range]) -> Int {
+  if pieces.get(count - 1) is some(last) and last.fetch < fetches.size {
+    fetches[last.fetch].start + last.end
+  } else {
+    start
+  }
+}
