@@ -67,6 +67,16 @@ pub fn plan(wanted: [Range], source: Source) -> Plan fails PlanError {
     }
   }
 
+  claim if succeeds {
+    result.cost <= wanted.sum(request => cost_alone(request, source))
+  }
+
+  claim if succeeds {
+    every others: List<Range> {
+      if would_serve(others, wanted, source) { result.cost <= total_cost(others, source) }
+    }
+  }
+
   if source.max_fetch_size < source.block_size { fail :no_block_fits }
   forbidden = ranges.merged(source.forbidden)
 
@@ -75,6 +85,9 @@ pub fn plan(wanted: [Range], source: Source) -> Plan fails PlanError {
   for index, request in wanted {
     invariant ranges.all_clear(needed, forbidden) and all_aligned(needed, source)
     invariant outcomes.size == index
+    invariant groups.total_price(needed, source.prices())
+      == wanted[..index].sum(earlier => cost_alone(earlier, source))
+    invariant every blocks in needed { is_needed(blocks, wanted, source) }
     invariant every i in 0..index { not is_too_far(wanted[i], source) }
     invariant every i in 0..index {
       (outcomes[i] is :forbidden) == touches_forbidden_block(wanted[i], source)
@@ -85,6 +98,7 @@ pub fn plan(wanted: [Range], source: Source) -> Plan fails PlanError {
     }
 
     proof widening_is_exact(request, source)
+    proof alone_costs_its_price(request, source)
     blocks = ranges.whole_blocks(request, source.block_size) else fail :too_far(index)
     proof ranges.equally_clear(forbidden, source.forbidden, blocks)
     if ranges.overlaps_any(forbidden, blocks) {
@@ -102,6 +116,18 @@ pub fn plan(wanted: [Range], source: Source) -> Plan fails PlanError {
 
   chosen = groups.cheapest(runs, forbidden, source.prices())
   prove all_aligned(chosen, source)
+  prove groups.is_cover(unmerged, runs, forbidden)
+  prove every others: List<Range> {
+    if would_serve(others, wanted, source) {
+      groups.is_cover(others, runs, forbidden)
+        and groups.total_price(others, source.prices()) <= total_cost(others, source)
+    }
+  } by {
+    serving_covers(others, unmerged, wanted, source)
+    ranges.stays_clear(others, source.forbidden, others, forbidden)
+    legal_costs_its_price(others, source)
+  }
+
   fetches = split(chosen, source)
   proof ranges.stays_clear(chosen, forbidden, fetches, source.forbidden)
   prove every position: Int {
@@ -136,6 +162,7 @@ fn split(chosen: [Range], source: Source) -> List<Range> {
   require source.max_fetch_size >= source.block_size
   proved require ranges.are_runs(chosen) and all_aligned(chosen, source)
   claim are_in_order(result) and all_aligned(result, source)
+  claim total_cost(result, source) == groups.total_price(chosen, source.prices())
   claim every fetch in result { fetch.size() <= source.max_fetch_size }
   claim every position: Int {
     ranges.holds(result, position) == ranges.holds(chosen, position)
@@ -145,6 +172,7 @@ fn split(chosen: [Range], source: Source) -> List<Range> {
   prove longest % source.block_size == 0 and longest <= source.max_fetch_size
   var fetches = List<Range>()
   for index, group in chosen {
+    invariant total_cost(fetches, source) == groups.total_price(chosen[..index], source.prices())
     invariant are_in_order(fetches) and all_aligned(fetches, source)
     invariant every fetch in fetches {
       fetch.size() <= longest and index > 0 and fetch.end <= chosen[index - 1].end
@@ -156,6 +184,8 @@ fn split(chosen: [Range], source: Source) -> List<Range> {
 
     var start = group.start
     while start < group.end {
+      invariant total_cost(fetches, source) + groups.price(start, group.end, source.prices())
+        == groups.total_price(chosen[..index + 1], source.prices())
       invariant group.start <= start <= group.end and start % source.block_size == 0
       invariant are_in_order(fetches) and all_aligned(fetches, source)
       invariant every fetch in fetches { fetch.size() <= longest and fetch.end <= start }
@@ -168,9 +198,12 @@ fn split(chosen: [Range], source: Source) -> List<Range> {
 
       end = start + min(longest, group.end - start)
       prove (start + longest) % source.block_size == 0
+      proof first_fetch_price(start, group.end, source.prices())
       fetches.push(Range { start, end })
       start = end
     }
+
+    prove groups.price(start, group.end, source.prices()) == 0
   }
 
   fetches

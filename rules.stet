@@ -67,3 +67,26 @@ spec fn reached(pieces: [Piece], count: Int, start: Int, fetches: [Range]) -> In
     start
   }
 }
+
+// What a request's blocks would cost if nothing else were wanted. A forbidden one isn't fetched.
+pub spec fn cost_alone(request: Range, source: Source) -> Int {
+  blocks_per_fetch = source.max_fetch_size / source.block_size
+  if request.start == request.end
+      or touches_forbidden_block(request, source)
+      or blocks_per_fetch == 0 {
+    return 0
+  }
+
+  blocks = last_block(request, source) + 1 - first_block(request, source)
+  source.cost_per_fetch * blocks.ceil_div(blocks_per_fetch)
+    + source.cost_per_unit * (blocks * source.block_size)
+}
+
+// Whether the fetches, which may overlap and be in any order, are legal and hold every position of
+// each request that isn't forbidden.
+pub spec fn would_serve(fetches: [Range], wanted: [Range], source: Source) -> Bool {
+  (every fetch in fetches { is_legal(fetch, source) }) and every request in wanted {
+    touches_forbidden_block(request, source)
+      or every position in request.start..request.end { ranges.holds(fetches, position) }
+  }
+}
