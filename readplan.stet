@@ -36,6 +36,13 @@ pub type Plan {
   pub readonly outcomes: List<Outcome>,  // There's one for each request, in the same order.
   pub readonly cost: i128,               // An Int couldn't hold every product of a size and a cost.
 }
+  claim every outcome in @outcomes {
+    if outcome is :pieces(pieces) {
+      every piece in pieces {
+        piece.fetch < @fetches.size and 0 <= piece.start <= piece.end
+      }
+    }
+  }
 
 pub type PlanError =
   | no_block_fits  // The maximum fetch size is less than the block size.
@@ -266,10 +273,20 @@ RebuildError is Shown {
 pub fn Plan.rebuild<T: Copy + Owned>(self, request: Size, answers: [List<T>]) -> List<T>
     fails RebuildError {
   require request < @outcomes.size
+  claim never panics
+  claim succeeds
+    == (@outcomes[request] is :pieces(all)
+      and every piece in all { has_arrived(piece, answers, @fetches) })
+  claim if succeeds and @outcomes[request] is :pieces(all) {
+    identical(result, cut_out(all, answers))
+  }
 
   :pieces(pieces) = @outcomes[request] else fail :forbidden
   var joined = List<T>()
-  for piece in pieces {
+  for at, piece in pieces {
+    invariant identical(joined, cut_out(pieces[..at], answers))
+    invariant every done in pieces[..at] { has_arrived(done, answers, @fetches) }
+
     answer = answers.get(piece.fetch) else fail :incomplete(piece.fetch)
     if answer.size < piece.end { fail :incomplete(piece.fetch) }
     if answer.size > @fetches[piece.fetch].size() { fail :too_long(piece.fetch) }

@@ -51,7 +51,7 @@ pub spec fn is_right(outcome: Outcome, request: Range, fetches: [Range], source:
 }
 
 // Whether the pieces lie inside their fetches, and run from `start` to `end` with no gap or repeat.
-spec fn make_up(pieces: [Piece], start: Int, end: Int, fetches: [Range]) -> Bool {
+pub spec fn make_up(pieces: [Piece], start: Int, end: Int, fetches: [Range]) -> Bool {
   reached(pieces, pieces.size, start, fetches) == end and every i, piece in pieces {
     piece.fetch < fetches.size
       and 0 <= piece.start < piece.end <= fetches[piece.fetch].size()
@@ -88,5 +88,22 @@ pub spec fn would_serve(fetches: [Range], wanted: [Range], source: Source) -> Bo
   (every fetch in fetches { is_legal(fetch, source) }) and every request in wanted {
     touches_forbidden_block(request, source)
       or every position in request.start..request.end { ranges.holds(fetches, position) }
+  }
+}
+
+pub spec fn has_arrived<T: Exact>(piece: Piece, answers: [List<T>], fetches: [Range]) -> Bool {
+  piece.fetch < answers.size
+    and piece.fetch < fetches.size
+    and piece.end <= answers[piece.fetch].size <= fetches[piece.fetch].size()
+}
+
+// The units that the pieces name, one piece after another.
+pub spec fn cut_out<T: Exact>(pieces: [Piece], answers: [List<T>]) -> [T] {
+  last = pieces.last() else return []
+  before = cut_out(pieces[..pieces.size - 1], answers)
+  if last.fetch < answers.size and 0 <= last.start <= last.end <= answers[last.fetch].size {
+    before + answers[last.fetch][last.start..last.end]
+  } else {
+    before
   }
 }

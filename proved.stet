@@ -1,0 +1,109 @@
+// The laws that span a call of `plan` and a call of `rebuild`. Users can't import this file.
+import ./readplan { Piece, Range, Source }
+
+// Whatever is rebuilt is that range of the file, even if some answers are missing or were cut
+// short.
+pub proof fn rebuilt_is_exact(
+  file: [u8],
+  wanted: [Range],
+  source: Source,
+  index: Size,
+  answers: [List<u8>],
+) {
+  require index < wanted.size and wanted[index].end <= file.size
+  claim if readplan.plan(wanted, source) returns plan {
+    if come_from(file, plan.fetches, answers) and plan.rebuild(index, answers) returns rebuilt {
+      rebuilt == file[wanted[index].start..wanted[index].end]
+    }
+  }
+
+  if readplan.plan(wanted, source) returns plan {
+    if plan.outcomes[index] is :pieces(pieces)
+        and come_from(file, plan.fetches, answers)
+        and every piece in pieces { readplan.has_arrived(piece, answers, plan.fetches) } {
+      pieces_spell_range(
+        file,
+        pieces,
+        wanted[index].start,
+        wanted[index].end,
+        plan.fetches,
+        answers,
+      )
+    }
+  }
+}
+
+// A request that isn't forbidden is rebuilt, if each fetch returned all that the file has of it.
+pub fn allowed_is_rebuilt(
+  file_size: Size,
+  wanted: [Range],
+  source: Source,
+  index: Size,
+  answers: [List<u8>],
+) -> ProofOnly<Bool> {
+  require index < wanted.size and wanted[index].end <= file_size
+  claim if succeeds { result }
+
+  plan = readplan.plan(wanted, source)
+  if plan.outcomes[index] is :pieces(pieces) {
+    proof pieces_stay_inside(pieces, wanted[index].start, wanted[index].end, plan.fetches)
+  }
+
+  _ = plan.rebuild(index, answers) catch _ {
+    return proof_only(
+      readplan.touches_forbidden_block(wanted[index], source)
+        or not are_whole(file_size, plan.fetches, answers)
+    )
+  }
+
+  proof_only(true)
+}
+
+// Whether each answer is what the file holds from the start of its fetch.
+spec fn come_from(file: [u8], fetches: [Range], answers: [List<u8>]) -> Bool {
+  every i in 0..min(fetches.size, answers.size) {
+    every offset, unit in answers[i] { file.get(fetches[i].start + offset) == some(unit) }
+  }
+}
+
+spec fn are_whole(file_size: Int, fetches: [Range], answers: [List<u8>]) -> Bool {
+  answers.size == fetches.size and every i, fetch in fetches {
+    answers[i].size == max(min(fetch.end, file_size) - fetch.start, 0)
+  }
+}
+
+proof fn pieces_spell_range(
+  file: [u8],
+  pieces: [Piece],
+  start: Int,
+  end: Int,
+  fetches: [Range],
+  answers: [List<u8>],
+) {
+  require readplan.make_up(pieces, start, end, fetches) and come_from(file, fetches, answers)
+  require 0 <= start and end <= file.size
+  require every piece in pieces { readplan.has_arrived(piece, answers, fetches) }
+  claim start <= end and readplan.cut_out(pieces, answers) == file[start..end]
+  decreases pieces.size
+
+  if pieces.last() is some(last) {
+    middle = fetches[last.fetch].start + last.start
+    pieces_spell_range(file, pieces[..pieces.size - 1], start, middle, fetches, answers)
+    prove answers[last.fetch][last.start..last.end] == file[middle..end]
+  }
+}
+
+proof fn pieces_stay_inside(pieces: [Piece], start: Int, end: Int, fetches: [Range]) {
+  require readplan.make_up(pieces, start, end, fetches)
+  claim every piece in pieces { fetches[piece.fetch].start + piece.end <= end }
+  decreases pieces.size
+
+  if pieces.last() is some(last) {
+    pieces_stay_inside(
+      pieces[..pieces.size - 1],
+      start,
+      fetches[last.fetch].start + last.start,
+      fetches,
+    )
+  }
+}
