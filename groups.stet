@@ -100,6 +100,8 @@ fn cheapest_covers(runs: [Range], forbidden: [Range], prices: Prices) -> List<Co
     invariant covers.size == index and offers.size == index and 0 <= earliest <= max(index - 1, 0)
     invariant are_cheapest(covers, runs, forbidden, prices)
     invariant so_far.cost == cost_before(covers, index)
+    invariant is_within(so_far, if index == 0 { 0 } else { runs[index - 1].end }, prices)
+    invariant every i, offer in offers { is_modest(offer, runs[i].start, prices) }
     invariant index == 0 or ranges.is_clear(forbidden, runs[earliest].start, runs[index - 1].end)
     invariant earliest == 0
       or not ranges.is_clear(forbidden, runs[earliest - 1].end, runs[earliest].start)
@@ -119,11 +121,16 @@ fn cheapest_covers(runs: [Range], forbidden: [Range], prices: Prices) -> List<Co
       spec earliest = index
     }
 
+    prove is_within(so_far, run.start, prices)
     own_start = start_at(run.start, index, so_far, prices)
     starts.add(own_start)
     spec offers = offers + [own_start]
     prove ranges.is_clear(forbidden, runs[earliest].start, run.end)
     prove every i in earliest..=index { starts.can_match(offers[i]) }
+
+    prove every i in 0..=index { is_in_range(run.end, offers[i], prices) } by {
+      modest_is_in_range(offers[i], runs[i].start, run.end, prices)
+    }
 
     start = best_start(starts, run.end, prices)
     so_far = score_up_to(run.end, start, prices)
@@ -147,6 +154,8 @@ fn cheapest_covers(runs: [Range], forbidden: [Range], prices: Prices) -> List<Co
 // Offers a start for a group, given the score of covering the runs before it.
 fn start_at(start: Int, run: Size, before: Score, prices: Prices) -> Offer {
   require start >= 0
+  proved require is_within(before, start, prices)
+  claim is_modest(result, start, prices)
   claim result.id == run and result.key >= 0 and is_start(result, start, before.cost, prices)
 
   score = Score { cost: before.cost - term(start, prices), units: before.units - start }
@@ -155,6 +164,12 @@ fn start_at(start: Int, run: Size, before: Score, prices: Prices) -> Offer {
 
 fn best_start(starts: Staircase, end: Int, prices: Prices) -> Offer {
   require end >= 0
+  proved require any offer: Offer { offer.key >= 0 and starts.can_match(offer) }
+  proved require every offer: Offer {
+    if starts.has(offer) { is_in_range(end, offer, prices) }
+  }
+
+  claim never panics
   claim starts.has(result)
   claim every other: Offer {
     if other.key >= 0 and starts.can_match(other) {
@@ -171,6 +186,8 @@ fn best_start(starts: Staircase, end: Int, prices: Prices) -> Offer {
 // The score of covering the runs up to `end`, if the last group has this start.
 fn score_up_to(end: Int, start: Offer, prices: Prices) -> Score {
   require end >= 0
+  proved require is_in_range(end, start, prices)
+  claim is_within(result, end, prices)
   claim result.cost == cost_up_to(end, start, prices)
 
   extra_fetch = if end % prices.longest > start.key { prices.per_fetch } else { 0 }
@@ -178,7 +195,8 @@ fn score_up_to(end: Int, start: Offer, prices: Prices) -> Score {
 }
 
 fn term(position: Int, prices: Prices) -> i128 {
-  claim result == exact_term(position, prices)
+  require position >= 0
+  claim result == exact_term(position, prices) and 0 <= result <= most_cost(position, prices)
 
   laps = position / prices.longest
   i128(prices.per_fetch) * i128(laps) + i128(prices.per_unit) * i128(position)

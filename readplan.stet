@@ -5,6 +5,8 @@
 
 pub module
 
+must only panic explicitly
+
 import ./groups
 import ./ranges
 
@@ -60,6 +62,7 @@ PlanError is Shown {
 // Plans the cheapest fetches for the wanted ranges, which may be in any order, overlap or be empty.
 // Of equally cheap plans, it returns one that reads the fewest units.
 pub fn plan(wanted: [Range], source: Source) -> Plan fails PlanError {
+  claim terminates
   claim fails
     == (source.max_fetch_size < source.block_size
       or any request in wanted { is_too_far(request, source) })
@@ -246,8 +249,10 @@ fn pieces_of(request: Range, fetches: [Range]) -> List<Piece> {
 }
 
 fn cost_of(fetches: [Range], source: Source) -> i128 {
+  proved require are_in_order(fetches)
   claim result == total_cost(fetches, source)
 
+  proof sizes_fit(fetches)
   units = fetches.sum(fetch => fetch.size())
   i128(source.cost_per_fetch) * i128(fetches.size) + i128(source.cost_per_unit) * i128(units)
 }

@@ -1,6 +1,8 @@
 // The terms in which the package's claims are stated. None of this is compiled.
 part of readplan
 
+spec fn size_of(range: Range) -> Int { range.end - range.start }
+
 // The numbers of the first and last blocks of a range that isn't empty.
 spec fn first_block(range: Range, source: Source) -> Int { range.start / source.block_size }
 spec fn last_block(range: Range, source: Source) -> Int { (range.end - 1) / source.block_size }
@@ -23,7 +25,7 @@ spec fn share_a_block(a: Range, b: Range, source: Source) -> Bool {
 
 pub spec fn is_legal(fetch: Range, source: Source) -> Bool {
   is_aligned(fetch, source)
-    and fetch.end - fetch.start <= source.max_fetch_size
+    and size_of(fetch) <= source.max_fetch_size
     and not touches_forbidden_block(fetch, source)
 }
 
@@ -39,7 +41,7 @@ pub spec fn are_in_order(fetches: [Range]) -> Bool {
 }
 
 pub spec fn total_cost(fetches: [Range], source: Source) -> Int {
-  fetches.sum(fetch => source.cost_per_fetch + source.cost_per_unit * (fetch.end - fetch.start))
+  fetches.sum(fetch => source.cost_per_fetch + source.cost_per_unit * size_of(fetch))
 }
 
 pub spec fn is_right(outcome: Outcome, request: Range, fetches: [Range], source: Source) -> Bool {
@@ -54,7 +56,7 @@ pub spec fn is_right(outcome: Outcome, request: Range, fetches: [Range], source:
 pub spec fn make_up(pieces: [Piece], start: Int, end: Int, fetches: [Range]) -> Bool {
   reached(pieces, pieces.size, start, fetches) == end and every i, piece in pieces {
     piece.fetch < fetches.size
-      and 0 <= piece.start < piece.end <= fetches[piece.fetch].size()
+      and 0 <= piece.start < piece.end <= size_of(fetches[piece.fetch])
       and fetches[piece.fetch].start + piece.start == reached(pieces, i, start, fetches)
   }
 }
@@ -94,7 +96,7 @@ pub spec fn would_serve(fetches: [Range], wanted: [Range], source: Source) -> Bo
 pub spec fn has_arrived<T: Exact>(piece: Piece, answers: [List<T>], fetches: [Range]) -> Bool {
   piece.fetch < answers.size
     and piece.fetch < fetches.size
-    and piece.end <= answers[piece.fetch].size <= fetches[piece.fetch].size()
+    and piece.end <= answers[piece.fetch].size <= size_of(fetches[piece.fetch])
 }
 
 // The units that the pieces name, one piece after another.

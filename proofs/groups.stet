@@ -195,3 +195,35 @@ proof fn no_cover_is_cheaper(
     prove price(end, end, prices) == 0
   }
 }
+
+// Nothing overflows, since no cover costs more than a fetch for each unit, and that fits an i128.
+
+spec fn most_cost(end: Int, prices: Prices) -> Int { (prices.per_fetch + prices.per_unit) * end }
+
+// Whether a score could be that of a cover that stops by `end`.
+spec fn is_within(score: Score, end: Int, prices: Prices) -> Bool {
+  0 <= score.cost <= most_cost(end, prices) and 0 <= score.units <= end
+}
+
+// Whether an offer could be for a group from `start`.
+spec fn is_modest(offer: Offer, start: Int, prices: Prices) -> Bool {
+  offer.key == start % prices.longest
+    and 0 <= offer.score.cost + exact_term(start, prices) <= most_cost(start, prices)
+    and 0 <= offer.score.units + start <= start
+}
+
+spec fn is_in_range(end: Int, start: Offer, prices: Prices) -> Bool {
+  0 <= start.score.cost + exact_term(end, prices)
+    and cost_up_to(end, start, prices) <= most_cost(end, prices)
+    and 0 <= start.score.units + end <= end
+}
+
+proof fn modest_is_in_range(offer: Offer, start: Int, end: Int, prices: Prices) {
+  require 0 <= start <= end and is_modest(offer, start, prices)
+  claim is_in_range(end, offer, prices)
+
+  price_from_terms(start, end, prices)
+  prove start / prices.longest <= end / prices.longest
+  prove exact_term(start, prices) <= exact_term(end, prices)
+  prove price(start, end, prices) <= most_cost(end - start, prices)
+}

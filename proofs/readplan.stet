@@ -130,3 +130,11 @@ proof fn serving_covers(fetches: [Range], needed: [Range], wanted: [Range], sour
     aligned_hold_blocks(fetches, request, position, source)
   }
 }
+
+proof fn sizes_fit(fetches: [Range]) {
+  require are_in_order(fetches)
+  claim fetches.sum(fetch => fetch.size()) <= (fetches.last()?.end else 0)
+  decreases fetches.size
+
+  if fetches.size > 0 { sizes_fit(fetches[..fetches.size - 1]) }
+}
