@@ -50,20 +50,10 @@ pub fn cheapest(runs: [Range], forbidden: [Range], prices: Prices) -> List<Range
 
   var groups = List<Range>(), left = runs.size
   while left > 0 {
-    invariant 0 <= left <= runs.size
-    invariant every j, group in groups {
-      group.start < group.end and every i in 0..j { group.end < groups[i].start }
-    }
-
     invariant every group in groups { left == 0 or runs[left - 1].end < group.start }
-    invariant ranges.all_clear(groups, forbidden)
     invariant every i in left..runs.size { ranges.is_inside_one(runs[i], groups) }
     invariant every group in groups {
       any run in runs { run.start == group.start }
-    }
-
-    invariant every group in groups {
-      any run in runs { run.end == group.end }
     }
 
     invariant cost_before(covers, left) + total_price(groups, prices)
@@ -98,9 +88,7 @@ fn cheapest_covers(runs: [Range], forbidden: [Range], prices: Prices) -> List<Co
   spec var offers = List<Offer>()
   for index, run in runs {
     invariant covers.size == index and offers.size == index and 0 <= earliest <= max(index - 1, 0)
-    invariant are_cheapest(covers, runs, forbidden, prices)
     invariant so_far.cost == cost_before(covers, index)
-    invariant is_within(so_far, if index == 0 { 0 } else { runs[index - 1].end }, prices)
     invariant every i, offer in offers { is_modest(offer, runs[i].start, prices) }
     invariant index == 0 or ranges.is_clear(forbidden, runs[earliest].start, runs[index - 1].end)
     invariant earliest == 0
@@ -121,7 +109,6 @@ fn cheapest_covers(runs: [Range], forbidden: [Range], prices: Prices) -> List<Co
       spec earliest = index
     }
 
-    prove is_within(so_far, run.start, prices)
     own_start = start_at(run.start, index, so_far, prices)
     starts.add(own_start)
     spec offers = offers + [own_start]

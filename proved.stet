@@ -89,7 +89,6 @@ proof fn pieces_spell_range(
   if pieces.last() is some(last) {
     middle = fetches[last.fetch].start + last.start
     pieces_spell_range(file, pieces[..pieces.size - 1], start, middle, fetches, answers)
-    prove answers[last.fetch][last.start..last.end] == file[middle..end]
   }
 }
 

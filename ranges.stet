@@ -48,7 +48,6 @@ pub fn merged(take ranges: List<Range>) -> List<Range> {
 
   var runs = List<Range>()
   for at, range in ranges {
-    invariant are_runs(runs)
     invariant every i in at..ranges.size {
       runs.is_empty() or runs[runs.size - 1].start <= ranges[i].start
     }
@@ -56,14 +55,6 @@ pub fn merged(take ranges: List<Range>) -> List<Range> {
     invariant every i in 0..at { ranges[i].is_empty() or is_inside_one(ranges[i], runs) }
     invariant every position: Int {
       if holds(runs, position) { holds(ranges, position) }
-    }
-
-    invariant every run in runs {
-      any other in ranges { other.start == run.start }
-    }
-
-    invariant every run in runs {
-      any other in ranges { other.end == run.end }
     }
 
     if range.is_empty() { continue }

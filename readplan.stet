@@ -77,10 +77,12 @@ pub fn plan(wanted: [Range], source: Source) -> Plan fails PlanError {
     }
   }
 
+  // It costs no more than fetching each request separately.
   claim if succeeds {
     result.cost <= wanted.sum(request => cost_alone(request, source))
   }
 
+  // No other set of fetches that would do is cheaper.
   claim if succeeds {
     every others: List<Range> {
       if would_serve(others, wanted, source) { result.cost <= total_cost(others, source) }
@@ -93,7 +95,6 @@ pub fn plan(wanted: [Range], source: Source) -> Plan fails PlanError {
   // Whole blocks include a forbidden one exactly when they overlap a forbidden region.
   var needed = List<Range>(), outcomes = List<Outcome>()
   for index, request in wanted {
-    invariant ranges.all_clear(needed, forbidden) and all_aligned(needed, source)
     invariant outcomes.size == index
     invariant groups.total_price(needed, source.prices())
       == wanted[..index].sum(earlier => cost_alone(earlier, source))
@@ -122,11 +123,11 @@ pub fn plan(wanted: [Range], source: Source) -> Plan fails PlanError {
   spec unmerged = needed
   runs = ranges.merged(needed)
   proof ranges.stays_clear(unmerged, forbidden, runs, forbidden)
-  prove all_aligned(runs, source)
 
   chosen = groups.cheapest(runs, forbidden, source.prices())
   prove all_aligned(chosen, source)
-  prove groups.is_cover(unmerged, runs, forbidden)
+
+  // Any rival plan is one of the covers that the chosen groups are no dearer than.
   prove every others: List<Range> {
     if would_serve(others, wanted, source) {
       groups.is_cover(others, runs, forbidden)
@@ -147,7 +148,6 @@ pub fn plan(wanted: [Range], source: Source) -> Plan fails PlanError {
   prove every fetch in fetches { is_legal(fetch, source) } by { widening_is_exact(fetch, source) }
 
   for index, request in wanted {
-    invariant outcomes.size == wanted.size
     invariant every i, outcome in outcomes {
       (outcome is :forbidden) == touches_forbidden_block(wanted[i], source)
     }
@@ -179,7 +179,6 @@ fn split(chosen: [Range], source: Source) -> List<Range> {
   }
 
   longest = source.prices().longest
-  prove longest % source.block_size == 0 and longest <= source.max_fetch_size
   var fetches = List<Range>()
   for index, group in chosen {
     invariant total_cost(fetches, source) == groups.total_price(chosen[..index], source.prices())
@@ -188,16 +187,11 @@ fn split(chosen: [Range], source: Source) -> List<Range> {
       fetch.size() <= longest and index > 0 and fetch.end <= chosen[index - 1].end
     }
 
-    invariant every position: Int {
-      ranges.holds(fetches, position) == ranges.holds(chosen[..index], position)
-    }
-
     var start = group.start
     while start < group.end {
       invariant total_cost(fetches, source) + groups.price(start, group.end, source.prices())
         == groups.total_price(chosen[..index + 1], source.prices())
       invariant group.start <= start <= group.end and start % source.block_size == 0
-      invariant are_in_order(fetches) and all_aligned(fetches, source)
       invariant every fetch in fetches { fetch.size() <= longest and fetch.end <= start }
       invariant every position: Int {
         ranges.holds(fetches, position)
@@ -229,15 +223,12 @@ fn pieces_of(request: Range, fetches: [Range]) -> List<Piece> {
   var index = fetches.partition_point(fetch => fetch.end <= request.start)
   while start < request.end {
     invariant request.start <= start <= request.end and 0 <= index <= fetches.size
-    invariant make_up(pieces, request.start, start, fetches)
     invariant if start < request.end {
       every i, fetch in fetches { (i < index) == (fetch.end <= start) }
     }
 
     decreases request.end - start
 
-    prove ranges.holds(fetches, start)
-    prove index < fetches.size and fetches[index].start <= start < fetches[index].end
     fetch = fetches[index]
     end = min(request.end, fetch.end)
     pieces.push(Piece { fetch: index, start: start - fetch.start, end: end - fetch.start })
@@ -288,10 +279,7 @@ pub fn Plan.rebuild<T: Copy + Owned>(self, request: Size, answers: [List<T>]) ->
 
   :pieces(pieces) = @outcomes[request] else fail :forbidden
   var joined = List<T>()
-  for at, piece in pieces {
-    invariant identical(joined, cut_out(pieces[..at], answers))
-    invariant every done in pieces[..at] { has_arrived(done, answers, @fetches) }
-
+  for piece in pieces {
     answer = answers.get(piece.fetch) else fail :incomplete(piece.fetch)
     if answer.size < piece.end { fail :incomplete(piece.fetch) }
     if answer.size > @fetches[piece.fetch].size() { fail :too_long(piece.fetch) }

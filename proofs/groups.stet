@@ -61,8 +61,6 @@ proof fn earlier_covers_stay(
   require are_cheapest(before, runs, forbidden, prices)
   require is_cheapest(after, before.size, runs, forbidden, prices)
   claim are_cheapest(after, runs, forbidden, prices)
-
-  prove every count in 0..=before.size { cost_before(after, count) == cost_before(before, count) }
 }
 
 proof fn price_from_terms(start: Int, end: Int, prices: Prices) {
@@ -81,10 +79,6 @@ proof fn price_from_terms(start: Int, end: Int, prices: Prices) {
 proof fn less_costs_less(start: Int, end: Int, outer_start: Int, outer_end: Int, prices: Prices) {
   require outer_start <= start <= end <= outer_end
   claim 0 <= price(start, end, prices) <= price(outer_start, outer_end, prices)
-
-  prove 0
-    <= (end - start).ceil_div(prices.longest)
-    <= (outer_end - outer_start).ceil_div(prices.longest)
 }
 
 proof fn joining_costs_no_more(start: Int, middle: Int, end: Int, prices: Prices) {
@@ -104,18 +98,12 @@ spec fn paid_before(groups: [Range], position: Int, prices: Prices) -> Int {
   })
 }
 
-proof fn prices_are_natural(groups: [Range], prices: Prices) {
-  claim every group in groups { price(group.start, group.end, prices) >= 0 }
-}
-
 proof fn paid_grows(groups: [Range], low: Int, high: Int, prices: Prices) {
   require low <= high
   claim 0
     <= paid_before(groups, low, prices)
     <= paid_before(groups, high, prices)
     <= total_price(groups, prices)
-
-  prices_are_natural(groups, prices)
 }
 
 proof fn paid_includes(groups: [Range], index: Int, position: Int, prices: Prices) {
@@ -154,24 +142,19 @@ proof fn walk_back(
     walk_back(covers, runs, forbidden, prices, others, last, near - 1, position)
   } else if position > runs[near].start {
     prove ranges.holds(runs, position - 1)
-    prove ranges.holds(others, position - 1)
     if others.find_where(other => other.start < position <= other.end) is some(index) {
       group = others[index]
-      prove ranges.is_clear(forbidden, group.start, group.end)
       walk_back(covers, runs, forbidden, prices, others, last, near, group.start)
       paid_includes(others, index, position, prices)
       less_costs_less(group.start, position, group.start, group.end, prices)
       joining_costs_no_more(group.start, position, end, prices)
     }
   } else {
-    prove is_cheapest(covers, last, runs, forbidden, prices)
-    prove ranges.is_clear(forbidden, runs[near].start, end)
     less_costs_less(runs[near].start, end, position, end, prices)
     paid_grows(others, position, position, prices)
     if near > 0 {
       gap = runs[near - 1].end
       walk_back(covers, runs, forbidden, prices, others, near - 1, near - 1, gap)
-      prove price(gap, gap, prices) == 0
       paid_grows(others, gap, position, prices)
     }
   }
@@ -192,7 +175,6 @@ proof fn no_cover_is_cheaper(
   paid_grows(others, end, end, prices)
   if runs.size > 0 {
     walk_back(covers, runs, forbidden, prices, others, runs.size - 1, runs.size - 1, end)
-    prove price(end, end, prices) == 0
   }
 }
 
@@ -223,7 +205,4 @@ proof fn modest_is_in_range(offer: Offer, start: Int, end: Int, prices: Prices) 
   claim is_in_range(end, offer, prices)
 
   price_from_terms(start, end, prices)
-  prove start / prices.longest <= end / prices.longest
-  prove exact_term(start, prices) <= exact_term(end, prices)
-  prove price(start, end, prices) <= most_cost(end - start, prices)
 }

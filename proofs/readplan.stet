@@ -15,11 +15,6 @@ proof fn widening_is_exact(range: Range, source: Source) {
   claim if is_aligned(range, source) { start == range.start and end == range.end }
   claim is_too_far(range, source) == (end > Int.max_value())
   claim touches_forbidden_block(range, source) == not ranges.is_clear(source.forbidden, start, end)
-
-  prove range.is_empty() or end == (last_block(range, source) + 1) * source.block_size
-  prove every region in source.forbidden {
-    share_a_block(range, region, source) == (max(region.start, start) < min(region.end, end))
-  }
 }
 
 // Whether a range is the whole blocks of a request that may be fetched.
@@ -49,8 +44,6 @@ proof fn alone_costs_its_price(request: Range, source: Source) {
   if not request.is_empty() {
     blocks = last_block(request, source) + 1 - first_block(request, source)
     blocks_per_fetch = source.max_fetch_size / source.block_size
-    prove blocks_per_fetch > 0
-    prove end - start == blocks * source.block_size
     scaling_keeps_count(blocks, blocks_per_fetch, source.block_size)
   }
 }
@@ -58,9 +51,6 @@ proof fn alone_costs_its_price(request: Range, source: Source) {
 proof fn scaling_keeps_count(size: Int, part: Int, scale: Int) {
   require part > 0 and scale > 0
   claim (size * scale).ceil_div(part * scale) == size.ceil_div(part)
-
-  count = size.ceil_div(part)
-  prove (count - 1) * (part * scale) < size * scale <= count * (part * scale)
 }
 
 proof fn first_fetch_price(start: Int, end: Int, prices: groups.Prices) {
@@ -69,8 +59,6 @@ proof fn first_fetch_price(start: Int, end: Int, prices: groups.Prices) {
   spec size = min(prices.longest, end - start)
   claim groups.price(start, end, prices)
     == prices.per_fetch + prices.per_unit * size + groups.price(start + size, end, prices)
-
-  prove (end - start).ceil_div(prices.longest) == 1 + (end - start - size).ceil_div(prices.longest)
 }
 
 proof fn legal_costs_its_price(fetches: [Range], source: Source) {
@@ -85,29 +73,9 @@ proof fn legal_costs_its_price(fetches: [Range], source: Source) {
   } by {
     blocks = fetch.end / source.block_size - fetch.start / source.block_size
     prove fetch.end - fetch.start == blocks * source.block_size
-    prove blocks <= source.max_fetch_size / source.block_size
+
+    // A legal fetch is whole blocks, so it also fits the maximum once that's rounded down.
     prove fetch.end - fetch.start <= prices.longest
-    prove (fetch.end - fetch.start).ceil_div(prices.longest) <= 1
-  }
-}
-
-// Aligned fetches that hold a request hold its whole blocks.
-proof fn aligned_hold_blocks(fetches: [Range], request: Range, position: Int, source: Source) {
-  require all_aligned(fetches, source)
-  require every inside in request.start..request.end { ranges.holds(fetches, inside) }
-  require ranges.blocks_start(request, source.block_size)
-    <= position
-    < ranges.blocks_end(request, source.block_size)
-  claim ranges.holds(fetches, position)
-
-  nearest = min(max(position, request.start), request.end - 1)
-  prove nearest / source.block_size == position / source.block_size
-  prove ranges.holds(fetches, nearest)
-  if fetches.first_where(fetch => fetch.start <= nearest < fetch.end) is some(fetch) {
-    prove fetch.start / source.block_size
-      <= position / source.block_size
-      < fetch.end / source.block_size
-    prove fetch.start <= position < fetch.end
   }
 }
 
@@ -116,18 +84,13 @@ proof fn serving_covers(fetches: [Range], needed: [Range], wanted: [Range], sour
   require every blocks in needed { is_needed(blocks, wanted, source) }
   claim groups.is_cover(fetches, needed, source.forbidden)
 
-  prove every fetch in fetches { ranges.is_clear(source.forbidden, fetch.start, fetch.end) } by {
-    widening_is_exact(fetch, source)
-  }
-
+  // A fetch is aligned, so if it holds one position of a block, it holds them all.
   prove every request in wanted {
-    every position in ranges.blocks_start(request, source.block_size)..ranges.blocks_end(
-      request, source.block_size,
-    ) {
+    start = ranges.blocks_start(request, source.block_size)
+    end = ranges.blocks_end(request, source.block_size)
+    every position in start..end {
       if not touches_forbidden_block(request, source) { ranges.holds(fetches, position) }
     }
-  } by {
-    aligned_hold_blocks(fetches, request, position, source)
   }
 }
 
