@@ -17,18 +17,17 @@ pub fn Range.size(self) -> Int { @end - @start }
 
 pub fn Range.is_empty(self) -> Bool { @start == @end }
 
-// Returns the whole blocks that a range touches, or none if the last one's end doesn't fit in an
-// Int. An empty range touches no block, so it stays empty.
-pub fn whole_blocks(range: Range, block_size: Int) -> Range? {
+// Returns the positions of the blocks that a range touches. An empty range touches none, so it
+// stays empty. Positions stop at the largest Int, which may be partway through the last block.
+pub fn whole_blocks(range: Range, block_size: Int) -> Range {
   require block_size > 0
-  claim (result is none) == (blocks_end(range, block_size) > Int.max_value())
-  claim if result is some(blocks) {
-    blocks.start == blocks_start(range, block_size) and blocks.end == blocks_end(range, block_size)
-  }
+  claim result.start == blocks_start(range, block_size)
+  claim result.end == min(blocks_end(range, block_size), Int.max_value())
+  claim (result.end % block_size == 0) == (result.end == blocks_end(range, block_size))
 
   start = range.start / block_size * block_size
   if range.is_empty() { return Range { start, end: start } }
-  Range { start, end: try range.end.ceil_div(block_size).checked_mul(block_size) }
+  Range { start, end: range.end.ceil_div(block_size).checked_mul(block_size) else Int.max_value() }
 }
 
 // Returns the same positions as runs: ranges that are in order, aren't empty and don't touch.

@@ -15,7 +15,7 @@ test "a range widens to the blocks that it touches" {
   expect whole_blocks(span(10, 20), 10) == span(10, 20)
   expect whole_blocks(span(15, 15), 10) == span(10, 10)
   expect whole_blocks(span(0, last), 1) == span(0, last)
-  expect whole_blocks(span(0, last), 2) is none
+  expect whole_blocks(span(1, last), 2) == span(0, last)
 }
 
 test "ranges that overlap, touch or nest become one run" {

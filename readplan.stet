@@ -48,7 +48,7 @@ pub type Plan {
 
 pub type PlanError =
   | no_block_fits  // The maximum fetch size is less than the block size.
-  | too_far(Size)  // The last block of the request with this index ends past the largest Int.
+  | too_far(Size)  // The request with this index needs a block that ends past the largest Int.
 
 PlanError is Shown {
   fn text(self) -> Text {
@@ -65,7 +65,7 @@ pub fn plan(wanted: [Range], source: Source) -> Plan fails PlanError {
   claim terminates
   claim fails
     == (source.max_fetch_size < source.block_size
-      or any request in wanted { is_too_far(request, source) })
+      or any request in wanted { cannot_be_aligned(request, source) })
   claim if succeeds {
     are_in_order(result.fetches) and every fetch in result.fetches { is_legal(fetch, source) }
   }
@@ -99,7 +99,7 @@ pub fn plan(wanted: [Range], source: Source) -> Plan fails PlanError {
     invariant groups.total_price(needed, source.prices())
       == wanted[..index].sum(earlier => cost_alone(earlier, source))
     invariant every blocks in needed { is_needed(blocks, wanted, source) }
-    invariant every i in 0..index { not is_too_far(wanted[i], source) }
+    invariant every i in 0..index { not cannot_be_aligned(wanted[i], source) }
     invariant every i in 0..index {
       (outcomes[i] is :forbidden) == touches_forbidden_block(wanted[i], source)
     }
@@ -110,10 +110,12 @@ pub fn plan(wanted: [Range], source: Source) -> Plan fails PlanError {
 
     proof widening_is_exact(request, source)
     proof alone_costs_its_price(request, source)
-    blocks = ranges.whole_blocks(request, source.block_size) else fail :too_far(index)
+    blocks = ranges.whole_blocks(request, source.block_size)
     proof ranges.equally_clear(forbidden, source.forbidden, blocks)
     if ranges.overlaps_any(forbidden, blocks) {
       outcomes.push(:forbidden)
+    } else if blocks.end % source.block_size != 0 {
+      fail :too_far(index)
     } else {
       outcomes.push(:pieces([]))
       needed.push(blocks)

@@ -7,7 +7,12 @@ spec fn size_of(range: Range) -> Int { range.end - range.start }
 spec fn first_block(range: Range, source: Source) -> Int { range.start / source.block_size }
 spec fn last_block(range: Range, source: Source) -> Int { (range.end - 1) / source.block_size }
 
-pub spec fn is_too_far(request: Range, source: Source) -> Bool {
+// Whether a request has to be fetched, and no fetch could end where its last block does.
+pub spec fn cannot_be_aligned(request: Range, source: Source) -> Bool {
+  is_too_far(request, source) and not touches_forbidden_block(request, source)
+}
+
+spec fn is_too_far(request: Range, source: Source) -> Bool {
   request.start < request.end
     and (last_block(request, source) + 1) * source.block_size > Int.max_value()
 }

@@ -58,6 +58,12 @@ test "a block that would end past the largest Int is refused" {
   expect plan([span(0, 1), span(last - 1, last)], source) fails :too_far(1)
 }
 
+test "a request with no end that reaches a forbidden block doesn't spoil the plan" {
+  source = Source { ..metered, block_size: 10, forbidden: [span(100, last)] }
+  planned = plan([span(50, last), span(0, 1)], source)
+  expect planned.outcomes[0] == :forbidden and planned.fetches == [span(0, 10)]
+}
+
 test "the largest sizes and costs don't overflow" {
   planned = plan([span(0, last)], Source { cost_per_fetch: last, cost_per_unit: last })
   expect planned.cost == i128(last) + i128(last) * i128(last)
