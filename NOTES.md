@@ -11,3 +11,9 @@
 4. Every fetch starts and ends on a block boundary, and is no larger than my maximum.
 5. I never pay more than I would by fetching each request separately, and no other legal set of fetches is cheaper.
 6. The cost that I'm told is what the fetches cost.
+
+## Other rules
+- An empty request touches no block. It has no pieces and is never refused, even inside a forbidden region.
+- An empty forbidden region forbids nothing.
+- A refused request adds nothing to the plan, not even its blocks that are allowed.
+- Neighboring requests that need several fetches are cut from the left, so only the last of those fetches is short.

@@ -1,2 +1,63 @@
 # readplan
-Combines many small wanted ranges into the cheapest set of larger fetches, and maps the results back.
+Fewer, larger reads. Fetching a hundred nearby slices of a remote file one at a time is slower than fetching a few big ones and discarding the filler. Give this Stet package the ranges that you want, what a fetch and a unit cost, a block size, a maximum fetch size and any forbidden regions. It returns the cheapest set of fetches, and the pieces to cut from them for each request. It does no I/O, so you do the fetching however you like.
+
+Add it to a project with `stet add PATH/TO/readplan local/readplan`.
+
+```stet
+import local/readplan { Range, Source }
+
+const file = "The quick brown fox jumps over the lazy dog."
+
+// A real program would send an HTTP range request here, or read from a disk.
+fn fetch(range: Range) -> List<u8> { copy file.bytes[range.start..min(range.end, file.size)] }
+
+fn main() {
+  wanted = [Range { start: 40, end: 43 }, Range { start: 4, end: 9 }, Range { start: 16, end: 19 }]
+  source = Source { cost_per_fetch: 10, cost_per_unit: 1, block_size: 4, max_fetch_size: 32 }
+
+  plan = readplan.plan(wanted, source)  // It has two fetches: 4..20 and 40..44.
+  answers = plan.fetches.map(fetch)
+  for index in 0..wanted.size {
+    Console.print(plan.rebuild(index, answers).utf8_lossy())  // dog, quick, fox
+  }
+}
+```
+demo/main.stet is a longer one, with a forbidden region.
+
+## The interface
+A `Range` runs from `start` up to, but not including, `end`. Its units may be bytes, rows, registers or anything else. Building one that's negative or backward panics, so for numbers from outside use `Range.at(start, size)`, which returns none.
+
+| A `Source` has | Which is | Default |
+|-|-|-|
+| `cost_per_fetch`, `cost_per_unit` | Whole numbers from 0 up, in one currency. For 30 ms a fetch at 100 MB/s, they're 30_000_000 and 10 nanoseconds. | |
+| `block_size` | What each fetch's start and end are multiples of | 1 |
+| `max_fetch_size` | The most units in a fetch. It needn't be a multiple of the block size. | No limit |
+| `forbidden` | Ranges whose blocks are never fetched | None |
+
+`plan(wanted, source)` takes requests in any order, and they may overlap. It fails with `:no_block_fits` if the maximum is less than a block, and with `:too_far` if it would have to fetch a block that ends past the largest Int.
+
+| A `Plan` has | Which is |
+|-|-|
+| `fetches` | The ranges to fetch, in order |
+| `outcomes` | For each request, `:forbidden` or `:pieces(list)`. A piece is the units `start..end` of what fetch number `fetch` returns. |
+| `cost` | What the fetches cost in all |
+| `rebuild(index, answers)` | Joins the pieces of `wanted[index]`, given what each fetch returned. It fails if the request is forbidden, or if an answer that it needs is missing, too short for a piece or longer than its fetch. |
+
+The last fetch may run past the end of your file, to the end of its block, and a short answer to it is fine.
+
+Planning takes O(n log n) time in the number of ranges, plus the time to write out the fetches and pieces. A million requests take about half a second and 130 MB. A plan lists every fetch, so if ranges come from a stranger, check them against the file's size first: a huge one with a small maximum would fill memory.
+
+## What's proved
+For every input:
+- Each request is reported as forbidden exactly when it touches a forbidden block. Otherwise its pieces are that range exactly, with no gap or repeat.
+- Fetches are aligned, within the maximum size, clear of forbidden blocks and in order, and none is empty or overlaps another.
+- The plan's `cost` is what its fetches cost. That's no more than fetching the blocks of each request that isn't forbidden separately, and **no other legal set of fetches is cheaper**.
+- Planning ends, and fails only for the two reasons above. None of its sums overflows, and none of its indexes is out of range.
+- If the answers come from the file, `rebuild` returns exactly the wanted range of it, or fails. It doesn't fail if the request is inside the file and isn't forbidden, and the answers are whole. This is proved for bytes.
+
+The claims are on `plan` and `rebuild` in readplan.stet and in proved.stet, and rules.stet defines their terms. They rely on the claims of Stet's own `sorted` package.
+
+## What's only tested
+- Of equally cheap plans, the one returned reads the fewest units. The tests compare it with a search over every legal fetch.
+- Which error a failure reports, and `rebuild` for units other than bytes.
+- Speed, by test/large.stet, which checks and times plans for a million requests.
