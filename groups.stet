@@ -174,6 +174,7 @@ fn best_start(starts: Staircase, end: Int, prices: Prices) -> Offer {
 fn score_up_to(end: Int, start: Offer, prices: Prices) -> Score {
   require end >= 0
   proved require is_in_range(end, start, prices)
+  claim never panics
   claim is_within(result, end, prices)
   claim result.cost == cost_up_to(end, start, prices)
 
