@@ -34,7 +34,7 @@ A `Range` runs from `start` up to, but not including, `end`. Its units may be by
 | `max_fetch_size` | The most units in a fetch. It needn't be a multiple of the block size. | No limit |
 | `forbidden` | Ranges whose blocks are never fetched | None |
 
-`plan(wanted, source)` takes requests in any order, and they may overlap. It fails with `:no_block_fits` if the maximum is less than a block, and with `:too_far` if it would have to fetch a block that ends past the largest Int.
+`plan(wanted, source)` takes requests in any order, and they may overlap. It fails with `:no_block_fits` if the maximum is less than a block, and with `:too_far` if it would have to fetch a block that ends past the largest Int. A bad maximum is reported first, and `:too_far` holds the index of the first request at fault.
 
 | A `Plan` has | Which is |
 |-|-|
@@ -52,12 +52,12 @@ For every input:
 - Each request is reported as forbidden exactly when it touches a forbidden block. Otherwise its pieces are that range exactly, with no gap or repeat.
 - Fetches are aligned, within the maximum size, clear of forbidden blocks and in order, and none is empty or overlaps another.
 - The plan's `cost` is what its fetches cost. That's no more than fetching the blocks of each request that isn't forbidden separately, and **no other legal set of fetches is cheaper**.
-- Planning ends, and fails only for the two reasons above. None of its sums overflows, and none of its indexes is out of range.
+- Planning ends. It fails exactly for the two reasons above, with the error and the index given there. None of its sums overflows, and none of its indexes is out of range.
 - If the answers come from the file, `rebuild` returns exactly the wanted range of it, or fails. It doesn't fail if the request is inside the file and isn't forbidden, and the answers are whole. This is proved for bytes.
 
 The claims are on `plan` and `rebuild` in readplan.stet and in proved.stet, and rules.stet defines their terms. They rely on the claims of Stet's own `sorted` package.
 
 ## What's only tested
 - Of equally cheap plans, the one returned reads the fewest units. The tests compare it with a search over every legal fetch.
-- Which error a failure reports, and `rebuild` for units other than bytes.
+- Which error `rebuild` reports, and `rebuild` for units other than bytes.
 - Speed, by test/large.stet, which checks and times plans for a million requests.

@@ -66,6 +66,15 @@ pub fn plan(wanted: [Range], source: Source) -> Plan fails PlanError {
   claim fails
     == (source.max_fetch_size < source.block_size
       or any request in wanted { cannot_be_aligned(request, source) })
+
+  // A bad maximum is reported ahead of any request, and otherwise the first request at fault is.
+  claim (fails :no_block_fits) == (source.max_fetch_size < source.block_size)
+  claim if fails :too_far(index) {
+    index < wanted.size
+      and cannot_be_aligned(wanted[index], source)
+      and every earlier in wanted[..index] { not cannot_be_aligned(earlier, source) }
+  }
+
   claim if succeeds {
     are_in_order(result.fetches) and every fetch in result.fetches { is_legal(fetch, source) }
   }

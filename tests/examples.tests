@@ -1,4 +1,4 @@
-import readplan { Piece, Source, plan }
+import readplan { Piece, PlanError, Source, plan }
 import ./model { span }
 
 const last = Int.max_value()
@@ -56,6 +56,29 @@ test "a maximum that holds no block is refused" {
 test "a block that would end past the largest Int is refused" {
   source = Source { ..metered, block_size: 2 }
   expect plan([span(0, 1), span(last - 1, last)], source) fails :too_far(1)
+}
+
+test "a bad maximum is reported ahead of a request that's too far" {
+  source = Source { ..metered, block_size: 2, max_fetch_size: 1 }
+  expect plan([span(last - 1, last)], source) fails :no_block_fits
+}
+
+test "of two requests that are too far, the first in the list is named" {
+  source = Source { ..metered, block_size: 10 }
+  (low, high) = (span(last - 3, last - 2), span(last - 1, last))
+  expect plan([span(0, 1), low, high], source) fails :too_far(1)
+  expect plan([span(0, 1), high, low], source) fails :too_far(1)
+}
+
+test "forbidden and empty requests aren't blamed for being too far, but count toward the index" {
+  source = Source { ..metered, block_size: 10, forbidden: [span(0, 1)] }
+  wanted = [span(0, last), span(last - 1, last - 1), span(last - 1, last)]
+  expect plan(wanted, source) fails :too_far(2)
+}
+
+test "a plan's errors say what's wrong" {
+  expect "{PlanError.no_block_fits}" == "max_fetch_size is less than block_size"
+  expect "{PlanError.too_far(3)}" == "the last block of request 3 ends past the largest Int"
 }
 
 test "a request with no end that reaches a forbidden block doesn't spoil the plan" {
