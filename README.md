@@ -41,7 +41,7 @@ A `Range` runs from `start` up to, but not including, `end`. Its units may be by
 | `fetches` | The ranges to fetch, in order |
 | `outcomes` | For each request, `:forbidden` or `:pieces(list)`. A piece is the units `start..end` of what fetch number `fetch` returns. |
 | `cost` | What the fetches cost in all |
-| `rebuild(index, answers)` | Joins the pieces of `wanted[index]`, given what each fetch returned. It fails if the request is forbidden, or if an answer that it needs is missing, too short for a piece or longer than its fetch. |
+| `rebuild(index, answers)` | Joins the pieces of `wanted[index]`, given what each fetch returned. It fails with `:forbidden` if the request is, with `:incomplete` if an answer that it needs is missing or too short for a piece, and with `:too_long` if one is longer than its fetch. Those two hold the index of the first such fetch. |
 
 The last fetch may run past the end of your file, to the end of its block, and a short answer to it is fine.
 
@@ -54,10 +54,11 @@ For every input:
 - The plan's `cost` is what its fetches cost. That's no more than fetching the blocks of each request that isn't forbidden separately, and **no other legal set of fetches is cheaper**.
 - Planning ends. It fails exactly for the two reasons above, with the error and the index given there. None of its sums overflows, and none of its indexes is out of range.
 - If the answers come from the file, `rebuild` returns exactly the wanted range of it, or fails. It doesn't fail if the request is inside the file and isn't forbidden, and the answers are whole. This is proved for bytes.
+- `rebuild` fails exactly for the three reasons above, with the error and the index given there.
 
 The claims are on `plan` and `rebuild` in readplan.stet and in proved.stet, and rules.stet defines their terms. They rely on the claims of Stet's own `sorted` package.
 
 ## What's only tested
 - Of equally cheap plans, the one returned reads the fewest units. The tests compare it with a search over every legal fetch.
-- Which error `rebuild` reports, and `rebuild` for units other than bytes.
+- The wording of the errors, and `rebuild` for units other than bytes.
 - Speed, by test/large.stet, which checks and times plans for a million requests.

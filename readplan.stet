@@ -41,7 +41,8 @@ pub type Plan {
   claim every outcome in @outcomes {
     if outcome is :pieces(pieces) {
       every piece in pieces {
-        piece.fetch < @fetches.size and 0 <= piece.start <= piece.end
+        piece.fetch < @fetches.size
+          and 0 <= piece.start <= piece.end <= size_of(@fetches[piece.fetch])
       }
     }
   }
@@ -286,6 +287,21 @@ pub fn Plan.rebuild<T: Copy + Owned>(self, request: Size, answers: [List<T>]) ->
       and every piece in all { has_arrived(piece, answers, @fetches) })
   claim if succeeds and @outcomes[request] is :pieces(all) {
     identical(result, cut_out(all, answers))
+  }
+
+  // A failure names the fetch of the first piece that hasn't arrived, and what's wrong with it.
+  claim (fails :forbidden) == (@outcomes[request] is :forbidden)
+  claim if fails :incomplete(fetch) {
+    first_at_fault(@outcomes[request], answers, @fetches) is some(piece)
+      and piece.fetch == fetch
+      and (fetch >= answers.size or answers[fetch].size < piece.end)
+  }
+
+  claim if fails :too_long(fetch) {
+    first_at_fault(@outcomes[request], answers, @fetches) is some(piece)
+      and piece.fetch == fetch
+      and fetch < answers.size
+      and answers[fetch].size > size_of(@fetches[fetch])
   }
 
   :pieces(pieces) = @outcomes[request] else fail :forbidden

@@ -104,6 +104,17 @@ pub spec fn has_arrived<T: Exact>(piece: Piece, answers: [List<T>], fetches: [Ra
     and piece.end <= answers[piece.fetch].size <= size_of(fetches[piece.fetch])
 }
 
+// The first of a request's pieces that can't be cut from the answers.
+pub spec fn first_at_fault<T: Exact>(
+  outcome: Outcome,
+  answers: [List<T>],
+  fetches: [Range],
+) -> Piece? {
+  :pieces(pieces) = outcome else return none
+  index = try pieces.find_where(piece => not has_arrived(piece, answers, fetches))
+  pieces[index]
+}
+
 // The units that the pieces name, one piece after another.
 pub spec fn cut_out<T: Exact>(pieces: [Piece], answers: [List<T>]) -> [T] {
   last = pieces.last() else return []

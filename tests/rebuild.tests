@@ -1,4 +1,4 @@
-import readplan { Plan, Source, plan }
+import readplan { Plan, RebuildError, Source, plan }
 import ./model { span }
 
 // The fetches are 0..4 and 4..8. Request 0 is in both, 1 is in the first and 2 is forbidden.
@@ -36,6 +36,35 @@ test "the whole file isn't mistaken for the range that was asked for" {
 
 test "a forbidden request can't be rebuilt" {
   expect sample().rebuild(2, answers(["abcd", "efgh"])) fails :forbidden
+}
+
+test "of two answers at fault, the first is named, whatever is wrong with each" {
+  expect sample().rebuild(0, answers([])) fails :incomplete(0)
+  expect sample().rebuild(0, answers(["abc", "e"])) fails :incomplete(0)
+  expect sample().rebuild(0, answers(["abc", "efghi"])) fails :incomplete(0)
+  expect sample().rebuild(0, answers(["abcde"])) fails :too_long(0)
+  expect sample().rebuild(0, answers(["abcde", "e"])) fails :too_long(0)
+  expect sample().rebuild(0, answers(["abcde", "efghi"])) fails :too_long(0)
+}
+
+test "a forbidden request is reported as that, even if the answers are bad too" {
+  given = each(answers([]), answers(["a", "efghi"]))
+  expect sample().rebuild(2, given) fails :forbidden
+}
+
+test "an error names the fetch that the request needs, and not its piece or another bad answer" {
+  source = Source { cost_per_fetch: 0, cost_per_unit: 1 }
+  planned = plan([span(4, 6), span(0, 1), span(2, 3)], source)
+  expect planned.rebuild(0, answers(["", "cd"])) fails :incomplete(2)
+  expect planned.rebuild(0, answers(["", "cd", "e"])) fails :incomplete(2)
+  expect planned.rebuild(0, answers(["", "cd", "efg"])) fails :too_long(2)
+  expect planned.rebuild(0, answers(["", "cd", "ef"])) == "ef".bytes
+}
+
+test "a rebuild's errors say what's wrong" {
+  expect "{RebuildError.forbidden}" == "the request touches a forbidden block"
+  expect "{RebuildError.incomplete(3)}" == "fetch 3 returned less than the request needs"
+  expect "{RebuildError.too_long(3)}" == "fetch 3 returned more than was asked for"
 }
 
 test "units needn't be bytes" {
