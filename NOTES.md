@@ -16,4 +16,4 @@
 - An empty request touches no block. It has no pieces and is never refused, even inside a forbidden region.
 - An empty forbidden region forbids nothing.
 - A refused request adds nothing to the plan, not even its blocks that are allowed.
-- Neighboring requests that need several fetches are cut from the left, so only the last of those fetches is short.
+- Neighboring requests that need several fetches are cut from the left, so only the last of those fetches is short: a fetch that ends where the next one starts has as many blocks as the maximum holds.

@@ -51,6 +51,7 @@ Planning takes O(n log n) time in the number of ranges, plus the time to write o
 For every input:
 - Each request is reported as forbidden exactly when it touches a forbidden block. Otherwise its pieces are that range exactly, with no gap or repeat.
 - Fetches are aligned, within the maximum size, clear of forbidden blocks and in order, and none is empty or overlaps another.
+- Neighboring requests are cut from the left: a fetch that ends where the next one starts has no room for another block.
 - The plan's `cost` is what its fetches cost. That's no more than fetching the blocks of each request that isn't forbidden separately, and **no other legal set of fetches is cheaper**.
 - Planning ends. It fails exactly for the two reasons above, with the error and the index given there. None of its sums overflows, and none of its indexes is out of range.
 - If the answers come from the file, `rebuild` returns exactly the wanted range of it, or fails. It doesn't fail if the request is inside the file and isn't forbidden, and the answers are whole. This is proved for bytes.

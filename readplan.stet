@@ -80,6 +80,7 @@ pub fn plan(wanted: [Range], source: Source) -> Plan fails PlanError {
     are_in_order(result.fetches) and every fetch in result.fetches { is_legal(fetch, source) }
   }
 
+  claim if succeeds { are_cut_from_left(result.fetches, source) }
   claim if succeeds { result.cost == total_cost(result.fetches, source) }
   claim if succeeds {
     result.outcomes.size == wanted.size and every index, request in wanted {
@@ -179,11 +180,12 @@ fn Source.prices(self) -> groups.Prices {
   groups.Prices { per_fetch: @cost_per_fetch, per_unit: @cost_per_unit, longest }
 }
 
-// Splits each group into as few fetches as possible.
+// Splits each group into as few fetches as possible, from the left.
 fn split(chosen: [Range], source: Source) -> List<Range> {
   require source.max_fetch_size >= source.block_size
   proved require ranges.are_runs(chosen) and all_aligned(chosen, source)
   claim are_in_order(result) and all_aligned(result, source)
+  claim are_cut_from_left(result, source)
   claim total_cost(result, source) == groups.total_price(chosen, source.prices())
   claim every fetch in result { fetch.size() <= source.max_fetch_size }
   claim every position: Int {
@@ -195,6 +197,7 @@ fn split(chosen: [Range], source: Source) -> List<Range> {
   for index, group in chosen {
     invariant total_cost(fetches, source) == groups.total_price(chosen[..index], source.prices())
     invariant are_in_order(fetches) and all_aligned(fetches, source)
+    invariant are_cut_from_left(fetches, source)
     invariant every fetch in fetches {
       fetch.size() <= longest and index > 0 and fetch.end <= chosen[index - 1].end
     }
@@ -205,6 +208,11 @@ fn split(chosen: [Range], source: Source) -> List<Range> {
         == groups.total_price(chosen[..index + 1], source.prices())
       invariant group.start <= start <= group.end and start % source.block_size == 0
       invariant every fetch in fetches { fetch.size() <= longest and fetch.end <= start }
+      invariant are_cut_from_left(fetches, source)
+      invariant if fetches.last() is some(last) and last.end == start < group.end {
+        is_full(last, source)
+      }
+
       invariant every position: Int {
         ranges.holds(fetches, position)
           == (ranges.holds(chosen[..index], position) or group.start <= position < start)

@@ -45,6 +45,17 @@ pub spec fn are_in_order(fetches: [Range]) -> Bool {
   }
 }
 
+// Whether each fetch that ends where the next one starts has no room for another block.
+pub spec fn are_cut_from_left(fetches: [Range], source: Source) -> Bool {
+  every i in 1..fetches.size {
+    if fetches[i - 1].end == fetches[i].start { is_full(fetches[i - 1], source) }
+  }
+}
+
+spec fn is_full(fetch: Range, source: Source) -> Bool {
+  size_of(fetch) + source.block_size > source.max_fetch_size
+}
+
 pub spec fn total_cost(fetches: [Range], source: Source) -> Int {
   fetches.sum(fetch => source.cost_per_fetch + source.cost_per_unit * size_of(fetch))
 }

@@ -28,6 +28,12 @@ test "a long request is split into as many whole blocks as the maximum holds" {
     == [:pieces([Piece { fetch: 0, start: 3, end: 20 }, Piece { fetch: 1, start: 0, end: 14 }])]
 }
 
+test "neighboring requests are cut from the left, and not where one of them ends" {
+  source = Source { ..metered, block_size: 2, max_fetch_size: 11 }
+  planned = plan([span(15, 24), span(2, 7), span(8, 15), span(40, 52)], source)
+  expect planned.fetches == [span(2, 12), span(12, 22), span(22, 24), span(40, 50), span(50, 52)]
+}
+
 test "a request that only shares a block with a forbidden region is refused, and isn't fetched" {
   source = Source { ..metered, block_size: 10, forbidden: [span(29, 30)] }
   planned = plan([span(5, 21), span(30, 31)], source)

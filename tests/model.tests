@@ -23,6 +23,12 @@ pub fn expect_sound(plan: Plan, wanted: [Range], source: Source) {
     expect 0 < fetch.end - fetch.start <= source.max_fetch_size
     expect not touches_forbidden_block(fetch, source)
     expect index == 0 or plan.fetches[index - 1].end <= fetch.start
+
+    // A fetch that the next one adjoins has as many blocks as the maximum holds.
+    if plan.fetches.get(index + 1)?.start == fetch.end {
+      expect blocks(fetch, source).size == source.max_fetch_size / source.block_size
+    }
+
     cost += i128(source.cost_per_fetch) + i128(source.cost_per_unit) * i128(fetch.end - fetch.start)
   }
 
