@@ -9,7 +9,7 @@
 2. A request is refused if it touches a forbidden block, and for no other reason.
 3. Nothing forbidden is ever fetched, not even as filler or padding.
 4. Every fetch starts and ends on a block boundary, and is no larger than my maximum.
-5. I never pay more than I would by fetching each request separately, and no other legal set of fetches is cheaper.
+5. I never pay more than I would by fetching each request separately, and no other legal set of fetches is cheaper, or as cheap with fewer units.
 6. The cost that I'm told is what the fetches cost.
 
 ## Other rules

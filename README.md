@@ -53,6 +53,7 @@ For every input:
 - Fetches are aligned, within the maximum size, clear of forbidden blocks and in order, and none is empty or overlaps another.
 - Neighboring requests are cut from the left: a fetch that ends where the next one starts has no room for another block.
 - The plan's `cost` is what its fetches cost. That's no more than fetching the blocks of each request that isn't forbidden separately, and **no other legal set of fetches is cheaper**.
+- Of the legal sets of fetches that are equally cheap, none reads fewer units than the plan does.
 - Planning ends. It fails exactly for the two reasons above, with the error and the index given there. None of its sums overflows, and none of its indexes is out of range.
 - If the answers come from the file, `rebuild` returns exactly the wanted range of it, or fails. It doesn't fail if the request is inside the file and isn't forbidden, and the answers are whole. This is proved for bytes.
 - `rebuild` fails exactly for the three reasons above, with the error and the index given there.
@@ -60,6 +61,5 @@ For every input:
 The claims are on `plan` and `rebuild` in readplan.stet and in proved.stet, and rules.stet defines their terms. They rely on the claims of Stet's own `sorted` package.
 
 ## What's only tested
-- Of equally cheap plans, the one returned reads the fewest units. The tests compare it with a search over every legal fetch.
 - The wording of the errors, and `rebuild` for units other than bytes.
 - Speed, by test/large.stet, which checks and times plans for a million requests.

@@ -21,8 +21,8 @@ pub data Prices {
   longest: Int where it >= 1,  // The size of the largest fetch.
 }
 
-// The cheapest cover of the runs up to one of them: where its last group starts, and what it costs.
-type Cover { first_run: Size, cost: ProofOnly<i128> }
+// The cheapest cover of the runs up to one of them: where its last group starts, and its score.
+type Cover { first_run: Size, score: ProofOnly<Score> }
 
 // Returns the groups that cover the runs most cheaply without overlapping a forbidden range, in
 // order. Of equally cheap answers, it chooses one that reads the fewest units.
@@ -42,7 +42,7 @@ pub fn cheapest(runs: [Range], forbidden: [Range], prices: Prices) -> List<Range
 
   claim every others: List<Range> {
     if is_cover(others, runs, forbidden) {
-      total_price(result, prices) <= total_price(others, prices)
+      total_bill(result, prices).is_at_most(total_bill(others, prices))
     }
   }
 
@@ -56,8 +56,8 @@ pub fn cheapest(runs: [Range], forbidden: [Range], prices: Prices) -> List<Range
       any run in runs { run.start == group.start }
     }
 
-    invariant cost_before(covers, left) + total_price(groups, prices)
-      == cost_before(covers, runs.size)
+    invariant bill_before(covers, left).plus(total_bill(groups, prices))
+      == bill_before(covers, runs.size)
     decreases left
 
     first = covers[left - 1].first_run
@@ -67,7 +67,7 @@ pub fn cheapest(runs: [Range], forbidden: [Range], prices: Prices) -> List<Range
 
   prove every others: List<Range> {
     if is_cover(others, runs, forbidden) {
-      cost_before(covers, runs.size) <= total_price(others, prices)
+      bill_before(covers, runs.size).is_at_most(total_bill(others, prices))
     }
   } by {
     no_cover_is_cheaper(covers, runs, forbidden, prices, others)
@@ -88,13 +88,13 @@ fn cheapest_covers(runs: [Range], forbidden: [Range], prices: Prices) -> List<Co
   spec var offers = List<Offer>()
   for index, run in runs {
     invariant covers.size == index and offers.size == index and 0 <= earliest <= max(index - 1, 0)
-    invariant so_far.cost == cost_before(covers, index)
+    invariant bill_of(so_far) == bill_before(covers, index)
     invariant every i, offer in offers { is_modest(offer, runs[i].start, prices) }
     invariant index == 0 or ranges.is_clear(forbidden, runs[earliest].start, runs[index - 1].end)
     invariant earliest == 0
       or not ranges.is_clear(forbidden, runs[earliest - 1].end, runs[earliest].start)
     invariant every i, offer in offers {
-      offer.id == i and is_start(offer, runs[i].start, cost_before(covers, i), prices)
+      offer.id == i and is_start(offer, runs[i].start, bill_before(covers, i), prices)
     }
 
     invariant every offer: Offer {
@@ -122,15 +122,15 @@ fn cheapest_covers(runs: [Range], forbidden: [Range], prices: Prices) -> List<Co
     start = best_start(starts, run.end, prices)
     so_far = score_up_to(run.end, start, prices)
     prove every i in 0..=index {
-      cost_up_to(run.end, offers[i], prices)
-        == cost_before(covers, i) + price(runs[i].start, run.end, prices)
+      bill_up_to(run.end, offers[i], prices)
+        == bill_before(covers, i).plus(bill(runs[i].start, run.end, prices))
     } by {
       price_from_terms(runs[i].start, run.end, prices)
     }
 
     prove earliest <= start.id <= index and offers[start.id] == start
     spec before = covers
-    covers.push(Cover { first_run: start.id, cost: proof_only(so_far.cost) })
+    covers.push(Cover { first_run: start.id, score: proof_only(so_far) })
     prove is_cheapest(covers, index, runs, forbidden, prices)
     proof earlier_covers_stay(before, covers, runs, forbidden, prices)
   }
@@ -143,7 +143,7 @@ fn start_at(start: Int, run: Size, before: Score, prices: Prices) -> Offer {
   require start >= 0
   proved require is_within(before, start, prices)
   claim is_modest(result, start, prices)
-  claim result.id == run and result.key >= 0 and is_start(result, start, before.cost, prices)
+  claim result.id == run and result.key >= 0 and is_start(result, start, bill_of(before), prices)
 
   score = Score { cost: before.cost - term(start, prices), units: before.units - start }
   Offer { key: start % prices.longest, score, id: run }
@@ -160,7 +160,7 @@ fn best_start(starts: Staircase, end: Int, prices: Prices) -> Offer {
   claim starts.has(result)
   claim every other: Offer {
     if other.key >= 0 and starts.can_match(other) {
-      cost_up_to(end, result, prices) <= cost_up_to(end, other, prices)
+      bill_up_to(end, result, prices).is_at_most(bill_up_to(end, other, prices))
     }
   }
 
@@ -176,7 +176,7 @@ fn score_up_to(end: Int, start: Offer, prices: Prices) -> Score {
   proved require is_in_range(end, start, prices)
   claim never panics
   claim is_within(result, end, prices)
-  claim result.cost == cost_up_to(end, start, prices)
+  claim bill_of(result) == bill_up_to(end, start, prices)
 
   extra_fetch = if end % prices.longest > start.key { prices.per_fetch } else { 0 }
   Score { cost: start.score.cost + term(end, prices) + extra_fetch, units: start.score.units + end }
@@ -200,6 +200,18 @@ pub spec fn price(start: Int, end: Int, prices: Prices) -> Int {
 
 pub spec fn total_price(groups: [Range], prices: Prices) -> Int {
   groups.sum(group => price(group.start, group.end, prices))
+}
+
+// What some groups cost, and how many units they read. It's a Score with no limit on its numbers.
+pub spec data Bill { cost: Int, units: Int }
+
+// Whether it's cheaper than the other, or as cheap with no more units.
+pub spec fn Bill.is_at_most(self, other: Bill) -> Bool {
+  @cost < other.cost or (@cost == other.cost and @units <= other.units)
+}
+
+pub spec fn total_bill(groups: [Range], prices: Prices) -> Bill {
+  Bill { cost: total_price(groups, prices), units: ranges.total_size(groups) }
 }
 
 // Whether the groups, which may overlap and be in any order, hold every position of the runs and

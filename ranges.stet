@@ -101,6 +101,8 @@ pub spec fn are_runs(runs: [Range]) -> Bool {
   }
 }
 
+pub spec fn total_size(ranges: [Range]) -> Int { ranges.sum(range => range.end - range.start) }
+
 pub spec fn holds(ranges: [Range], position: Int) -> Bool {
   any range in ranges { range.start <= position < range.end }
 }

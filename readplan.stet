@@ -100,6 +100,15 @@ pub fn plan(wanted: [Range], source: Source) -> Plan fails PlanError {
     }
   }
 
+  // And none that's as cheap reads fewer units.
+  claim if succeeds {
+    every others: List<Range> {
+      if would_serve(others, wanted, source) and total_cost(others, source) == result.cost {
+        ranges.total_size(result.fetches) <= ranges.total_size(others)
+      }
+    }
+  }
+
   if source.max_fetch_size < source.block_size { fail :no_block_fits }
   forbidden = ranges.merged(source.forbidden)
 
@@ -187,6 +196,7 @@ fn split(chosen: [Range], source: Source) -> List<Range> {
   claim are_in_order(result) and all_aligned(result, source)
   claim are_cut_from_left(result, source)
   claim total_cost(result, source) == groups.total_price(chosen, source.prices())
+  claim ranges.total_size(result) == ranges.total_size(chosen)
   claim every fetch in result { fetch.size() <= source.max_fetch_size }
   claim every position: Int {
     ranges.holds(result, position) == ranges.holds(chosen, position)
@@ -196,6 +206,7 @@ fn split(chosen: [Range], source: Source) -> List<Range> {
   var fetches = List<Range>()
   for index, group in chosen {
     invariant total_cost(fetches, source) == groups.total_price(chosen[..index], source.prices())
+    invariant ranges.total_size(fetches) == ranges.total_size(chosen[..index])
     invariant are_in_order(fetches) and all_aligned(fetches, source)
     invariant are_cut_from_left(fetches, source)
     invariant every fetch in fetches {
@@ -206,6 +217,8 @@ fn split(chosen: [Range], source: Source) -> List<Range> {
     while start < group.end {
       invariant total_cost(fetches, source) + groups.price(start, group.end, source.prices())
         == groups.total_price(chosen[..index + 1], source.prices())
+      invariant ranges.total_size(fetches) + (group.end - start)
+        == ranges.total_size(chosen[..index + 1])
       invariant group.start <= start <= group.end and start % source.block_size == 0
       invariant every fetch in fetches { fetch.size() <= longest and fetch.end <= start }
       invariant are_cut_from_left(fetches, source)

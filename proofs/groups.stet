@@ -1,16 +1,27 @@
-// Why the groups are the cheapest.
+// Why the groups are the cheapest, and of those read the fewest units.
 part of groups
+
+spec fn bill(start: Int, end: Int, prices: Prices) -> Bill {
+  Bill { cost: price(start, end, prices), units: end - start }
+}
+
+spec fn bill_of(score: Score) -> Bill { Bill { cost: score.cost, units: score.units } }
+
+spec fn Bill.plus(self, other: Bill) -> Bill {
+  Bill { cost: @cost + other.cost, units: @units + other.units }
+}
 
 spec fn exact_term(position: Int, prices: Prices) -> Int {
   opaque
   prices.per_fetch * (position / prices.longest) + prices.per_unit * position
 }
 
-// Whether an offer stands for a group from `start`, after runs that cost `before` to cover.
-spec fn is_start(offer: Offer, start: Int, before: Int, prices: Prices) -> Bool {
+// Whether an offer stands for a group from `start`, after runs whose bill is `before`.
+spec fn is_start(offer: Offer, start: Int, before: Bill, prices: Prices) -> Bool {
   offer.key == start % prices.longest
     and offer.key >= 0
-    and offer.score.cost == before - exact_term(start, prices)
+    and offer.score.cost == before.cost - exact_term(start, prices)
+    and offer.score.units == before.units - start
 }
 
 spec fn cost_up_to(end: Int, start: Offer, prices: Prices) -> Int {
@@ -18,12 +29,20 @@ spec fn cost_up_to(end: Int, start: Offer, prices: Prices) -> Int {
   start.score.cost + exact_term(end, prices) + extra_fetch
 }
 
-// The cost of covering the first `count` runs.
-spec fn cost_before(covers: [Cover], count: Int) -> Int {
-  if 0 < count <= covers.size { covers[count - 1].cost } else { 0 }
+spec fn bill_up_to(end: Int, start: Offer, prices: Prices) -> Bill {
+  Bill { cost: cost_up_to(end, start, prices), units: start.score.units + end }
 }
 
-// Whether a cover's last group is allowed, its cost is right, and no other start would be cheaper.
+// The bill for covering the first `count` runs.
+spec fn bill_before(covers: [Cover], count: Int) -> Bill {
+  if 0 < count <= covers.size {
+    bill_of(covers[count - 1].score)
+  } else {
+    Bill { cost: 0, units: 0 }
+  }
+}
+
+// Whether a cover's last group is allowed, its score is right, and no other start would be better.
 spec fn is_cheapest(
   covers: [Cover],
   last: Int,
@@ -33,15 +52,15 @@ spec fn is_cheapest(
 ) -> Bool {
   if not 0 <= last < covers.size <= runs.size { return false }
   first = covers[last].first_run
-  cost = covers[last].cost
+  own = bill_of(covers[last].score)
   end = runs[last].end
 
   first <= last
     and ranges.is_clear(forbidden, runs[first].start, end)
-    and cost == cost_before(covers, first) + price(runs[first].start, end, prices)
+    and own == bill_before(covers, first).plus(bill(runs[first].start, end, prices))
     and every other in 0..=last {
       if ranges.is_clear(forbidden, runs[other].start, end) {
-        cost <= cost_before(covers, other) + price(runs[other].start, end, prices)
+        own.is_at_most(bill_before(covers, other).plus(bill(runs[other].start, end, prices)))
       }
     }
 }
@@ -116,6 +135,30 @@ proof fn paid_includes(groups: [Range], index: Int, position: Int, prices: Price
   paid_grows(groups.without(index), group.start, position, prices)
 }
 
+// The units of the groups that start before a position.
+spec fn read_before(groups: [Range], position: Int) -> Int {
+  groups.sum(group => if group.start < position { group.end - group.start } else { 0 })
+}
+
+proof fn read_grows(groups: [Range], low: Int, high: Int) {
+  require low <= high
+  claim 0 <= read_before(groups, low) <= read_before(groups, high) <= ranges.total_size(groups)
+}
+
+proof fn read_includes(groups: [Range], index: Int, position: Int) {
+  require 0 <= index < groups.size and groups[index].start < position
+
+  spec group = groups[index]
+  claim read_before(groups, group.start) + (group.end - group.start)
+    <= read_before(groups, position)
+
+  read_grows(groups.without(index), group.start, position)
+}
+
+spec fn billed_before(groups: [Range], position: Int, prices: Prices) -> Bill {
+  Bill { cost: paid_before(groups, position, prices), units: read_before(groups, position) }
+}
+
 // Walks back from the end of run `last` through the groups of another cover, to `position`, which
 // isn't past the end of run `near`. Where the walk reaches a gap, what it has passed would serve as
 // one group, which was among those that were compared.
@@ -133,8 +176,9 @@ proof fn walk_back(
   require ranges.are_runs(runs) and is_cover(others, runs, forbidden)
   require 0 <= near <= last < runs.size and 0 <= position <= runs[near].end
   require ranges.is_clear(forbidden, position, runs[last].end)
-  claim covers[last].cost
-    <= paid_before(others, position, prices) + price(position, runs[last].end, prices)
+  claim bill_of(covers[last].score).is_at_most(
+    billed_before(others, position, prices).plus(bill(position, runs[last].end, prices))
+  )
   decreases last + near + position
 
   end = runs[last].end
@@ -146,16 +190,19 @@ proof fn walk_back(
       group = others[index]
       walk_back(covers, runs, forbidden, prices, others, last, near, group.start)
       paid_includes(others, index, position, prices)
+      read_includes(others, index, position)
       less_costs_less(group.start, position, group.start, group.end, prices)
       joining_costs_no_more(group.start, position, end, prices)
     }
   } else {
     less_costs_less(runs[near].start, end, position, end, prices)
     paid_grows(others, position, position, prices)
+    read_grows(others, position, position)
     if near > 0 {
       gap = runs[near - 1].end
       walk_back(covers, runs, forbidden, prices, others, near - 1, near - 1, gap)
       paid_grows(others, gap, position, prices)
+      read_grows(others, gap, position)
     }
   }
 }
@@ -169,10 +216,11 @@ proof fn no_cover_is_cheaper(
 ) {
   require covers.size == runs.size and are_cheapest(covers, runs, forbidden, prices)
   require ranges.are_runs(runs) and is_cover(others, runs, forbidden)
-  claim cost_before(covers, runs.size) <= total_price(others, prices)
+  claim bill_before(covers, runs.size).is_at_most(total_bill(others, prices))
 
   end = runs.last()?.end else 0
   paid_grows(others, end, end, prices)
+  read_grows(others, end, end)
   if runs.size > 0 {
     walk_back(covers, runs, forbidden, prices, others, runs.size - 1, runs.size - 1, end)
   }
