@@ -3,17 +3,17 @@ import ./readplan { Piece, Range, Source }
 
 // Whatever is rebuilt is that range of the file, even if some answers are missing or were cut
 // short.
-pub proof fn rebuilt_is_exact(
-  file: [u8],
+pub proof fn rebuilt_is_exact<T: Copy + Owned>(
+  file: [T],
   wanted: [Range],
   source: Source,
   index: Size,
-  answers: [List<u8>],
+  answers: [List<T>],
 ) {
   require index < wanted.size and wanted[index].end <= file.size
   claim if readplan.plan(wanted, source) returns plan {
     if come_from(file, plan.fetches, answers) and plan.rebuild(index, answers) returns rebuilt {
-      rebuilt == file[wanted[index].start..wanted[index].end]
+      identical(rebuilt, file[wanted[index].start..wanted[index].end])
     }
   }
 
@@ -34,12 +34,12 @@ pub proof fn rebuilt_is_exact(
 }
 
 // A request that isn't forbidden is rebuilt, if each fetch returned all that the file has of it.
-pub fn allowed_is_rebuilt(
+pub fn allowed_is_rebuilt<T: Copy + Owned>(
   file_size: Size,
   wanted: [Range],
   source: Source,
   index: Size,
-  answers: [List<u8>],
+  answers: [List<T>],
 ) -> ProofOnly<Bool> {
   require index < wanted.size and wanted[index].end <= file_size
   claim if succeeds { result }
@@ -59,31 +59,63 @@ pub fn allowed_is_rebuilt(
   proof_only(true)
 }
 
+// Stet proves a generic law only for the types that it's used with, so this uses both laws with
+// each kind of unit that README.md names. Nothing calls it.
+pub fn use_laws_with_each_unit(
+  wanted: [Range],
+  source: Source,
+  index: Size,
+  bytes: Served<u8>,
+  registers: Served<u16>,
+  numbers: Served<Int>,
+  rows: Served<Row>,
+) {
+  use_laws(wanted, source, index, bytes)
+  use_laws(wanted, source, index, registers)
+  use_laws(wanted, source, index, numbers)
+  use_laws(wanted, source, index, rows)
+}
+
+pub data Served<T: Owned> { file: List<T>, answers: List<List<T>> }
+
+// A row owns memory, and if its float is a NaN, it isn't even equal to itself.
+pub data Row { id: Int, name: Text, reading: F64?, cells: List<Text> }
+
+fn use_laws<T: Copy + Owned>(wanted: [Range], source: Source, index: Size, served: Served<T>) {
+  if index >= wanted.size or wanted[index].end > served.file.size { return }
+
+  // This step is what has the law proved for T, so it has to stay.
+  proof rebuilt_is_exact(served.file, wanted, source, index, served.answers)
+  _ = allowed_is_rebuilt(served.file.size, wanted, source, index, served.answers)
+}
+
 // Whether each answer is what the file holds from the start of its fetch.
-spec fn come_from(file: [u8], fetches: [Range], answers: [List<u8>]) -> Bool {
+spec fn come_from<T: Exact>(file: [T], fetches: [Range], answers: [List<T>]) -> Bool {
   every i in 0..min(fetches.size, answers.size) {
-    every offset, unit in answers[i] { file.get(fetches[i].start + offset) == some(unit) }
+    every offset, unit in answers[i] {
+      fetches[i].start + offset < file.size and identical(file[fetches[i].start + offset], unit)
+    }
   }
 }
 
-spec fn are_whole(file_size: Int, fetches: [Range], answers: [List<u8>]) -> Bool {
+spec fn are_whole<T: Exact>(file_size: Int, fetches: [Range], answers: [List<T>]) -> Bool {
   answers.size == fetches.size and every i, fetch in fetches {
     answers[i].size == max(min(fetch.end, file_size) - fetch.start, 0)
   }
 }
 
-proof fn pieces_spell_range(
-  file: [u8],
+proof fn pieces_spell_range<T: Exact>(
+  file: [T],
   pieces: [Piece],
   start: Int,
   end: Int,
   fetches: [Range],
-  answers: [List<u8>],
+  answers: [List<T>],
 ) {
   require readplan.make_up(pieces, start, end, fetches) and come_from(file, fetches, answers)
   require 0 <= start and end <= file.size
   require every piece in pieces { readplan.has_arrived(piece, answers, fetches) }
-  claim start <= end and readplan.cut_out(pieces, answers) == file[start..end]
+  claim start <= end and identical(readplan.cut_out(pieces, answers), file[start..end])
   decreases pieces.size
 
   if pieces.last() is some(last) {

@@ -62,12 +62,11 @@ test "every set of wanted positions in a tiny file gets a sound and cheapest pla
   }
 }
 
-test "each request that isn't forbidden is rebuilt from a file that ends with the last" (
-  seed: u32,
-) {
+fn expect_rebuilt<T: Copy + Owned + Equal + Shown>(seed: u32, unit_at: fn(Int) -> T) {
   var rng = random.new(seed)
   Case { wanted, source } = random_case(edit rng)
-  file = List.filled_by(wanted.map(request => request.end).max() else 0, position => position)
+  file =
+    List.filled_by(wanted.map(request => request.end).max() else 0, position => unit_at(position))
   planned = plan(wanted, source)
   answers = planned.fetches.map(fetch => copy file[fetch.start..min(fetch.end, file.size)])
 
@@ -76,4 +75,17 @@ test "each request that isn't forbidden is rebuilt from a file that ends with th
       expect planned.rebuild(index, answers) == file[request.start..request.end]
     }
   }
+}
+
+data Row { id: Int, cells: List<Text> }
+
+test "each request that isn't forbidden is rebuilt from a file that ends with the last" (
+  seed: u32,
+) {
+  expect_rebuilt(seed, position => position)
+  expect_rebuilt(seed, position => u16(position))
+  expect_rebuilt(seed, position => Row {
+    id: position,
+    cells: List.filled(position % 3, "cell {position}"),
+  })
 }
