@@ -55,7 +55,7 @@ For every input:
 - The plan's `cost` is what its fetches cost. That's no more than fetching the blocks of each request that isn't forbidden separately, and **no other legal set of fetches is cheaper**.
 - Of the legal sets of fetches that are equally cheap, none reads fewer units than the plan does.
 - Planning ends. It fails exactly for the two reasons above, with the error and the index given there. None of its sums overflows, and none of its indexes is out of range.
-- If the answers come from the file, `rebuild` returns exactly the wanted range of it, or fails. It doesn't fail if the request is inside the file and isn't forbidden, and the answers are whole. This is proved for bytes, 16-bit registers, Ints, and rows that hold a number, a text, a float and a list.
+- If the answers come from the file, `rebuild` returns exactly the wanted range of it, or fails. So a request for units past the end of the file always fails. It doesn't fail if the request is inside the file and isn't forbidden, and the answers are whole. This is proved for bytes, 16-bit registers, Ints, and rows that hold a number, a text, a float and a list.
 - `rebuild` fails exactly for the three reasons above, with the error and the index given there.
 
 The claims are on `plan` and `rebuild` in readplan.stet and in proved.stet, and rules.stet defines their terms. They rely on the claims of Stet's own `sorted` package.

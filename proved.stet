@@ -2,7 +2,7 @@
 import ./readplan { Piece, Range, Source }
 
 // Whatever is rebuilt is that range of the file, even if some answers are missing or were cut
-// short.
+// short. So a request for units past the end of the file is never passed off as a shorter one.
 pub proof fn rebuilt_is_exact<T: Copy + Owned>(
   file: [T],
   wanted: [Range],
@@ -10,10 +10,10 @@ pub proof fn rebuilt_is_exact<T: Copy + Owned>(
   index: Size,
   answers: [List<T>],
 ) {
-  require index < wanted.size and wanted[index].end <= file.size
+  require index < wanted.size
   claim if readplan.plan(wanted, source) returns plan {
     if come_from(file, plan.fetches, answers) and plan.rebuild(index, answers) returns rebuilt {
-      identical(rebuilt, file[wanted[index].start..wanted[index].end])
+      is_range_of(file, wanted[index].start, wanted[index].end, rebuilt)
     }
   }
 
@@ -82,11 +82,19 @@ pub data Served<T: Owned> { file: List<T>, answers: List<List<T>> }
 pub data Row { id: Int, name: Text, reading: F64?, cells: List<Text> }
 
 fn use_laws<T: Copy + Owned>(wanted: [Range], source: Source, index: Size, served: Served<T>) {
-  if index >= wanted.size or wanted[index].end > served.file.size { return }
+  if index >= wanted.size { return }
 
   // This step is what has the law proved for T, so it has to stay.
   proof rebuilt_is_exact(served.file, wanted, source, index, served.answers)
-  _ = allowed_is_rebuilt(served.file.size, wanted, source, index, served.answers)
+  if wanted[index].end <= served.file.size {
+    _ = allowed_is_rebuilt(served.file.size, wanted, source, index, served.answers)
+  }
+}
+
+// Whether the units are all of the file from `start` up to `end`. An empty range may be anywhere.
+spec fn is_range_of<T: Exact>(file: [T], start: Int, end: Int, units: [T]) -> Bool {
+  if start == end { return units.is_empty() }
+  0 <= start < end <= file.size and identical(units, file[start..end])
 }
 
 // Whether each answer is what the file holds from the start of its fetch.
@@ -113,9 +121,9 @@ proof fn pieces_spell_range<T: Exact>(
   answers: [List<T>],
 ) {
   require readplan.make_up(pieces, start, end, fetches) and come_from(file, fetches, answers)
-  require 0 <= start and end <= file.size
+  require 0 <= start
   require every piece in pieces { readplan.has_arrived(piece, answers, fetches) }
-  claim start <= end and identical(readplan.cut_out(pieces, answers), file[start..end])
+  claim is_range_of(file, start, end, readplan.cut_out(pieces, answers))
   decreases pieces.size
 
   if pieces.last() is some(last) {

@@ -24,6 +24,16 @@ test "the file may end inside the last block" {
   expect sample().rebuild(0, answers(["abcd", "ef"])) == "cdef".bytes
 }
 
+test "a request that runs past the end of the file fails, unless it's empty" {
+  source = Source { cost_per_fetch: 0, cost_per_unit: 1, block_size: 4 }
+  planned = plan([span(1, 4), span(1, 3), span(8, 9), span(9, 9)], source)
+  given = answers(["abc", ""])
+  expect planned.rebuild(0, given) fails :incomplete(0)
+  expect planned.rebuild(1, given) == "bc".bytes
+  expect planned.rebuild(2, given) fails :incomplete(1)
+  expect planned.rebuild(3, given) == []
+}
+
 test "an answer that's short or missing fails only the requests that need it" {
   given = each(answers(["abcd", "e"]), answers(["abcd"]))
   expect sample().rebuild(0, given) fails :incomplete(1)
