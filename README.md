@@ -41,7 +41,7 @@ A `Range` runs from `start` up to, but not including, `end`. Its units may be by
 | `fetches` | The ranges to fetch, in order |
 | `outcomes` | For each request, `:forbidden` or `:pieces(list)`. A piece is the units `start..end` of what fetch number `fetch` returns. |
 | `cost` | What the fetches cost in all |
-| `rebuild(index, answers)` | Joins the pieces of `wanted[index]`, given what each fetch returned. It fails with `:forbidden` if the request is, with `:incomplete` if an answer that it needs is missing or too short for a piece, and with `:too_long` if one is longer than its fetch. Those two hold the index of the first such fetch. |
+| `rebuild(index, answers)` | Joins the pieces of `wanted[index]`, given what each fetch returned. It fails with `:forbidden` if the request is, with `:incomplete` if an answer that it needs is missing or too short for a piece, and with `:too_long` if one is longer than its fetch. Those two hold the index of the first such fetch. It panics if `wanted` has no such index. |
 
 The last fetch may run past the end of your file, to the end of its block, and a short answer to it is fine.
 
@@ -54,9 +54,9 @@ For every input:
 - Neighboring requests are cut from the left: a fetch that ends where the next one starts has no room for another block.
 - The plan's `cost` is what its fetches cost. That's no more than fetching the blocks of each request that isn't forbidden separately, and **no other legal set of fetches is cheaper**.
 - Of the legal sets of fetches that are equally cheap, none reads fewer units than the plan does.
-- Planning ends. It fails exactly for the two reasons above, with the error and the index given there. None of its sums overflows, and none of its indexes is out of range.
+- Planning ends. It fails exactly for the two reasons above, with the error and the index given there. It doesn't panic, short of running out of memory.
 - If the answers come from the file, `rebuild` returns exactly the wanted range of it, or fails. So a request for units past the end of the file always fails. It doesn't fail if the request is inside the file and isn't forbidden, and the answers are whole. This is proved for bytes, 16-bit registers, Ints, and rows that hold a number, a text, a float and a list.
-- `rebuild` fails exactly for the three reasons above, with the error and the index given there.
+- Given the index of one of the plan's requests, `rebuild` ends and doesn't panic. It fails exactly for the three reasons above, with the error and the index given there.
 
 The claims are on `plan` and `rebuild` in readplan.stet and in proved.stet, and rules.stet defines their terms. They rely on the claims of Stet's own `sorted` package.
 

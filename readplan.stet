@@ -7,6 +7,7 @@ pub module
 
 must only panic explicitly
 
+import sorted
 import ./groups
 import ./ranges
 
@@ -63,6 +64,8 @@ PlanError is Shown {
 // Plans the cheapest fetches for the wanted ranges, which may be in any order, overlap or be empty.
 // Of equally cheap plans, it returns one that reads the fewest units.
 pub fn plan(wanted: [Range], source: Source) -> Plan fails PlanError {
+  // The exception is a SortedMap's panic at 2^48 entries, which no memory could hold.
+  claim never panics except [sorted.SortedMap.count_one_more]
   claim terminates
   claim fails
     == (source.max_fetch_size < source.block_size
@@ -302,6 +305,7 @@ RebuildError is Shown {
 pub fn Plan.rebuild<T: Copy + Owned>(self, request: Size, answers: [List<T>]) -> List<T>
     fails RebuildError {
   require request < @outcomes.size
+  claim terminates
   claim never panics
   claim succeeds
     == (@outcomes[request] is :pieces(all)
