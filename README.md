@@ -54,6 +54,7 @@ For every input:
 - Neighboring requests are cut from the left: a fetch that ends where the next one starts has no room for another block.
 - The plan's `cost` is what its fetches cost. That's no more than fetching the blocks of each request that isn't forbidden separately, and **no other legal set of fetches is cheaper**.
 - Of the legal sets of fetches that are equally cheap, none reads fewer units than the plan does.
+- The cost and the number of units read don't depend on the order of the requests, or on those that are repeated, empty or refused.
 - Planning ends. It fails exactly for the two reasons above, with the error and the index given there. It doesn't panic, short of running out of memory.
 - If the answers come from the file, `rebuild` returns exactly the wanted range of it, or fails. So a request for units past the end of the file always fails. It doesn't fail if the request is inside the file and isn't forbidden, and the answers are whole. This is proved for bytes, 16-bit registers, Ints, and rows that hold a number, a text, a float and a list.
 - Given the index of one of the plan's requests, `rebuild` ends and doesn't panic. It fails exactly for the three reasons above, with the error and the index given there.
@@ -61,5 +62,6 @@ For every input:
 The claims are on `plan` and `rebuild` in readplan.stet and in proved.stet, and rules.stet defines their terms. They rely on the claims of Stet's own `sorted` package.
 
 ## What's only tested
+- That the fetches themselves, and not just their cost and units, don't depend on the order of the requests, or on those that are repeated, empty or refused.
 - The wording of the errors.
 - Speed, by test/large.stet, which checks and times plans for a million requests.

@@ -1,5 +1,26 @@
-// The laws that span a call of `plan` and a call of `rebuild`. Users can't import this file.
+// The laws that span two calls, of `plan` or `rebuild`. Users can't import this file.
+import ./ranges
 import ./readplan { Piece, Range, Source }
+
+// Nobody pays or reads more for asking in another order, asking twice, asking for nothing or being
+// refused.
+pub proof fn only_allowed_requests_count(one: [Range], other: [Range], source: Source) {
+  require adds_nothing(one, other, source) and adds_nothing(other, one, source)
+  claim if readplan.plan(one, source) returns first
+      and readplan.plan(other, source) returns second {
+    first.cost == second.cost
+      and ranges.total_size(first.fetches) == ranges.total_size(second.fetches)
+  }
+}
+
+// Whether each request is empty, forbidden or among those that are already wanted.
+spec fn adds_nothing(requests: [Range], wanted: [Range], source: Source) -> Bool {
+  every request in requests {
+    request.start == request.end
+      or readplan.touches_forbidden_block(request, source)
+      or wanted.has(request)
+  }
+}
 
 // Whatever is rebuilt is that range of the file, even if some answers are missing or were cut
 // short. So a request for units past the end of the file is never passed off as a shorter one.

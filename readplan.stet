@@ -96,6 +96,9 @@ pub fn plan(wanted: [Range], source: Source) -> Plan fails PlanError {
     result.cost <= wanted.sum(request => cost_alone(request, source))
   }
 
+  // Its fetches would do, so the next two claims can't hold for want of a set to compare it with.
+  claim if succeeds { would_serve(result.fetches, wanted, source) }
+
   // No other set of fetches that would do is cheaper.
   claim if succeeds {
     every others: List<Range> {

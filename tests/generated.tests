@@ -62,6 +62,23 @@ test "every set of wanted positions in a tiny file gets a sound and cheapest pla
   }
 }
 
+test "the fetches don't depend on the requests' order, or on repeated, empty or refused ones" (
+  seed: u32,
+) {
+  var rng = random.new(seed)
+  Case { wanted, source } = random_case(edit rng)
+  planned = plan(wanted, source)
+
+  var allowed = List<Range>()
+  for index, request in wanted {
+    if planned.outcomes[index] is :pieces(_) and not request.is_empty() { allowed.push(request) }
+  }
+
+  var twice = allowed + allowed
+  rng.shuffle(edit twice)
+  expect plan(twice, source).fetches == planned.fetches
+}
+
 fn expect_rebuilt<T: Copy + Owned + Equal + Shown>(seed: u32, unit_at: fn(Int) -> T) {
   var rng = random.new(seed)
   Case { wanted, source } = random_case(edit rng)
