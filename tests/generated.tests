@@ -48,6 +48,81 @@ test "no plan is cheaper, or as cheap with fewer units" (seed: u32) {
   }
 }
 
+const last = Int.max_value()
+
+// A number from 0 to `most`, which is as likely to have few digits as many, and is often near
+// `most`.
+fn any_magnitude(edit rng: random.Rng, most: Int) -> Int {
+  if rng.below(4) == 0 { return most - rng.below(4) }
+  rng.below(most) >> rng.below(63)
+}
+
+// Half of the time a fetch costs as much as a few blocks, give or take 1, so that plans tie or
+// nearly do.
+fn with_large_costs(edit rng: random.Rng, source: Source) -> Source {
+  if rng.below(2) == 0 {
+    return Source {
+      ..source,
+      cost_per_fetch: any_magnitude(edit rng, last),
+      cost_per_unit: any_magnitude(edit rng, last),
+    }
+  }
+
+  units = source.block_size * rng.between(1, 8)
+  cost_per_unit = any_magnitude(edit rng, (last - 1) / units)
+  Source {
+    ..source,
+    cost_per_unit,
+    cost_per_fetch: max(cost_per_unit * units + rng.between(-1, 1), 0),
+  }
+}
+
+fn moved(ranges: [Range], to: fn(Int) -> Int) -> List<Range> {
+  ranges.map(range => span(to(range.start), to(range.end)))
+}
+
+// No block of a random case ends past this.
+const case_size = 440
+
+test "a plan is sound and cheapest at any position and any cost" (seed: u32) {
+  var rng = random.new(seed)
+  for _ in 0..5 {
+    near = random_case(edit rng)
+    offset = any_magnitude(edit rng, last - case_size - near.source.block_size)
+    wanted = moved(near.wanted, position => offset + position)
+    source = Source {
+      ..with_large_costs(edit rng, near.source),
+      forbidden: moved(near.source.forbidden, position => offset + position),
+    }
+
+    model.expect_sound(plan(wanted, source), wanted, source)
+    expect_cheapest(wanted, source)
+  }
+}
+
+// The model can't search a huge file. But if every size is multiplied by the same number, and so is
+// the cost of a fetch, then so are the least cost and its units.
+test "a plan is cheapest for requests, gaps and blocks of any size" (seed: u32) {
+  var rng = random.new(seed)
+  small = random_case(edit rng)
+  (cost, units) = model.least_cost_and_units(small.wanted, Source { ..small.source, block_size: 1 })
+
+  scale = 1 + any_magnitude(edit rng, last / case_size - 1)
+  for block_size in [1, scale] {
+    source = Source {
+      cost_per_fetch: small.source.cost_per_fetch * scale,
+      cost_per_unit: small.source.cost_per_unit,
+      block_size,
+      max_fetch_size: small.source.max_fetch_size * scale + rng.below(block_size),
+      forbidden: moved(small.source.forbidden, position => position * scale),
+    }
+
+    planned = plan(moved(small.wanted, position => position * scale), source)
+    expect planned.cost == cost * i128(scale)
+    expect planned.fetches.sum(fetch => fetch.size()) == units * scale
+  }
+}
+
 test "every set of wanted positions in a tiny file gets a sound and cheapest plan" {
   max_fetch_size = each(1..=5)
   (cost_per_fetch, cost_per_unit) = each((0, 0), (1, 0), (2, 1), (5, 2))

@@ -29,7 +29,7 @@ pub fn expect_sound(plan: Plan, wanted: [Range], source: Source) {
       expect blocks(fetch, source).size == source.max_fetch_size / source.block_size
     }
 
-    cost += i128(source.cost_per_fetch) + i128(source.cost_per_unit) * i128(fetch.end - fetch.start)
+    cost += price(1, fetch.end - fetch.start, source)
   }
 
   expect plan.cost == cost
@@ -49,41 +49,46 @@ pub fn expect_sound(plan: Plan, wanted: [Range], source: Source) {
   }
 }
 
+fn price(fetches: Int, units: Int, source: Source) -> i128 {
+  i128(fetches) * i128(source.cost_per_fetch) + i128(units) * i128(source.cost_per_unit)
+}
+
 // What it costs to fetch the blocks of each request that may be fetched, with no sharing.
-pub fn separate_cost(wanted: [Range], source: Source) -> Int {
+pub fn separate_cost(wanted: [Range], source: Source) -> i128 {
   allowed = wanted.filter(request => not touches_forbidden_block(request, source))
   allowed.sum(request => {
     count = blocks(request, source).size
     fetches = count.ceil_div(source.max_fetch_size / source.block_size)
-    fetches * source.cost_per_fetch + count * source.block_size * source.cost_per_unit
+    price(fetches, count * source.block_size, source)
   })
 }
 
 // The least cost of any legal set of fetches, and the fewest units that it can be had with. This
-// tries every legal fetch that ends at every block.
-pub fn least_cost_and_units(wanted: [Range], source: Source) -> (Int, Int) {
+// tries every legal fetch between the first block that's needed and the last.
+pub fn least_cost_and_units(wanted: [Range], source: Source) -> (i128, Int) {
   var needed = Set<Int>(), forbidden = Set<Int>()
   for region in source.forbidden { forbidden.add_all(blocks(region, source)) }
   for request in wanted {
     if not touches_forbidden_block(request, source) { needed.add_all(blocks(request, source)) }
   }
 
+  first_needed = needed.keys().min() else return (0, 0)
   last_needed = needed.keys().max() else return (0, 0)
 
-  // best[n] covers what's needed of the first n blocks.
-  var best: List<(Int, Int)> = [(0, 0)]
-  for last in 0..=last_needed {
-    var options = List<(Int, Int)>()
-    if not needed.has(last) { options.push(best[last]) }
-    for first in reverse 0..=last {
+  // best[n] covers what's needed of the n blocks from the first that's needed.
+  var best: List<(i128, Int)> = [(0, 0)]
+  for last in first_needed..=last_needed {
+    var options = List<(i128, Int)>()
+    if not needed.has(last) { options.push(best[last - first_needed]) }
+    for first in reverse first_needed..=last {
       size = (last + 1 - first) * source.block_size
       if forbidden.has(first) or size > source.max_fetch_size { break }
-      (cost, units) = best[first]
-      options.push((cost + source.cost_per_fetch + size * source.cost_per_unit, units + size))
+      (cost, units) = best[first - first_needed]
+      options.push((cost + price(1, size, source), units + size))
     }
 
     best.push(options.min() else panic("a needed block can be fetched alone"))
   }
 
-  best[last_needed + 1]
+  best[last_needed + 1 - first_needed]
 }
