@@ -52,10 +52,6 @@ pub fn cheapest(runs: [Range], forbidden: [Range], prices: Prices) -> List<Range
   while left > 0 {
     invariant every group in groups { left == 0 or runs[left - 1].end < group.start }
     invariant every i in left..runs.size { ranges.is_inside_one(runs[i], groups) }
-    invariant every group in groups {
-      any run in runs { run.start == group.start }
-    }
-
     invariant bill_before(covers, left).plus(total_bill(groups, prices))
       == bill_before(covers, runs.size)
     decreases left
@@ -89,7 +85,6 @@ fn cheapest_covers(runs: [Range], forbidden: [Range], prices: Prices) -> List<Co
   for index, run in runs {
     invariant covers.size == index and offers.size == index and 0 <= earliest <= max(index - 1, 0)
     invariant bill_of(so_far) == bill_before(covers, index)
-    invariant every i, offer in offers { is_modest(offer, runs[i].start, prices) }
     invariant index == 0 or ranges.is_clear(forbidden, runs[earliest].start, runs[index - 1].end)
     invariant earliest == 0
       or not ranges.is_clear(forbidden, runs[earliest - 1].end, runs[earliest].start)
@@ -102,6 +97,9 @@ fn cheapest_covers(runs: [Range], forbidden: [Range], prices: Prices) -> List<Co
     }
 
     invariant every i in earliest..index { starts.can_match(offers[i]) }
+
+    // This is why no score overflows.
+    invariant every i, offer in offers { is_modest(offer, runs[i].start, prices) }
 
     if index > 0
         and ranges.overlaps_any(forbidden, Range { start: runs[index - 1].end, end: run.start }) {

@@ -125,7 +125,6 @@ pub fn plan(wanted: [Range], source: Source) -> Plan fails PlanError {
     invariant groups.total_price(needed, source.prices())
       == wanted[..index].sum(earlier => cost_alone(earlier, source))
     invariant every blocks in needed { is_needed(blocks, wanted, source) }
-    invariant every i in 0..index { not cannot_be_aligned(wanted[i], source) }
     invariant every i in 0..index {
       (outcomes[i] is :forbidden) == touches_forbidden_block(wanted[i], source)
     }
@@ -153,6 +152,8 @@ pub fn plan(wanted: [Range], source: Source) -> Plan fails PlanError {
   proof ranges.stays_clear(unmerged, forbidden, runs, forbidden)
 
   chosen = groups.cheapest(runs, forbidden, source.prices())
+
+  // Each group starts and ends where a run does, and the runs are whole blocks.
   prove all_aligned(chosen, source)
 
   // Any rival plan is one of the covers that the chosen groups are no dearer than.
@@ -163,7 +164,6 @@ pub fn plan(wanted: [Range], source: Source) -> Plan fails PlanError {
     }
   } by {
     serving_covers(others, unmerged, wanted, source)
-    ranges.stays_clear(others, source.forbidden, others, forbidden)
     legal_costs_its_price(others, source)
   }
 
@@ -176,12 +176,6 @@ pub fn plan(wanted: [Range], source: Source) -> Plan fails PlanError {
   prove every fetch in fetches { is_legal(fetch, source) } by { widening_is_exact(fetch, source) }
 
   for index, request in wanted {
-    invariant every i, outcome in outcomes {
-      (outcome is :forbidden) == touches_forbidden_block(wanted[i], source)
-    }
-
-    invariant every i in 0..index { is_right(outcomes[i], wanted[i], fetches, source) }
-
     if outcomes[index] is :pieces(_) { outcomes[index] = :pieces(pieces_of(request, fetches)) }
   }
 
@@ -215,9 +209,6 @@ fn split(chosen: [Range], source: Source) -> List<Range> {
     invariant ranges.total_size(fetches) == ranges.total_size(chosen[..index])
     invariant are_in_order(fetches) and all_aligned(fetches, source)
     invariant are_cut_from_left(fetches, source)
-    invariant every fetch in fetches {
-      fetch.size() <= longest and index > 0 and fetch.end <= chosen[index - 1].end
-    }
 
     var start = group.start
     while start < group.end {
@@ -227,7 +218,6 @@ fn split(chosen: [Range], source: Source) -> List<Range> {
         == ranges.total_size(chosen[..index + 1])
       invariant group.start <= start <= group.end and start % source.block_size == 0
       invariant every fetch in fetches { fetch.size() <= longest and fetch.end <= start }
-      invariant are_cut_from_left(fetches, source)
       invariant if fetches.last() is some(last) and last.end == start < group.end {
         is_full(last, source)
       }

@@ -145,16 +145,6 @@ proof fn read_grows(groups: [Range], low: Int, high: Int) {
   claim 0 <= read_before(groups, low) <= read_before(groups, high) <= ranges.total_size(groups)
 }
 
-proof fn read_includes(groups: [Range], index: Int, position: Int) {
-  require 0 <= index < groups.size and groups[index].start < position
-
-  spec group = groups[index]
-  claim read_before(groups, group.start) + (group.end - group.start)
-    <= read_before(groups, position)
-
-  read_grows(groups.without(index), group.start, position)
-}
-
 spec fn billed_before(groups: [Range], position: Int, prices: Prices) -> Bill {
   Bill { cost: paid_before(groups, position, prices), units: read_before(groups, position) }
 }
@@ -190,14 +180,12 @@ proof fn walk_back(
       group = others[index]
       walk_back(covers, runs, forbidden, prices, others, last, near, group.start)
       paid_includes(others, index, position, prices)
-      read_includes(others, index, position)
       less_costs_less(group.start, position, group.start, group.end, prices)
       joining_costs_no_more(group.start, position, end, prices)
     }
   } else {
     less_costs_less(runs[near].start, end, position, end, prices)
     paid_grows(others, position, position, prices)
-    read_grows(others, position, position)
     if near > 0 {
       gap = runs[near - 1].end
       walk_back(covers, runs, forbidden, prices, others, near - 1, near - 1, gap)
@@ -220,7 +208,6 @@ proof fn no_cover_is_cheaper(
 
   end = runs.last()?.end else 0
   paid_grows(others, end, end, prices)
-  read_grows(others, end, end)
   if runs.size > 0 {
     walk_back(covers, runs, forbidden, prices, others, runs.size - 1, runs.size - 1, end)
   }
