@@ -56,12 +56,26 @@ For every input:
 - Of the legal sets of fetches that are equally cheap, none reads fewer units than the plan does.
 - The cost and the number of units read don't depend on the order of the requests, or on those that are repeated, empty or refused.
 - Planning ends. It fails exactly for the two reasons above, with the error and the index given there. It doesn't panic, short of running out of memory.
-- If the answers come from the file, `rebuild` returns exactly the wanted range of it, or fails. So a request for units past the end of the file always fails. It doesn't fail if the request is inside the file and isn't forbidden, and the answers are whole. This is proved for bytes, 16-bit registers, Ints, and rows that hold a number, a text, a float and a list.
-- Given the index of one of the plan's requests, `rebuild` ends and doesn't panic. It fails exactly for the three reasons above, with the error and the index given there.
+- `Range.at` returns the range that was asked for, or none exactly when a number is negative or the end doesn't fit in an Int.
 
-The claims are on `plan` and `rebuild` in readplan.stet and in proved.stet, and rules.stet defines their terms. They rely on the claims of Stet's own `sorted` package.
+For `rebuild`, given the index of one of the plan's requests:
+- If the answers come from the file, it returns exactly the wanted range of it, or fails. So a request for units past the end of the file always fails.
+- It doesn't fail if the request is inside the file and isn't forbidden, and the answers are whole.
+- It fails exactly for the three reasons above, with the error and the index given there. It ends, and doesn't panic.
+
+The claims are on `plan` and `rebuild` in readplan.stet, on `Range.at` in ranges.stet, and in proved.stet. rules.stet defines most of their terms.
+
+### Where the proofs stop
+- Stet proves generic code one type at a time. `rebuild` is proved for bytes, 16-bit registers, Ints, and rows that hold a number, a text, a float and a list. Any other unit runs the same code, which can only copy it, but has no proof of its own. To add one, name it in `use_laws_with_each_unit` in proved.stet.
+- The fetching is yours. `rebuild` checks only an answer's size, so it can't tell if one of a plausible size came from the wrong place, or from a file that has changed.
+- They assume that memory doesn't run out, and rely on the claims of Stet's own std and `sorted` packages.
+
+## What's checked at run time
+Each of these panics if it's wrong: that a `Range` isn't negative or backward, that a `Source`'s costs are at least 0 and its sizes at least 1, and that the index given to `rebuild` is a request's.
 
 ## What's only tested
 - That the fetches themselves, and not just their cost and units, don't depend on the order of the requests, or on those that are repeated, empty or refused.
-- The wording of the errors.
-- Speed, by test/large.stet, which checks and times plans for a million requests.
+- The wording of the errors, and a `Source`'s defaults.
+- Speed. test/large.stet checks plans for a million requests and prints their times, but sets no limit on them. Memory was measured by hand.
+
+The tests also compare plans with a search over every legal fetch, in tests/model.tests, at positions and costs up to the largest Int. That search uses none of the claims' terms, so it's a check on what they say.

@@ -80,8 +80,8 @@ pub fn allowed_is_rebuilt<T: Copy + Owned>(
   proof_only(true)
 }
 
-// Stet proves a generic law only for the types that it's used with, so this uses both laws with
-// each kind of unit that README.md names. Nothing calls it.
+// Stet proves a generic law only for the types that it's used with, so this uses the two laws of
+// rebuilding with each kind of unit that README.md names. Nothing calls it.
 pub fn use_laws_with_each_unit(
   wanted: [Range],
   source: Source,
