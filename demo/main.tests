@@ -17,3 +17,11 @@ test "the demo reads five words in two fetches, and leaves the secret alone" {
 
     """
 }
+
+test "a request past the end of the file fails, and the others are still read" {
+  wanted = [Range { start: 4, end: 9 }, Range { start: 100, end: 103 }]
+  plan = readplan.plan(wanted, Source { cost_per_fetch: 20, cost_per_unit: 1 })
+  answers = plan.fetches.map(fetch)
+  expect plan.rebuild(0, answers) == "quick".bytes
+  expect plan.rebuild(1, answers) fails :incomplete(1)
+}
