@@ -4,7 +4,11 @@ import readplan { Range, Source }
 const file = "The quick brown fox [PIN 4921] jumps over the very lazy dog."
 
 // A real program would send an HTTP range request here, or read from a disk.
-fn fetch(range: Range) -> List<u8> { copy file.bytes[range.start..min(range.end, file.size)] }
+fn fetch(range: Range) -> List<u8> {
+  claim never panics
+
+  copy file.bytes[range.start..min(range.end, file.size)]
+}
 
 fn main() {
   wanted = [
