@@ -8,8 +8,11 @@ import local/readplan { Range, Source }
 
 const file = "The quick brown fox jumps over the lazy dog."
 
-// A real program would send an HTTP range request here, or read from a disk.
-fn fetch(range: Range) -> List<u8> { copy file.bytes[range.start..min(range.end, file.size)] }
+// A real program would send an HTTP range request here, or read from a disk. It returns as much of
+// the range as the file has.
+fn fetch(range: Range) -> List<u8> {
+  copy file.bytes[min(range.start, file.size)..min(range.end, file.size)]
+}
 
 fn main() {
   wanted = [Range { start: 40, end: 43 }, Range { start: 4, end: 9 }, Range { start: 16, end: 19 }]
@@ -43,7 +46,7 @@ A `Range` runs from `start` up to, but not including, `end`. Its units may be by
 | `cost` | What the fetches cost in all |
 | `rebuild(index, answers)` | Joins the pieces of `wanted[index]`, given what each fetch returned. It fails with `:forbidden` if the request is, with `:incomplete` if an answer that it needs is missing or too short for a piece, and with `:too_long` if one is longer than its fetch. Those two hold the index of the first such fetch. It panics if `wanted` has no such index. |
 
-The last fetch may run past the end of your file, to the end of its block, and a short answer to it is fine.
+The last fetch may run past the end of your file, to the end of its block, and a short answer to it is fine. If a request is past the end, whole fetches may be too. Answer those with an empty list, and only the requests that need them fail.
 
 Planning takes O(n log n) time in the number of ranges, plus the time to write out the fetches and pieces. A million requests take about half a second and 130 MB. A plan lists every fetch, so if ranges come from a stranger, check them against the file's size first: a huge one with a small maximum would fill memory.
 

@@ -3,11 +3,12 @@ import readplan { Range, Source }
 
 const file = "The quick brown fox [PIN 4921] jumps over the very lazy dog."
 
-// A real program would send an HTTP range request here, or read from a disk.
+// A real program would send an HTTP range request here, or read from a disk. It returns as much of
+// the range as the file has.
 fn fetch(range: Range) -> List<u8> {
   claim never panics
 
-  copy file.bytes[range.start..min(range.end, file.size)]
+  copy file.bytes[min(range.start, file.size)..min(range.end, file.size)]
 }
 
 fn main() {
