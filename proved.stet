@@ -1,4 +1,4 @@
-// The laws that span two calls, of `plan` or `rebuild`. Users can't import this file.
+// The laws that follow from the claims of `plan` and `rebuild`. Users can't import this file.
 import ./ranges
 import ./readplan { Piece, Range, Source }
 
@@ -20,6 +20,25 @@ spec fn adds_nothing(requests: [Range], wanted: [Range], source: Source) -> Bool
       or readplan.touches_forbidden_block(request, source)
       or wanted.has(request)
   }
+}
+
+// A request takes no more memory than its size calls for: only its first and last pieces can be
+// smaller than the largest fetch.
+pub proof fn pieces_are_few(wanted: [Range], source: Source, index: Size) {
+  require index < wanted.size
+  claim if readplan.plan(wanted, source) returns plan and plan.outcomes[index] is :pieces(pieces) {
+    (pieces.size - 2) * largest_fetch(source) <= wanted[index].end - wanted[index].start
+  }
+
+  if readplan.plan(wanted, source) returns plan and plan.outcomes[index] is :pieces(pieces) {
+    if pieces.size > 0 {
+      inner_pieces_are_full(pieces, wanted[index].start, wanted[index].end, plan.fetches, source)
+    }
+  }
+}
+
+spec fn largest_fetch(source: Source) -> Int {
+  source.max_fetch_size / source.block_size * source.block_size
 }
 
 // Whatever is rebuilt is that range of the file, even if some answers are missing or were cut
@@ -165,5 +184,31 @@ proof fn pieces_stay_inside(pieces: [Piece], start: Int, end: Int, fetches: [Ran
       fetches[last.fetch].start + last.start,
       fetches,
     )
+  }
+}
+
+proof fn inner_pieces_are_full(
+  pieces: [Piece],
+  start: Int,
+  end: Int,
+  fetches: [Range],
+  source: Source,
+) {
+  require pieces.size > 0 and readplan.make_up(pieces, start, end, fetches)
+  require readplan.are_in_order(fetches) and readplan.are_cut_from_left(fetches, source)
+  require every fetch in fetches { readplan.is_legal(fetch, source) }
+
+  spec last = pieces[pieces.size - 1]
+  claim (pieces.size - 2) * largest_fetch(source) <= fetches[last.fetch].start + last.start - start
+
+  decreases pieces.size
+
+  if pieces.size > 1 {
+    middle = fetches[last.fetch].start + last.start
+    inner_pieces_are_full(pieces[..pieces.size - 1], start, middle, fetches, source)
+    before = fetches[last.fetch - 1]
+    prove before.end == middle and last.start == 0
+    prove before.end - before.start >= largest_fetch(source)
+    prove pieces.size == 2 or pieces[pieces.size - 2].start == 0
   }
 }

@@ -68,10 +68,12 @@ pub spec fn is_right(outcome: Outcome, request: Range, fetches: [Range], source:
   }
 }
 
-// Whether the pieces lie inside their fetches, and run from `start` to `end` with no gap or repeat.
+// Whether the pieces lie inside their fetches, one in each, and run from `start` to `end` with no
+// gap or repeat.
 pub spec fn make_up(pieces: [Piece], start: Int, end: Int, fetches: [Range]) -> Bool {
   reached(pieces, pieces.size, start, fetches) == end and every i, piece in pieces {
     piece.fetch < fetches.size
+      and piece.fetch == pieces[0].fetch + i
       and 0 <= piece.start < piece.end <= size_of(fetches[piece.fetch])
       and fetches[piece.fetch].start + piece.start == reached(pieces, i, start, fetches)
   }

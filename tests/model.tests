@@ -35,12 +35,15 @@ pub fn expect_sound(plan: Plan, wanted: [Range], source: Source) {
   expect plan.cost == cost
   expect plan.outcomes.size == wanted.size
 
+  largest_fetch = source.max_fetch_size - source.max_fetch_size % source.block_size
   for index, request in wanted {
     match plan.outcomes[index] {
       :forbidden => expect touches_forbidden_block(request, source)
       :pieces(pieces) => {
         expect not touches_forbidden_block(request, source)
         expect pieces.all(piece => piece.start < piece.end)
+        expect Set.of(pieces.map(piece => piece.fetch)).size == pieces.size
+        expect pieces.size <= 2 + (request.end - request.start) / largest_fetch
         expect positions(request) == pieces.flat_map(piece => {
           copy positions(plan.fetches[piece.fetch])[piece.start..piece.end]
         })
