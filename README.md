@@ -53,7 +53,7 @@ Planning takes O(n log n) time in the number of ranges, plus the time to write o
 ## What's proved
 For every input:
 - Each request is reported as forbidden exactly when it touches a forbidden block. Otherwise its pieces are that range exactly, with no gap or repeat, and no two are from the same fetch.
-- A request has at most `2 + size / largest` pieces, where `largest` is the maximum fetch size rounded down to whole blocks.
+- A request has at most `2 + size / largest` pieces, where `largest` is the maximum fetch size rounded down to whole blocks. Every fetch has a piece of some request, so there are no more fetches than pieces.
 - Fetches are aligned, within the maximum size, clear of forbidden blocks and in order, and none is empty or overlaps another.
 - Neighboring requests are cut from the left: a fetch that ends where the next one starts has no room for another block.
 - The plan's `cost` is what its fetches cost. That's no more than fetching the blocks of each request that isn't forbidden separately, and **no other legal set of fetches is cheaper**.

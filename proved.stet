@@ -41,6 +41,36 @@ spec fn largest_fetch(source: Source) -> Int {
   source.max_fetch_size / source.block_size * source.block_size
 }
 
+// Nothing is fetched for nobody, even if fetches are free.
+pub proof fn every_fetch_is_used(wanted: [Range], source: Source, fetch: Size) {
+  claim if readplan.plan(wanted, source) returns plan and fetch < plan.fetches.size {
+    any outcome in plan.outcomes { uses_fetch(outcome, fetch) }
+  }
+
+  if readplan.plan(wanted, source) returns plan and fetch < plan.fetches.size {
+    if every outcome in plan.outcomes { not uses_fetch(outcome, fetch) } {
+      // The other fetches would then do, and would read fewer units for no more cost.
+      others = plan.fetches.without(fetch)
+      prove every index, request in wanted {
+        readplan.touches_forbidden_block(request, source)
+          or every position in request.start..request.end { ranges.holds(others, position) }
+      } by {
+        if plan.outcomes[index] is :pieces(pieces) {
+          others_hold_range(pieces, request.start, request.end, plan.fetches, fetch)
+        }
+      }
+
+      prove readplan.would_serve(others, wanted, source)
+      prove readplan.total_cost(others, source) <= plan.cost
+      prove ranges.total_size(others) < ranges.total_size(plan.fetches)
+    }
+  }
+}
+
+spec fn uses_fetch(outcome: readplan.Outcome, fetch: Int) -> Bool {
+  outcome is :pieces(pieces) and any piece in pieces { piece.fetch == fetch }
+}
+
 // Whatever is rebuilt is that range of the file, even if some answers are missing or were cut
 // short. So a request for units past the end of the file is never passed off as a shorter one.
 pub proof fn rebuilt_is_exact<T: Copy + Owned>(
@@ -210,5 +240,19 @@ proof fn inner_pieces_are_full(
     prove before.end == middle and last.start == 0
     prove before.end - before.start >= largest_fetch(source)
     prove pieces.size == 2 or pieces[pieces.size - 2].start == 0
+  }
+}
+
+proof fn others_hold_range(pieces: [Piece], start: Int, end: Int, fetches: [Range], unused: Int) {
+  require readplan.make_up(pieces, start, end, fetches) and 0 <= unused < fetches.size
+  require every piece in pieces { piece.fetch != unused }
+  claim every position in start..end { ranges.holds(fetches.without(unused), position) }
+  decreases pieces.size
+
+  if pieces.last() is some(last) {
+    middle = fetches[last.fetch].start + last.start
+    others_hold_range(pieces[..pieces.size - 1], start, middle, fetches, unused)
+    at = if last.fetch < unused { last.fetch } else { last.fetch - 1 }
+    prove fetches.without(unused)[at] == fetches[last.fetch]
   }
 }

@@ -36,6 +36,7 @@ pub fn expect_sound(plan: Plan, wanted: [Range], source: Source) {
   expect plan.outcomes.size == wanted.size
 
   largest_fetch = source.max_fetch_size - source.max_fetch_size % source.block_size
+  var used = Set<Int>()
   for index, request in wanted {
     match plan.outcomes[index] {
       :forbidden => expect touches_forbidden_block(request, source)
@@ -47,9 +48,13 @@ pub fn expect_sound(plan: Plan, wanted: [Range], source: Source) {
         expect positions(request) == pieces.flat_map(piece => {
           copy positions(plan.fetches[piece.fetch])[piece.start..piece.end]
         })
+
+        for piece in pieces { used.add(piece.fetch) }
       }
     }
   }
+
+  expect used.size == plan.fetches.size
 }
 
 fn price(fetches: Int, units: Int, source: Source) -> i128 {
