@@ -1,6 +1,7 @@
 # Notes
 
 ## Open questions
+- **Should `plan` refuse a plan that's too large to hold?** The spec gives no limit, so there's none, and README.md tells callers to set their own. One request for `0..Int.max_value()` with a maximum of 1 MB gets the program killed for want of memory. The alternative is a limit on pieces in `Source`, with an error of its own. It would need a default that refuses no real work.
 - **Should a fetch stop at the end of the file?** The spec gives no file size and says that fetches are aligned, so the last one may run past the end, to the end of its block. A short answer is accepted if it holds all that was wanted.
 - **May a request be split between fetches when it would fit in one?** The spec speaks of a request's pieces and asks for the cheapest plan, so it may.
 

@@ -48,7 +48,9 @@ A `Range` runs from `start` up to, but not including, `end`. Its units may be by
 
 The last fetch may run past the end of your file, to the end of its block, and a short answer to it is fine. If a request is past the end, whole fetches may be too. Answer those with an empty list, and only the requests that need them fail.
 
-Planning takes O(n log n) time in the number of ranges, plus the time to write out the fetches and pieces. A million requests take about half a second and 130 MB. A plan lists every fetch, so if ranges come from a stranger, check them against the file's size first: a huge one with a small maximum would fill memory.
+Planning takes O(n log n) time in the number of ranges, plus the time to write out the fetches and pieces. A million requests take about half a second and 130 MB.
+
+**If ranges come from a stranger, limit how many there are and the sum of their sizes before you plan.** A plan lists every fetch and every piece, at about 16 and 32 bytes each, and `plan` sets no limit of its own, so a program that runs out of memory is killed. With a maximum of 1 MB, one request for 32 TB takes 1.3 GB. Checking each range against the file's size isn't enough, since requests that overlap each have their own pieces: 100,000 requests for the whole of a 1 GB file take 3 GB.
 
 ## What's proved
 For every input:
