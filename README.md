@@ -82,6 +82,6 @@ Each of these panics if it's wrong: that a `Range` isn't negative or backward, t
 ## What's only tested
 - That the fetches themselves, and not just their cost and units, don't depend on the order of the requests, or on those that are repeated, empty or refused.
 - The wording of the errors, and a `Source`'s defaults.
-- Speed. test/large.stet checks plans for a million requests and prints their times, but sets no limit on them. Memory was measured by hand.
+- Speed. test/large.stet plans and rebuilds a million requests, prints the times, and fails if one is over 20 seconds. Memory was measured by hand.
 
 The tests also compare plans with a search over every legal fetch, in tests/model.tests, at positions and costs up to the largest Int. That search uses none of the claims' terms, so it's a check on what they say.

@@ -5,6 +5,9 @@ import readplan { Range, Source }
 
 const requests = 1_000_000
 
+// Each case takes under a second, and would take far longer than this if its time were quadratic.
+const time_limit = 20s
+
 data WrongPlan { name: Text, fault: Text }
 
 // Plans, prints how long that took, and returns the cost.
@@ -13,6 +16,7 @@ fn run(name: Str, wanted: [Range], source: Source) -> i128 {
   plan = readplan.plan(wanted, source)
   elapsed = Clock.monotonic() - started
   Console.print("{name}: {plan.fetches.size} fetches in {elapsed.ms()} ms")
+  if elapsed > time_limit { fail WrongPlan { name, fault: "it's too slow" } }
 
   var separate_cost: i128 = 0
   for index, request in wanted {
@@ -53,6 +57,25 @@ fn run_known(name: Str, wanted: [Range], fetches: Int, units: Int) {
   }
 }
 
+// All the requests share one answer, so a rebuild that went through the whole of it would be slow.
+fn run_rebuilds(name: Str) {
+  wanted = spaced(requests, 10, 5)
+  file = List.filled_by(requests * 10, position => u8(position % 251))
+  plan = readplan.plan(wanted, Source { cost_per_fetch: 100, cost_per_unit: 1 })
+  answers = plan.fetches.map(fetch => copy file[fetch.start..fetch.end])
+
+  started = Clock.monotonic()
+  for index, request in wanted {
+    if plan.rebuild(index, answers) != file[request.start..request.end] {
+      fail WrongPlan { name, fault: "request {index} is rebuilt wrong" }
+    }
+
+    if Clock.monotonic() - started > time_limit { fail WrongPlan { name, fault: "it's too slow" } }
+  }
+
+  Console.print("{name}: {(Clock.monotonic() - started).ms()} ms")
+}
+
 fn spaced(count: Size, step: Int, size: Int) -> List<Range> {
   List.filled_by(count, i => Range { start: i * step, end: i * step + size })
 }
@@ -90,4 +113,6 @@ fn main() {
     fetches: 1_000_000,
     units: 1_000_000_000_000,
   )
+
+  run_rebuilds("rebuilt from one fetch")
 }
