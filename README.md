@@ -73,8 +73,8 @@ The claims are on `plan` and `rebuild` in readplan.stet, on `Range.at` in ranges
 
 ### Where the proofs stop
 - Stet proves generic code one type at a time. `rebuild` is proved for bytes, 16-bit registers, Ints, and rows that hold a number, a text, a float and a list. Any other unit runs the same code, which can only copy it, but has no proof of its own. To add one, name it in `use_laws_with_each_unit` in proved.stet.
-- The fetching is yours. `rebuild` checks only an answer's size, so it can't tell if one of a plausible size came from the wrong place, or from a file that has changed.
-- They assume that memory doesn't run out, and rely on the claims of Stet's own std and `sorted` packages.
+- The fetching is yours. `rebuild` checks only an answer's size, so it can't tell if one of a plausible size came from the wrong place, or from a file that has changed. So check that a server honored your range, and start each round of fetches with an empty list of answers.
+- They assume that memory doesn't run out, and rely on the claims of Stet's own std and `sorted` packages. The proof that `plan` doesn't panic leaves out one check in `sorted`, which fails at 2^48 entries, so a caller can't use `plan` under `must not panic`.
 
 ## What's checked at run time
 Each of these panics if it's wrong: that a `Range` isn't negative or backward, that a `Source`'s costs are at least 0 and its sizes at least 1, and that the index given to `rebuild` is a request's.

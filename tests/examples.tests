@@ -34,6 +34,11 @@ test "neighboring requests are cut from the left, and not where one of them ends
   expect planned.fetches == [span(2, 12), span(12, 22), span(22, 24), span(40, 50), span(50, 52)]
 }
 
+test "a request that would fit in one fetch is cut from the left even if that saves nothing" {
+  planned = plan([span(0, 6), span(6, 12)], Source { ..metered, max_fetch_size: 10 })
+  expect planned.fetches == [span(0, 10), span(10, 12)]
+}
+
 test "a request that only shares a block with a forbidden region is refused, and isn't fetched" {
   source = Source { ..metered, block_size: 10, forbidden: [span(29, 30)] }
   planned = plan([span(5, 21), span(30, 31)], source)

@@ -40,6 +40,10 @@ test "an answer that's short or missing fails only the requests that need it" {
   expect sample().rebuild(1, given) == "a".bytes
 }
 
+test "answers after the last fetch's are ignored" {
+  expect sample().rebuild(0, answers(["abcd", "efgh", "ijkl"])) == "cdef".bytes
+}
+
 test "the whole file isn't mistaken for the range that was asked for" {
   expect sample().rebuild(0, answers(["abcd", "abcdefgh"])) fails :too_long(1)
 }
