@@ -49,7 +49,6 @@ pub proof fn every_fetch_is_used(wanted: [Range], source: Source, fetch: Size) {
 
   if readplan.plan(wanted, source) returns plan and fetch < plan.fetches.size {
     if every outcome in plan.outcomes { not uses_fetch(outcome, fetch) } {
-      // The other fetches would then do, and would read fewer units for no more cost.
       others = plan.fetches.without(fetch)
       prove every index, request in wanted {
         readplan.touches_forbidden_block(request, source)
@@ -60,6 +59,8 @@ pub proof fn every_fetch_is_used(wanted: [Range], source: Source, fetch: Size) {
         }
       }
 
+      // The other fetches would then do, and would read fewer units for no more cost, which `plan`
+      // rules out.
       prove readplan.would_serve(others, wanted, source)
       prove readplan.total_cost(others, source) <= plan.cost
       prove ranges.total_size(others) < ranges.total_size(plan.fetches)
@@ -239,7 +240,6 @@ proof fn inner_pieces_are_full(
     before = fetches[last.fetch - 1]
     prove before.end == middle and last.start == 0
     prove before.end - before.start >= largest_fetch(source)
-    prove pieces.size == 2 or pieces[pieces.size - 2].start == 0
   }
 }
 
@@ -252,7 +252,5 @@ proof fn others_hold_range(pieces: [Piece], start: Int, end: Int, fetches: [Rang
   if pieces.last() is some(last) {
     middle = fetches[last.fetch].start + last.start
     others_hold_range(pieces[..pieces.size - 1], start, middle, fetches, unused)
-    at = if last.fetch < unused { last.fetch } else { last.fetch - 1 }
-    prove fetches.without(unused)[at] == fetches[last.fetch]
   }
 }
