@@ -37,6 +37,17 @@ pub proof fn pieces_are_few(wanted: [Range], source: Source, index: Size) {
   }
 }
 
+// No request, however large, makes a plan larger than the caller allowed.
+pub proof fn pieces_are_limited(wanted: [Range], source: Source) {
+  claim if readplan.plan(wanted, source) returns plan {
+    total_pieces(plan.outcomes) <= source.max_splits + 2 * wanted.size
+  }
+}
+
+spec fn total_pieces(outcomes: [readplan.Outcome]) -> Int {
+  outcomes.sum(outcome => if outcome is :pieces(pieces) { pieces.size } else { 0 })
+}
+
 spec fn largest_fetch(source: Source) -> Int {
   source.max_fetch_size / source.block_size * source.block_size
 }

@@ -24,6 +24,10 @@ pub data Source {
   block_size: Int where it >= 1 = 1,  // Every fetch starts and ends at a multiple of this.
   max_fetch_size: Int where it >= 1 = Int.max_value(),
   forbidden: List<Range> = [],  // No block that has a position in one of these is fetched.
+
+  // The most splits that the requests may have in all, which limits a plan's memory. A request's
+  // splits are the fetches that it would need if it were wanted alone, less one.
+  max_splits: Int where it >= 0 = 10_000_000,
 }
 
 // The units from `start` up to `end` of what the fetch with the index `fetch` returns. They're
