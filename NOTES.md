@@ -1,7 +1,6 @@
 # Notes
 
 ## Open questions
-- **Should `plan` refuse a plan that's too large to hold?** The spec gives no limit, so there's none, and README.md tells callers to set their own. One request for `0..Int.max_value()` with a maximum of 1 MB gets the program killed for want of memory. The alternative is a limit on pieces in `Source`, with an error of its own. It would need a default that refuses no real work.
 - **Should `rebuild` be told where each answer came from?** It takes plain lists, so it returns wrong units for some mistakes in fetching: a server that sends the whole file for a fetch that's at least as large, or old answers that were left at the front of the list. The alternative is to take each answer with the position that it starts at, and to refuse more answers than there are fetches.
 - **Should a fetch stop at the end of the file?** The spec gives no file size and says that fetches are aligned, so the last one may run past the end, to the end of its block. A short answer is accepted if it holds all that was wanted. A caller whose source refuses such a fetch can't just forbid what's past the end, since that also refuses the requests in the file's last, partial block. The alternative is a file size in `Source`, with a last fetch that isn't aligned.
 - **May a request be split between fetches when it would fit in one?** The spec speaks of a request's pieces and asks for the cheapest plan, so it may. That happens even where it saves nothing: with a maximum of 10, requests for 0..6 and 6..12 are fetched as 0..10 and 10..12. If the source changes between fetches, as a device's registers do, the second request is then part old and part new. The alternative is to keep such requests whole, either on a tie or, as an option, at any cost.
@@ -13,6 +12,7 @@
 4. Every fetch starts and ends on a block boundary, and is no larger than my maximum.
 5. I never pay more than I would by fetching each request separately, and no other legal set of fetches is cheaper, or as cheap with fewer units.
 6. The cost that I'm told is what the fetches cost.
+7. A plan never has more pieces than `max_splits` plus twice the number of my requests. If it's refused for too many splits, the time and memory that takes don't grow with their sizes.
 
 ## Other rules
 - An empty request touches no block. It has no pieces and is never refused, even inside a forbidden region.

@@ -36,8 +36,12 @@ A `Range` runs from `start` up to, but not including, `end`. Its units may be by
 | `block_size` | What each fetch's start and end are multiples of | 1 |
 | `max_fetch_size` | The most units in a fetch. It needn't be a multiple of the block size. | No limit |
 | `forbidden` | Ranges whose blocks are never fetched | None |
+| `max_splits` | The most splits that the requests may have in all, from 0 up. A request's splits are the fetches that it would need if it were wanted alone, less one. Empty and refused requests have none, and a repeated one counts each time. | 10,000,000 |
 
-`plan(wanted, source)` takes requests in any order, and they may overlap. It fails with `:no_block_fits` if the maximum is less than a block, and with `:too_far` if it would have to fetch a block that ends past the largest Int. A bad maximum is reported first, and `:too_far` holds the index of the first request at fault.
+`plan(wanted, source)` takes requests in any order, and they may overlap. It fails with the first of these that applies:
+1. `:no_block_fits`, if the maximum is less than a block.
+2. `:too_far`, if it would have to fetch a block that ends past the largest Int. This holds the index of the first request at fault.
+3. `:too_many_splits`, if the requests have more than `max_splits`. This holds the index of the first request that takes the running sum over.
 
 | A `Plan` has | Which is |
 |-|-|
@@ -50,18 +54,19 @@ The last fetch may run past the end of your file, to the end of its block, and a
 
 Planning takes O(n log n) time in the number of ranges, plus the time to write out the fetches and pieces. A million requests take about half a second and 130 MB.
 
-**If ranges come from a stranger, limit how many there are and the sum of their sizes before you plan.** A plan lists every fetch and every piece, at about 16 and 32 bytes each, and `plan` sets no limit of its own, so a program that runs out of memory is killed. With a maximum of 1 MB, one request for 32 TB takes 1.3 GB. Checking each range against the file's size isn't enough, since requests that overlap each have their own pieces: 100,000 requests for the whole of a 1 GB file take 3 GB.
+**If ranges come from a stranger, limit how many there are, and set `max_splits` to suit your memory.** A plan lists every fetch and every piece, at about 16 and 32 bytes each, so the default allows one of about 500 MB. `max_splits` doesn't limit how many units a plan fetches, so look at its `cost` before you carry it out.
 
 ## What's proved
 For every input:
 - Each request is reported as forbidden exactly when it touches a forbidden block. Otherwise its pieces are that range exactly, with no gap or repeat, and no two are from the same fetch.
 - A request has at most `2 + size / largest` pieces, where `largest` is the maximum fetch size rounded down to whole blocks. Every fetch has a piece of some request, so there are no more fetches than pieces.
+- A plan has no more pieces than `max_splits` plus twice the number of requests.
 - Fetches are aligned, within the maximum size, clear of forbidden blocks and in order, and none is empty or overlaps another.
 - Neighboring requests are cut from the left: a fetch that ends where the next one starts has no room for another block.
 - The plan's `cost` is what its fetches cost. That's no more than fetching the blocks of each request that isn't forbidden separately, and **no other legal set of fetches is cheaper**.
 - Of the legal sets of fetches that are equally cheap, none reads fewer units than the plan does.
-- The cost and the number of units read don't depend on the order of the requests, or on those that are repeated, empty or refused.
-- Planning ends. It fails exactly for the two reasons above, with the error and the index given there. It doesn't panic, short of running out of memory.
+- The cost and the number of units read don't depend on the order of the requests, or on those that are repeated, empty or refused, so long as there's a plan. Repeats do count toward `max_splits`.
+- Planning ends. It fails exactly for the three reasons above, with the error and the index given there. It doesn't panic, short of running out of memory.
 - `Range.at` returns the range that was asked for, or none exactly when a number is negative or the end doesn't fit in an Int.
 
 For `rebuild`, given the index of one of the plan's requests:
@@ -81,6 +86,7 @@ Each of these panics if it's wrong: that a `Range` isn't negative or backward, t
 
 ## What's only tested
 - That the fetches themselves, and not just their cost and units, don't depend on the order of the requests, or on those that are repeated, empty or refused.
+- That the time and memory of failing with `:too_many_splits` don't grow with the requests' sizes. The tests ask for plans that no memory could hold.
 - The wording of the errors, and a `Source`'s defaults.
 - Speed. test/large.stet plans and rebuilds a million requests, prints the times, and fails if one is over 20 seconds. Memory was measured by hand.
 

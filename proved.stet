@@ -42,10 +42,26 @@ pub proof fn pieces_are_limited(wanted: [Range], source: Source) {
   claim if readplan.plan(wanted, source) returns plan {
     total_pieces(plan.outcomes) <= source.max_splits + 2 * wanted.size
   }
+
+  if readplan.plan(wanted, source) returns plan {
+    prove every index, request in wanted {
+      piece_count(plan.outcomes[index]) <= readplan.splits_alone(request, source) + 2
+    } by {
+      if plan.outcomes[index] is :pieces(pieces) {
+        inner_pieces_are_splits(pieces, request, plan.fetches, source)
+      }
+    }
+
+    limits_add_up(plan.outcomes, wanted, source)
+  }
 }
 
 spec fn total_pieces(outcomes: [readplan.Outcome]) -> Int {
-  outcomes.sum(outcome => if outcome is :pieces(pieces) { pieces.size } else { 0 })
+  outcomes.sum(outcome => piece_count(outcome))
+}
+
+spec fn piece_count(outcome: readplan.Outcome) -> Int {
+  if outcome is :pieces(pieces) { pieces.size } else { 0 }
 }
 
 spec fn largest_fetch(source: Source) -> Int {
@@ -241,7 +257,7 @@ proof fn inner_pieces_are_full(
   require every fetch in fetches { readplan.is_legal(fetch, source) }
 
   spec last = pieces[pieces.size - 1]
-  claim (pieces.size - 2) * largest_fetch(source) <= fetches[last.fetch].start + last.start - start
+  claim (pieces.size - 2) * largest_fetch(source) < fetches[last.fetch].start + last.start - start
 
   decreases pieces.size
 
@@ -250,7 +266,47 @@ proof fn inner_pieces_are_full(
     inner_pieces_are_full(pieces[..pieces.size - 1], start, middle, fetches, source)
     before = fetches[last.fetch - 1]
     prove before.end == middle and last.start == 0
+    blocks = before.end / source.block_size - before.start / source.block_size
+    prove before.end - before.start == blocks * source.block_size
+    prove blocks >= source.max_fetch_size / source.block_size
     prove before.end - before.start >= largest_fetch(source)
+  }
+}
+
+// A request that holds n full fetches and more would need over n fetches even if it were alone.
+proof fn inner_pieces_are_splits(
+  pieces: [Piece],
+  request: Range,
+  fetches: [Range],
+  source: Source,
+) {
+  require source.max_fetch_size >= source.block_size
+  require not readplan.touches_forbidden_block(request, source)
+  require readplan.make_up(pieces, request.start, request.end, fetches)
+  require readplan.are_in_order(fetches) and readplan.are_cut_from_left(fetches, source)
+  require every fetch in fetches { readplan.is_legal(fetch, source) }
+  claim pieces.size - 2 <= readplan.splits_alone(request, source)
+
+  if pieces.size > 2 {
+    inner_pieces_are_full(pieces, request.start, request.end, fetches, source)
+    blocks = (request.end - 1) / source.block_size + 1 - request.start / source.block_size
+    prove (pieces.size - 2) * largest_fetch(source) < request.end - request.start
+    prove request.end - request.start <= blocks * source.block_size
+    prove (pieces.size - 2) * (source.max_fetch_size / source.block_size) < blocks
+  }
+}
+
+proof fn limits_add_up(outcomes: [readplan.Outcome], wanted: [Range], source: Source) {
+  require outcomes.size == wanted.size
+  require every index, request in wanted {
+    piece_count(outcomes[index]) <= readplan.splits_alone(request, source) + 2
+  }
+
+  claim total_pieces(outcomes) <= readplan.total_splits(wanted, source) + 2 * wanted.size
+  decreases wanted.size
+
+  if wanted.size > 0 {
+    limits_add_up(outcomes[..wanted.size - 1], wanted[..wanted.size - 1], source)
   }
 }
 

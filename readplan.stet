@@ -52,15 +52,18 @@ pub type Plan {
     }
   }
 
+// The number in a case is the index of the request that's at fault.
 pub type PlanError =
-  | no_block_fits  // The maximum fetch size is less than the block size.
-  | too_far(Size)  // The request with this index needs a block that ends past the largest Int.
+  | no_block_fits          // The maximum fetch size is less than the block size.
+  | too_far(Size)          // The request needs a block that ends past the largest Int.
+  | too_many_splits(Size)  // The request takes the running sum of splits over `max_splits`.
 
 PlanError is Shown {
   fn text(self) -> Text {
     match self {
       :no_block_fits => "max_fetch_size is less than block_size"
       :too_far(request) => "the last block of request {request} ends past the largest Int"
+      :too_many_splits(request) => "request {request} takes the splits over max_splits"
     }
   }
 }
@@ -73,7 +76,8 @@ pub fn plan(wanted: [Range], source: Source) -> Plan fails PlanError {
   claim terminates
   claim fails
     == (source.max_fetch_size < source.block_size
-      or any request in wanted { cannot_be_aligned(request, source) })
+      or any request in wanted { cannot_be_aligned(request, source) }
+      or total_splits(wanted, source) > source.max_splits)
 
   // A bad maximum is reported ahead of any request, and otherwise the first request at fault is.
   claim (fails :no_block_fits) == (source.max_fetch_size < source.block_size)
@@ -81,6 +85,14 @@ pub fn plan(wanted: [Range], source: Source) -> Plan fails PlanError {
     index < wanted.size
       and cannot_be_aligned(wanted[index], source)
       and every earlier in wanted[..index] { not cannot_be_aligned(earlier, source) }
+  }
+
+  // Too many splits are reported only if nothing else is wrong.
+  claim if fails :too_many_splits(index) {
+    index < wanted.size
+      and total_splits(wanted[..index], source) <= source.max_splits
+      and total_splits(wanted[..index + 1], source) > source.max_splits
+      and every request in wanted { not cannot_be_aligned(request, source) }
   }
 
   claim if succeeds {
@@ -121,9 +133,11 @@ pub fn plan(wanted: [Range], source: Source) -> Plan fails PlanError {
 
   if source.max_fetch_size < source.block_size { fail :no_block_fits }
   forbidden = ranges.merged(source.forbidden)
+  longest = source.prices().longest
 
   // Whole blocks include a forbidden one exactly when they overlap a forbidden region.
   var needed = List<Range>(), outcomes = List<Outcome>()
+  var splits_left = source.max_splits, first_over: Size? = none
   for index, request in wanted {
     invariant outcomes.size == index
     invariant groups.total_price(needed, source.prices())
@@ -137,8 +151,18 @@ pub fn plan(wanted: [Range], source: Source) -> Plan fails PlanError {
       outcomes[i] is :forbidden or wanted[i].is_empty() or ranges.is_inside_one(wanted[i], needed)
     }
 
+    invariant if first_over is some(over) {
+      over < index
+        and total_splits(wanted[..over], source) <= source.max_splits
+        and total_splits(wanted[..over + 1], source) > source.max_splits
+        and total_splits(wanted[..index], source) > source.max_splits
+    } else {
+      splits_left >= 0 and splits_left == source.max_splits - total_splits(wanted[..index], source)
+    }
+
     proof widening_is_exact(request, source)
     proof alone_costs_its_price(request, source)
+    proof splits_follow_from_size(request, source)
     blocks = ranges.whole_blocks(request, source.block_size)
     proof ranges.equally_clear(forbidden, source.forbidden, blocks)
     if ranges.overlaps_any(forbidden, blocks) {
@@ -148,8 +172,16 @@ pub fn plan(wanted: [Range], source: Source) -> Plan fails PlanError {
     } else {
       outcomes.push(:pieces([]))
       needed.push(blocks)
+      if first_over is none {
+        splits_left -= splits_of(blocks, longest)
+        if splits_left < 0 { first_over = index }
+      }
     }
   }
+
+  // This waits for the loop's end, since a later request may be too far. It has to come before any
+  // work that grows with the requests' sizes.
+  if first_over is some(index) { fail :too_many_splits(index) }
 
   spec unmerged = needed
   runs = ranges.merged(needed)
@@ -179,7 +211,12 @@ pub fn plan(wanted: [Range], source: Source) -> Plan fails PlanError {
 
   prove every fetch in fetches { is_legal(fetch, source) } by { widening_is_exact(fetch, source) }
 
+  spec uncut = outcomes
   for index, request in wanted {
+    invariant outcomes.size == wanted.size
+    invariant every i in 0..index { is_right(outcomes[i], wanted[i], fetches, source) }
+    invariant every i in index..wanted.size { outcomes[i] == uncut[i] }
+
     if outcomes[index] is :pieces(_) { outcomes[index] = :pieces(pieces_of(request, fetches)) }
   }
 
@@ -191,6 +228,13 @@ fn Source.prices(self) -> groups.Prices {
 
   longest = @max_fetch_size / @block_size * @block_size
   groups.Prices { per_fetch: @cost_per_fetch, per_unit: @cost_per_unit, longest }
+}
+
+// How many fetches these whole blocks need after the first.
+fn splits_of(blocks: Range, longest: Int) -> Int {
+  require longest > 0
+
+  if blocks.size() <= longest { 0 } else { blocks.size().ceil_div(longest) - 1 }
 }
 
 // Splits each group into as few fetches as possible, from the left.

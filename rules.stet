@@ -102,6 +102,25 @@ pub spec fn cost_alone(request: Range, source: Source) -> Int {
     + source.cost_per_unit * (blocks * source.block_size)
 }
 
+// The fetches that a request would need if nothing else were wanted, less one.
+pub spec fn splits_alone(request: Range, source: Source) -> Int {
+  claim result >= 0
+
+  blocks_per_fetch = source.max_fetch_size / source.block_size
+  if request.start == request.end
+      or touches_forbidden_block(request, source)
+      or blocks_per_fetch == 0 {
+    return 0
+  }
+
+  blocks = last_block(request, source) + 1 - first_block(request, source)
+  blocks.ceil_div(blocks_per_fetch) - 1
+}
+
+pub spec fn total_splits(wanted: [Range], source: Source) -> Int {
+  wanted.sum(request => splits_alone(request, source))
+}
+
 // Whether the fetches, which may overlap and be in any order, are legal and hold every position of
 // each request that isn't forbidden.
 pub spec fn would_serve(fetches: [Range], wanted: [Range], source: Source) -> Bool {

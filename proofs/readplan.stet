@@ -48,6 +48,22 @@ proof fn alone_costs_its_price(request: Range, source: Source) {
   }
 }
 
+// A request's splits can be counted in the units of its whole blocks, as well as in blocks.
+proof fn splits_follow_from_size(request: Range, source: Source) {
+  require source.max_fetch_size >= source.block_size
+
+  spec start = ranges.blocks_start(request, source.block_size)
+  spec end = ranges.blocks_end(request, source.block_size)
+  claim if not request.is_empty() and not touches_forbidden_block(request, source) {
+    splits_alone(request, source) == (end - start).ceil_div(source.prices().longest) - 1
+  }
+
+  if not request.is_empty() {
+    blocks = last_block(request, source) + 1 - first_block(request, source)
+    scaling_keeps_count(blocks, source.max_fetch_size / source.block_size, source.block_size)
+  }
+}
+
 proof fn scaling_keeps_count(size: Int, part: Int, scale: Int) {
   require part > 0 and scale > 0
   claim (size * scale).ceil_div(part * scale) == size.ceil_div(part)

@@ -57,6 +57,28 @@ fn run_known(name: Str, wanted: [Range], fetches: Int, units: Int) {
   }
 }
 
+// Each request would take more fetches than any memory holds, and the limit allows half of them.
+fn run_runaways(name: Str) {
+  wanted = spaced(requests, 0, 1_000_000_000_001)
+  source = Source {
+    cost_per_fetch: 100,
+    cost_per_unit: 1,
+    max_fetch_size: 1,
+    max_splits: requests / 2 * 1_000_000_000_000,
+  }
+
+  started = Clock.monotonic()
+  _ = readplan.plan(wanted, source) catch :too_many_splits(index) {
+    elapsed = Clock.monotonic() - started
+    Console.print("{name}: {elapsed.ms()} ms")
+    if elapsed > time_limit { fail WrongPlan { name, fault: "it's too slow" } }
+    if index != requests / 2 { fail WrongPlan { name, fault: "request {index} is blamed" } }
+    return
+  }
+
+  fail WrongPlan { name, fault: "it isn't refused" }
+}
+
 // All the requests share one answer, so a rebuild that went through the whole of it would be slow.
 fn run_rebuilds(name: Str) {
   wanted = spaced(requests, 10, 5)
@@ -114,5 +136,13 @@ fn main() {
     units: 1_000_000_000_000,
   )
 
+  run_known(
+    "all the splits that the default allows",
+    spaced(1, 0, 10_000_001_000_000),
+    fetches: 10_000_001,
+    units: 10_000_001_000_000,
+  )
+
+  run_runaways("refused for too many splits")
   run_rebuilds("rebuilt from one fetch")
 }

@@ -90,6 +90,7 @@ test "forbidden and empty requests aren't blamed for being too far, but count to
 test "a plan's errors say what's wrong" {
   expect "{PlanError.no_block_fits}" == "max_fetch_size is less than block_size"
   expect "{PlanError.too_far(3)}" == "the last block of request 3 ends past the largest Int"
+  expect "{PlanError.too_many_splits(3)}" == "request 3 takes the splits over max_splits"
 }
 
 test "a request with no end that reaches a forbidden block doesn't spoil the plan" {

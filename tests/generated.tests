@@ -1,5 +1,5 @@
 import random
-import readplan { Range, Source, plan }
+import readplan { PlanError, Range, Source, plan }
 import ./model { span }
 
 data Case { wanted: List<Range>, source: Source }
@@ -31,6 +31,25 @@ test "a plan keeps every rule" (seed: u32) {
   var rng = random.new(seed)
   Case { wanted, source } = random_case(edit rng)
   model.expect_sound(plan(wanted, source), wanted, source)
+}
+
+test "every limit below the requests' splits is refused, at the first request that passes it" (
+  seed: u32,
+) {
+  var rng = random.new(seed)
+  Case { wanted, source } = random_case(edit rng)
+
+  var max_splits = 0
+  for index, request in wanted {
+    for _ in 0..model.splits(request, source) {
+      expect plan(wanted, Source { ..source, max_splits }) fails PlanError.too_many_splits(index)
+      max_splits += 1
+    }
+  }
+
+  just_enough = Source { ..source, max_splits }
+  model.expect_sound(plan(wanted, just_enough), wanted, just_enough)
+  expect plan(wanted, just_enough).fetches == plan(wanted, source).fetches
 }
 
 fn expect_cheapest(wanted: [Range], source: Source) {

@@ -36,7 +36,7 @@ pub fn expect_sound(plan: Plan, wanted: [Range], source: Source) {
   expect plan.outcomes.size == wanted.size
 
   largest_fetch = source.max_fetch_size - source.max_fetch_size % source.block_size
-  var used = Set<Int>()
+  var used = Set<Int>(), piece_count = 0
   for index, request in wanted {
     match plan.outcomes[index] {
       :forbidden => expect touches_forbidden_block(request, source)
@@ -50,11 +50,13 @@ pub fn expect_sound(plan: Plan, wanted: [Range], source: Source) {
         })
 
         for piece in pieces { used.add(piece.fetch) }
+        piece_count += pieces.size
       }
     }
   }
 
   expect used.size == plan.fetches.size
+  expect piece_count - 2 * wanted.size <= source.max_splits
 }
 
 fn price(fetches: Int, units: Int, source: Source) -> i128 {
@@ -69,6 +71,12 @@ pub fn separate_cost(wanted: [Range], source: Source) -> i128 {
     fetches = count.ceil_div(source.max_fetch_size / source.block_size)
     price(fetches, count * source.block_size, source)
   })
+}
+
+// The fetches that a request would need if it were wanted alone, less one.
+pub fn splits(request: Range, source: Source) -> Int {
+  if request.start == request.end or touches_forbidden_block(request, source) { return 0 }
+  blocks(request, source).keys().chunks(source.max_fetch_size / source.block_size).count() - 1
 }
 
 // The least cost of any legal set of fetches, and the fewest units that it can be had with. This
