@@ -16,6 +16,8 @@ part rules, proofs/readplan
 // The positions from `start` up to, but not including, `end`.
 pub type Range = ranges.Range
 
+pub type Position = Int where it >= 0
+
 // What a source charges, and which fetches it accepts. The two costs may be in any currency, such
 // as nanoseconds, as long as it's the same one.
 pub data Source {
@@ -24,6 +26,7 @@ pub data Source {
   block_size: Int where it >= 1 = 1,  // Every fetch starts and ends at a multiple of this.
   max_fetch_size: Int where it >= 1 = Int.max_value(),
   forbidden: List<Range> = [],  // No block that has a position in one of these is fetched.
+  size: Position? = none,       // Where the source ends, if that's known.
 
   // The most splits that the requests may have in all, which limits a plan's memory. A request's
   // splits are the fetches that it would need if it were wanted alone, less one.
