@@ -131,6 +131,24 @@ pub proof fn rebuilt_is_exact<T: Copy + Owned>(
   }
 }
 
+// Given the file's true size, whatever is rebuilt is still that range of it if any of the answers
+// are the whole file, or are padded past its end with anything at all.
+pub proof fn whole_file_never_misleads<T: Copy + Owned>(
+  file: [T],
+  wanted: [Range],
+  source: Source,
+  index: Size,
+  answers: [List<T>],
+) {
+  require index < wanted.size and source.size is some(size) and size == file.size
+  claim if readplan.plan(wanted, source) returns plan {
+    if are_ranges_or_whole(file, plan.fetches, answers)
+        and plan.rebuild(index, answers) returns rebuilt {
+      is_range_of(file, wanted[index].start, wanted[index].end, rebuilt)
+    }
+  }
+}
+
 // A request that isn't forbidden is rebuilt, if each fetch returned all that the file has of it.
 pub fn allowed_is_rebuilt<T: Copy + Owned>(
   file_size: Size,
@@ -184,6 +202,11 @@ fn use_laws<T: Copy + Owned>(wanted: [Range], source: Source, index: Size, serve
 
   // This step is what has the law proved for T, so it has to stay.
   proof rebuilt_is_exact(served.file, wanted, source, index, served.answers)
+  if source.size is some(size) and size == served.file.size {
+    // And so does this one.
+    proof whole_file_never_misleads(served.file, wanted, source, index, served.answers)
+  }
+
   if wanted[index].end <= served.file.size {
     _ = allowed_is_rebuilt(served.file.size, wanted, source, index, served.answers)
   }
@@ -201,6 +224,20 @@ spec fn come_from<T: Exact>(file: [T], fetches: [Range], answers: [List<T>]) -> 
     every offset, unit in answers[i] {
       fetches[i].start + offset < file.size and identical(file[fetches[i].start + offset], unit)
     }
+  }
+}
+
+// Whether each answer is the whole file, or matches it from the start of its fetch for as long as
+// both go on.
+spec fn are_ranges_or_whole<T: Exact>(file: [T], fetches: [Range], answers: [List<T>]) -> Bool {
+  every i in 0..min(fetches.size, answers.size) {
+    identical(answers[i][..], file) or matches_from(file, fetches[i].start, answers[i])
+  }
+}
+
+spec fn matches_from<T: Exact>(file: [T], start: Int, answer: [T]) -> Bool {
+  every offset, unit in answer {
+    if 0 <= start + offset < file.size { identical(file[start + offset], unit) }
   }
 }
 
