@@ -16,7 +16,13 @@ fn fetch(range: Range) -> List<u8> {
 
 fn main() {
   wanted = [Range { start: 40, end: 43 }, Range { start: 4, end: 9 }, Range { start: 16, end: 19 }]
-  source = Source { cost_per_fetch: 10, cost_per_unit: 1, block_size: 4, max_fetch_size: 32 }
+  source = Source {
+    cost_per_fetch: 10,
+    cost_per_unit: 1,
+    block_size: 4,
+    max_fetch_size: 32,
+    size: file.size,
+  }
 
   plan = readplan.plan(wanted, source)  // It has two fetches: 4..20 and 40..44.
   answers = plan.fetches.map(fetch)
@@ -36,6 +42,7 @@ A `Range` runs from `start` up to, but not including, `end`. Its units may be by
 | `block_size` | What each fetch's start and end are multiples of | 1 |
 | `max_fetch_size` | The most units in a fetch. It needn't be a multiple of the block size. | No limit |
 | `forbidden` | Ranges whose blocks are never fetched | None |
+| `size` | The file's size, from 0 up. Give it if you know it, since more wrong answers are then caught. | Unknown, so no request is past the end |
 | `max_splits` | The most splits that the requests may have in all, from 0 up. A request's splits are the fetches that it would need if it were wanted alone, less one. Empty and refused requests have none, and a repeated one counts each time. | 10,000,000 |
 
 `plan(wanted, source)` takes requests in any order, and they may overlap. It fails with the first of these that applies:
@@ -46,24 +53,35 @@ A `Range` runs from `start` up to, but not including, `end`. Its units may be by
 | A `Plan` has | Which is |
 |-|-|
 | `fetches` | The ranges to fetch, in order |
-| `outcomes` | For each request, `:forbidden` or `:pieces(list)`. A piece is the units `start..end` of what fetch number `fetch` returns. |
+| `outcomes` | For each request, `:forbidden` if it touches a forbidden block, or else `:past_end` if it isn't empty and ends after `size`, or else `:pieces(list)`. The first two are refusals, which add nothing to the plan and can't make it fail. A piece is the units `start..end` of what fetch number `fetch` returns. |
 | `cost` | What the fetches cost in all |
-| `rebuild(index, answers)` | Joins the pieces of `wanted[index]`, given what each fetch returned. It fails with `:forbidden` if the request is, with `:incomplete` if an answer that it needs is missing or too short for a piece, and with `:too_long` if one is longer than its fetch. Those two hold the index of the first such fetch. It panics if `wanted` has no such index. |
+| `rebuild(index, answers)` | Joins the pieces of `wanted[index]`, given what each fetch returned. It fails with `:forbidden` or `:past_end` if that's the request's outcome, with `:incomplete` if an answer that it needs is missing or too short for a piece, and with `:too_long` if one is longer than its fetch. Those two hold the index of the first such fetch. It panics if `wanted` has no such index. |
 
-The last fetch may run past the end of your file, to the end of its block, and a short answer to it is fine. If a request is past the end, whole fetches may be too. Answer those with an empty list, and only the requests that need them fail.
+Even with a `size`, the last fetch may run past the end of your file, to the end of its block, and is charged in full. Its answer may stop at the end of the file, or be padded to the end of the fetch. Without a `size`, a request that's past the end may put whole fetches there. Answer those with an empty list, and only the requests that need them fail.
 
 Planning takes O(n log n) time in the number of ranges, plus the time to write out the fetches and pieces. A million requests take about half a second and 130 MB.
 
 **If ranges come from a stranger, limit how many there are, and set `max_splits` to suit your memory.** A plan lists every fetch and every piece, at about 16 and 32 bytes each, so the default allows one of about 500 MB. `max_splits` doesn't limit how many units a plan fetches, so look at its `cost` before you carry it out.
 
+## Mistakes in fetching that can't be caught
+Answers are plain lists without positions, so `rebuild` can't tell where one came from. **Even with the true `size`,** it can return wrong units for:
+- An answer of a plausible length from the wrong place, as when two are swapped, or one is left out and the rest move up. Keep them in the order of `fetches`, with an empty list for a fetch that failed.
+- Answers from an earlier round. Start each round with an empty list.
+- The start of the whole file, if the server ignored your range and you stopped reading at the fetch's size. Check that the server honored the range.
+- An answer that's damaged, was cut short before the end of the file and then padded, or is from a file that has changed. A request that would fit in one fetch may be cut between two, so even a small one can be part old and part new.
+
+**Without a `size`,** or with one that's too large, a request past the end of the file can be planned like any other. Then these get through too:
+- The whole file, in answer to a fetch that such a request has made at least as large as the file. Any request with a piece of that fetch can get wrong units.
+- Padding after the end of the file, which is returned as part of that request.
+
 ## What's proved
 For every input:
-- Each request is reported as forbidden exactly when it touches a forbidden block. Otherwise its pieces are that range exactly, with no gap or repeat, and no two are from the same fetch.
+- Each request is reported as forbidden exactly when it touches a forbidden block. Any other is reported as past the end exactly when it isn't empty and ends after `size`. Otherwise its pieces are that range exactly, with no gap or repeat, and no two are from the same fetch.
 - A request has at most `2 + size / largest` pieces, where `largest` is the maximum fetch size rounded down to whole blocks. Every fetch has a piece of some request, so there are no more fetches than pieces.
 - A plan has no more pieces than `max_splits` plus twice the number of requests.
-- Fetches are aligned, within the maximum size, clear of forbidden blocks and in order, and none is empty or overlaps another.
+- Fetches are aligned, within the maximum size, clear of forbidden blocks and in order, and none is empty or overlaps another. With a `size`, none goes beyond the file's last block.
 - Neighboring requests are cut from the left: a fetch that ends where the next one starts has no room for another block.
-- The plan's `cost` is what its fetches cost. That's no more than fetching the blocks of each request that isn't forbidden separately, and **no other legal set of fetches is cheaper**.
+- The plan's `cost` is what its fetches cost. That's no more than fetching the blocks of each request that isn't refused separately, and **no other legal set of fetches is cheaper**.
 - Of the legal sets of fetches that are equally cheap, none reads fewer units than the plan does.
 - The cost and the number of units read don't depend on the order of the requests, or on those that are repeated, empty or refused, so long as there's a plan. Repeats do count toward `max_splits`.
 - Planning ends. It fails exactly for the three reasons above, with the error and the index given there. It doesn't panic, short of running out of memory.
@@ -71,14 +89,15 @@ For every input:
 
 For `rebuild`, given the index of one of the plan's requests:
 - If the answers come from the file, it returns exactly the wanted range of it, or fails. So a request for units past the end of the file always fails.
-- It doesn't fail if the request is inside the file and isn't forbidden, and the answers are whole.
-- It fails exactly for the three reasons above, with the error and the index given there. It ends, and doesn't panic.
+- With the true `size`, that still holds if any of the answers are the whole file, or are padded past its end.
+- It doesn't fail if the request is inside the file and isn't refused, and each fetch has one answer with all that the file has of it, padded or not.
+- It fails exactly for the four reasons above, with the error and the index given there. It ends, and doesn't panic.
 
 The claims are on `plan` and `rebuild` in readplan.stet, on `Range.at` in ranges.stet, and in proved.stet. rules.stet defines most of their terms.
 
 ### Where the proofs stop
 - Stet proves generic code one type at a time. `rebuild` is proved for bytes, 16-bit registers, Ints, and rows that hold a number, a text, a float and a list. Any other unit runs the same code, which can only copy it, but has no proof of its own. To add one, name it in `use_laws_with_each_unit` in proved.stet.
-- The fetching is yours. `rebuild` checks only an answer's size, so it can't tell if one of a plausible size came from the wrong place, or from a file that has changed. So check that a server honored your range, and start each round of fetches with an empty list of answers.
+- The fetching is yours, and so are the mistakes in it that are listed above.
 - They assume that memory doesn't run out, and rely on the claims of Stet's own std and `sorted` packages. The proof that `plan` doesn't panic leaves out one check in `sorted`, which fails at 2^48 entries, so a caller can't use `plan` under `must not panic`.
 
 ## What's checked at run time

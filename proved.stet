@@ -13,12 +13,10 @@ pub proof fn only_allowed_requests_count(one: [Range], other: [Range], source: S
   }
 }
 
-// Whether each request is empty, forbidden or among those that are already wanted.
+// Whether each request is empty, refused or among those that are already wanted.
 spec fn adds_nothing(requests: [Range], wanted: [Range], source: Source) -> Bool {
   every request in requests {
-    request.start == request.end
-      or readplan.touches_forbidden_block(request, source)
-      or wanted.has(request)
+    request.start == request.end or readplan.is_refused(request, source) or wanted.has(request)
   }
 }
 
@@ -78,7 +76,7 @@ pub proof fn every_fetch_is_used(wanted: [Range], source: Source, fetch: Size) {
     if every outcome in plan.outcomes { not uses_fetch(outcome, fetch) } {
       others = plan.fetches.without(fetch)
       prove every index, request in wanted {
-        readplan.touches_forbidden_block(request, source)
+        readplan.is_refused(request, source)
           or every position in request.start..request.end { ranges.holds(others, position) }
       } by {
         if plan.outcomes[index] is :pieces(pieces) {
@@ -147,9 +145,30 @@ pub proof fn whole_file_never_misleads<T: Copy + Owned>(
       is_range_of(file, wanted[index].start, wanted[index].end, rebuilt)
     }
   }
+
+  if readplan.plan(wanted, source) returns plan {
+    if plan.outcomes[index] is :pieces(pieces)
+        and are_ranges_or_whole(file, plan.fetches, answers)
+        and every piece in pieces { readplan.has_arrived(piece, answers, plan.fetches) } {
+      // A fetch that skips the first block runs less than a block past the end, so the whole file
+      // is too long for it. For any other fetch, the whole file is a right answer.
+      prove every fetch in plan.fetches { fetch.start == 0 or fetch.end - fetch.start < file.size }
+
+      pieces_stay_inside(pieces, wanted[index].start, wanted[index].end, plan.fetches)
+      pieces_spell_range(
+        file,
+        pieces,
+        wanted[index].start,
+        wanted[index].end,
+        plan.fetches,
+        answers,
+      )
+    }
+  }
 }
 
-// A request that isn't forbidden is rebuilt, if each fetch returned all that the file has of it.
+// A request that isn't refused is rebuilt, if each fetch returned all that the file has of it, with
+// or without padding.
 pub fn allowed_is_rebuilt<T: Copy + Owned>(
   file_size: Size,
   wanted: [Range],
@@ -167,15 +186,14 @@ pub fn allowed_is_rebuilt<T: Copy + Owned>(
 
   _ = plan.rebuild(index, answers) catch _ {
     return proof_only(
-      readplan.touches_forbidden_block(wanted[index], source)
-        or not are_whole(file_size, plan.fetches, answers)
+      readplan.is_refused(wanted[index], source) or not are_whole(file_size, plan.fetches, answers)
     )
   }
 
   proof_only(true)
 }
 
-// Stet proves a generic law only for the types that it's used with, so this uses the two laws of
+// Stet proves a generic law only for the types that it's used with, so this uses the laws of
 // rebuilding with each kind of unit that README.md names. Nothing calls it.
 pub fn use_laws_with_each_unit(
   wanted: [Range],
@@ -243,7 +261,7 @@ spec fn matches_from<T: Exact>(file: [T], start: Int, answer: [T]) -> Bool {
 
 spec fn are_whole<T: Exact>(file_size: Int, fetches: [Range], answers: [List<T>]) -> Bool {
   answers.size == fetches.size and every i, fetch in fetches {
-    answers[i].size == max(min(fetch.end, file_size) - fetch.start, 0)
+    min(fetch.end, file_size) <= fetch.start + answers[i].size <= fetch.end
   }
 }
 
@@ -255,9 +273,14 @@ proof fn pieces_spell_range<T: Exact>(
   fetches: [Range],
   answers: [List<T>],
 ) {
-  require readplan.make_up(pieces, start, end, fetches) and come_from(file, fetches, answers)
+  require readplan.make_up(pieces, start, end, fetches)
   require 0 <= start
-  require every piece in pieces { readplan.has_arrived(piece, answers, fetches) }
+  require every piece in pieces {
+    readplan.has_arrived(piece, answers, fetches)
+      and fetches[piece.fetch].start + piece.end <= file.size
+      and matches_from(file, fetches[piece.fetch].start, answers[piece.fetch])
+  }
+
   claim is_range_of(file, start, end, readplan.cut_out(pieces, answers))
   decreases pieces.size
 
@@ -270,6 +293,7 @@ proof fn pieces_spell_range<T: Exact>(
 proof fn pieces_stay_inside(pieces: [Piece], start: Int, end: Int, fetches: [Range]) {
   require readplan.make_up(pieces, start, end, fetches)
   claim every piece in pieces { fetches[piece.fetch].start + piece.end <= end }
+  claim if pieces.size > 0 { start < end }
   decreases pieces.size
 
   if pieces.last() is some(last) {
@@ -318,7 +342,7 @@ proof fn inner_pieces_are_splits(
   source: Source,
 ) {
   require source.max_fetch_size >= source.block_size
-  require not readplan.touches_forbidden_block(request, source)
+  require not readplan.is_refused(request, source)
   require readplan.make_up(pieces, request.start, request.end, fetches)
   require readplan.are_in_order(fetches) and readplan.are_cut_from_left(fetches, source)
   require every fetch in fetches { readplan.is_legal(fetch, source) }

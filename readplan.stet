@@ -26,7 +26,7 @@ pub data Source {
   block_size: Int where it >= 1 = 1,  // Every fetch starts and ends at a multiple of this.
   max_fetch_size: Int where it >= 1 = Int.max_value(),
   forbidden: List<Range> = [],  // No block that has a position in one of these is fetched.
-  size: Position? = none,       // Where the source ends, if that's known.
+  size: Position? = none,       // If this is given, a request that ends after it is refused.
 
   // The most splits that the requests may have in all, which limits a plan's memory. A request's
   // splits are the fetches that it would need if it were wanted alone, less one.
@@ -37,9 +37,11 @@ pub data Source {
 // counted from the start of that fetch, and not of the source.
 pub data Piece { fetch: Size, start: Int, end: Int }
 
-// What became of a request: either the pieces that make it up, in order, or the news that it
-// touches a forbidden block.
-pub type Outcome = pieces(List<Piece>) | forbidden
+// What became of a request: either the pieces that make it up, in order, or why it's refused.
+pub type Outcome =
+  | pieces(List<Piece>)
+  | forbidden  // It touches a forbidden block, wherever it ends.
+  | past_end   // It isn't empty, and ends after the source's `size`.
 
 pub type Plan {
   pub readonly fetches: List<Range>,     // These are in order, and don't overlap.
@@ -102,6 +104,9 @@ pub fn plan(wanted: [Range], source: Source) -> Plan fails PlanError {
     are_in_order(result.fetches) and every fetch in result.fetches { is_legal(fetch, source) }
   }
 
+  // No fetch goes beyond the source's last block.
+  claim if succeeds { stop_at_last_block(result.fetches, source) }
+
   claim if succeeds { are_cut_from_left(result.fetches, source) }
   claim if succeeds { result.cost == total_cost(result.fetches, source) }
   claim if succeeds {
@@ -151,7 +156,13 @@ pub fn plan(wanted: [Range], source: Source) -> Plan fails PlanError {
     }
 
     invariant every i in 0..index {
-      outcomes[i] is :forbidden or wanted[i].is_empty() or ranges.is_inside_one(wanted[i], needed)
+      (outcomes[i] is :pieces(_)) == not is_refused(wanted[i], source)
+    }
+
+    invariant every i in 0..index {
+      outcomes[i] is not :pieces(_)
+        or wanted[i].is_empty()
+        or ranges.is_inside_one(wanted[i], needed)
     }
 
     invariant if first_over is some(over) {
@@ -170,6 +181,8 @@ pub fn plan(wanted: [Range], source: Source) -> Plan fails PlanError {
     proof ranges.equally_clear(forbidden, source.forbidden, blocks)
     if ranges.overlaps_any(forbidden, blocks) {
       outcomes.push(:forbidden)
+    } else if source.size is some(size) and request.end > size and not request.is_empty() {
+      outcomes.push(:past_end)
     } else if blocks.end % source.block_size != 0 {
       fail :too_far(index)
     } else {
@@ -213,6 +226,8 @@ pub fn plan(wanted: [Range], source: Source) -> Plan fails PlanError {
   }
 
   prove every fetch in fetches { is_legal(fetch, source) } by { widening_is_exact(fetch, source) }
+
+  proof fetches_stop_at_last_block(wanted, unmerged, runs, chosen, fetches, source)
 
   spec uncut = outcomes
   for index, request in wanted {
@@ -333,6 +348,7 @@ pub type RebuildError =
   | forbidden         // The request touches a forbidden block, so it has no pieces.
   | incomplete(Size)  // A fetch's answer is missing, or stops before the end of a piece.
   | too_long(Size)    // An answer is larger than its fetch, as when a server sends the whole file.
+  | past_end          // The request ends after the source's `size`, so it has no pieces.
 
 RebuildError is Shown {
   fn text(self) -> Text {
@@ -340,6 +356,7 @@ RebuildError is Shown {
       :forbidden => "the request touches a forbidden block"
       :incomplete(fetch) => "fetch {fetch} returned less than the request needs"
       :too_long(fetch) => "fetch {fetch} returned more than was asked for"
+      :past_end => "the request runs past the end of the source"
     }
   }
 }
@@ -358,8 +375,11 @@ pub fn Plan.rebuild<T: Copy + Owned>(self, request: Size, answers: [List<T>]) ->
     identical(result, cut_out(all, answers))
   }
 
-  // A failure names the fetch of the first piece that hasn't arrived, and what's wrong with it.
+  // A refusal is reported ahead of any fault in the answers.
   claim (fails :forbidden) == (@outcomes[request] is :forbidden)
+  claim (fails :past_end) == (@outcomes[request] is :past_end)
+
+  // Any other failure names the fetch of the first piece that hasn't arrived, and its fault.
   claim if fails :incomplete(fetch) {
     first_at_fault(@outcomes[request], answers, @fetches) is some(piece)
       and piece.fetch == fetch
@@ -373,7 +393,12 @@ pub fn Plan.rebuild<T: Copy + Owned>(self, request: Size, answers: [List<T>]) ->
       and answers[fetch].size > size_of(@fetches[fetch])
   }
 
-  :pieces(pieces) = @outcomes[request] else fail :forbidden
+  pieces = match @outcomes[request] {
+    :pieces(list) => list[..]
+    :forbidden => fail :forbidden
+    :past_end => fail :past_end
+  }
+
   var joined = List<T>()
   for piece in pieces {
     answer = answers.get(piece.fetch) else fail :incomplete(piece.fetch)

@@ -9,12 +9,20 @@ spec fn last_block(range: Range, source: Source) -> Int { (range.end - 1) / sour
 
 // Whether a request has to be fetched, and no fetch could end where its last block does.
 pub spec fn cannot_be_aligned(request: Range, source: Source) -> Bool {
-  is_too_far(request, source) and not touches_forbidden_block(request, source)
+  is_too_far(request, source) and not is_refused(request, source)
 }
 
 spec fn is_too_far(request: Range, source: Source) -> Bool {
   request.start < request.end
     and (last_block(request, source) + 1) * source.block_size > Int.max_value()
+}
+
+pub spec fn is_refused(request: Range, source: Source) -> Bool {
+  touches_forbidden_block(request, source) or is_past_end(request, source)
+}
+
+spec fn is_past_end(request: Range, source: Source) -> Bool {
+  request.start < request.end and source.size is some(size) and request.end > size
 }
 
 pub spec fn touches_forbidden_block(range: Range, source: Source) -> Bool {
@@ -45,6 +53,12 @@ pub spec fn are_in_order(fetches: [Range]) -> Bool {
   }
 }
 
+// Whether the last block of each fetch starts inside the source.
+pub spec fn stop_at_last_block(fetches: [Range], source: Source) -> Bool {
+  size = source.size else return true
+  every fetch in fetches { fetch.end - source.block_size < size }
+}
+
 // Whether each fetch that ends where the next one starts has no room for another block.
 pub spec fn are_cut_from_left(fetches: [Range], source: Source) -> Bool {
   every i in 1..fetches.size {
@@ -63,8 +77,9 @@ pub spec fn total_cost(fetches: [Range], source: Source) -> Int {
 pub spec fn is_right(outcome: Outcome, request: Range, fetches: [Range], source: Source) -> Bool {
   match outcome {
     :forbidden => touches_forbidden_block(request, source)
-    :pieces(pieces) => not touches_forbidden_block(request, source)
-      and make_up(pieces, request.start, request.end, fetches)
+    :past_end => is_past_end(request, source) and not touches_forbidden_block(request, source)
+    :pieces(pieces) =>
+      not is_refused(request, source) and make_up(pieces, request.start, request.end, fetches)
   }
 }
 
@@ -88,12 +103,10 @@ spec fn reached(pieces: [Piece], count: Int, start: Int, fetches: [Range]) -> In
   }
 }
 
-// What a request's blocks would cost if nothing else were wanted. A forbidden one isn't fetched.
+// What a request's blocks would cost if nothing else were wanted. A refused one isn't fetched.
 pub spec fn cost_alone(request: Range, source: Source) -> Int {
   blocks_per_fetch = source.max_fetch_size / source.block_size
-  if request.start == request.end
-      or touches_forbidden_block(request, source)
-      or blocks_per_fetch == 0 {
+  if request.start == request.end or is_refused(request, source) or blocks_per_fetch == 0 {
     return 0
   }
 
@@ -107,9 +120,7 @@ pub spec fn splits_alone(request: Range, source: Source) -> Int {
   claim result >= 0
 
   blocks_per_fetch = source.max_fetch_size / source.block_size
-  if request.start == request.end
-      or touches_forbidden_block(request, source)
-      or blocks_per_fetch == 0 {
+  if request.start == request.end or is_refused(request, source) or blocks_per_fetch == 0 {
     return 0
   }
 
@@ -122,10 +133,10 @@ pub spec fn total_splits(wanted: [Range], source: Source) -> Int {
 }
 
 // Whether the fetches, which may overlap and be in any order, are legal and hold every position of
-// each request that isn't forbidden.
+// each request that isn't refused.
 pub spec fn would_serve(fetches: [Range], wanted: [Range], source: Source) -> Bool {
   (every fetch in fetches { is_legal(fetch, source) }) and every request in wanted {
-    touches_forbidden_block(request, source)
+    is_refused(request, source)
       or every position in request.start..request.end { ranges.holds(fetches, position) }
   }
 }

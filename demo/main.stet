@@ -19,6 +19,7 @@ fn main() {
     Range { start: 16, end: 19 },
     Range { start: 37, end: 41 },
     Range { start: 51, end: 55 },
+    Range { start: 56, end: 70 },
   ]
 
   source = Source {
@@ -27,6 +28,7 @@ fn main() {
     block_size: 4,
     max_fetch_size: 32,
     forbidden: [Range { start: 20, end: 30 }],
+    size: file.size,
   }
 
   plan = readplan.plan(wanted, source)
@@ -37,6 +39,7 @@ fn main() {
   for index, range in wanted {
     match plan.outcomes[index] {
       :forbidden => Console.print("{range.start}..{range.end} is forbidden")
+      :past_end => Console.print("{range.start}..{range.end} is past the end")
       :pieces(_) => {
         word = plan.rebuild(index, answers).utf8_lossy()
         Console.print("{range.start}..{range.end} is \"{word}\"")

@@ -14,6 +14,7 @@ test "the demo reads five words in two fetches, and leaves the secret alone" {
     16..19 is "fox"
     37..41 is "over"
     51..55 is "lazy"
+    56..70 is past the end
 
     """
 }

@@ -20,7 +20,7 @@ proof fn widening_is_exact(range: Range, source: Source) {
 // Whether a range is the whole blocks of a request that may be fetched.
 spec fn is_needed(blocks: Range, wanted: [Range], source: Source) -> Bool {
   any request in wanted {
-    not touches_forbidden_block(request, source) and is_widening(blocks, request, source)
+    not is_refused(request, source) and is_widening(blocks, request, source)
   }
 }
 
@@ -35,11 +35,7 @@ proof fn alone_costs_its_price(request: Range, source: Source) {
   spec start = ranges.blocks_start(request, source.block_size)
   spec end = ranges.blocks_end(request, source.block_size)
   claim cost_alone(request, source)
-    == if touches_forbidden_block(request, source) {
-      0
-    } else {
-      groups.price(start, end, source.prices())
-    }
+    == if is_refused(request, source) { 0 } else { groups.price(start, end, source.prices()) }
 
   if not request.is_empty() {
     blocks = last_block(request, source) + 1 - first_block(request, source)
@@ -54,7 +50,7 @@ proof fn splits_follow_from_size(request: Range, source: Source) {
 
   spec start = ranges.blocks_start(request, source.block_size)
   spec end = ranges.blocks_end(request, source.block_size)
-  claim if not request.is_empty() and not touches_forbidden_block(request, source) {
+  claim if not request.is_empty() and not is_refused(request, source) {
     splits_alone(request, source) == (end - start).ceil_div(source.prices().longest) - 1
   }
 
@@ -105,8 +101,34 @@ proof fn serving_covers(fetches: [Range], needed: [Range], wanted: [Range], sour
     start = ranges.blocks_start(request, source.block_size)
     end = ranges.blocks_end(request, source.block_size)
     every position in start..end {
-      if not touches_forbidden_block(request, source) { ranges.holds(fetches, position) }
+      if not is_refused(request, source) { ranges.holds(fetches, position) }
     }
+  }
+}
+
+// The last position of each fetch is in a group, which ends where a run does, and the last position
+// of that run is in the blocks of a request that isn't past the end.
+proof fn fetches_stop_at_last_block(
+  wanted: [Range],
+  needed: [Range],
+  runs: [Range],
+  chosen: [Range],
+  fetches: [Range],
+  source: Source,
+) {
+  require every blocks in needed { is_needed(blocks, wanted, source) }
+  require every run in runs { ranges.holds(needed, run.end - 1) }
+  require every group in chosen {
+    any run in runs { run.end == group.end }
+  }
+
+  require every fetch in fetches { ranges.holds(chosen, fetch.end - 1) }
+  claim stop_at_last_block(fetches, source)
+
+  if source.size is some(size) {
+    prove every blocks in needed { blocks.is_empty() or blocks.end - source.block_size < size }
+    prove stop_at_last_block(runs, source)
+    prove stop_at_last_block(chosen, source)
   }
 }
 

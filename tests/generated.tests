@@ -14,6 +14,7 @@ fn random_case(edit rng: random.Rng) -> Case {
     block_size,
     max_fetch_size: block_size + rng.below(block_size * 20),
     forbidden: random_ranges(edit rng, 3, file_size),
+    size: if rng.below(2) == 0 { none } else { file_size - rng.below(file_size / 4 + 2) },
   }
 
   Case { wanted: random_ranges(edit rng, 25, file_size), source }
@@ -112,6 +113,7 @@ test "a plan is sound and cheapest at any position and any cost" (seed: u32) {
     source = Source {
       ..with_large_costs(edit rng, near.source),
       forbidden: moved(near.source.forbidden, position => offset + position),
+      size: near.source.size.map(size => offset + size),
     }
 
     model.expect_sound(plan(wanted, source), wanted, source)
@@ -134,6 +136,7 @@ test "a plan is cheapest for requests, gaps and blocks of any size" (seed: u32) 
       block_size,
       max_fetch_size: small.source.max_fetch_size * scale + rng.below(block_size),
       forbidden: moved(small.source.forbidden, position => position * scale),
+      size: small.source.size.map(size => size * scale),
     }
 
     planned = plan(moved(small.wanted, position => position * scale), source)
@@ -188,11 +191,36 @@ fn expect_rebuilt<T: Copy + Owned + Equal + Shown>(seed: u32, unit_at: fn(Int) -
   }
 }
 
-data Row { id: Int, cells: List<Text> }
-
-test "each request that isn't forbidden is rebuilt from a file that ends with the last" (
+test "with the true size, a request is rebuilt right unless a whole file is too long for a fetch" (
   seed: u32,
 ) {
+  var rng = random.new(seed)
+  Case { wanted, source } = random_case(edit rng)
+
+  // The file is about as large as a fetch, so that it could pass for one.
+  file = List.filled_by(rng.below(2 * source.max_fetch_size), position => position)
+  planned = plan(wanted, Source { ..source, size: file.size })
+  answers = planned.fetches.map(fetch => {
+    if rng.below(2) == 0 { return copy file }
+    var answer = copy file[fetch.start..min(fetch.end, file.size)]
+    if rng.below(2) == 0 { answer.grow_to(fetch.size(), -1) }
+    answer
+  })
+
+  for index, request in wanted {
+    if planned.outcomes[index] is not :pieces(_) or request.is_empty() { continue }
+    rebuilt = planned.rebuild(index, answers) catch :too_long(fetch) {
+      expect answers[fetch] == file
+      continue
+    }
+
+    expect rebuilt == file[request.start..request.end]
+  }
+}
+
+data Row { id: Int, cells: List<Text> }
+
+test "each request that isn't refused is rebuilt from a file that ends with the last" (seed: u32) {
   expect_rebuilt(seed, position => position)
   expect_rebuilt(seed, position => u16(position))
   expect_rebuilt(seed, position => Row {

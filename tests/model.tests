@@ -16,6 +16,14 @@ fn touches_forbidden_block(range: Range, source: Source) -> Bool {
   source.forbidden.any(region => blocks(region, source).has_any(blocks(range, source)))
 }
 
+fn is_past_end(request: Range, source: Source) -> Bool {
+  source.size is some(size) and positions(request).any(position => position >= size)
+}
+
+fn is_refused(request: Range, source: Source) -> Bool {
+  touches_forbidden_block(request, source) or is_past_end(request, source)
+}
+
 pub fn expect_sound(plan: Plan, wanted: [Range], source: Source) {
   var cost: i128 = 0
   for index, fetch in plan.fetches {
@@ -23,6 +31,7 @@ pub fn expect_sound(plan: Plan, wanted: [Range], source: Source) {
     expect 0 < fetch.end - fetch.start <= source.max_fetch_size
     expect not touches_forbidden_block(fetch, source)
     expect index == 0 or plan.fetches[index - 1].end <= fetch.start
+    if source.size is some(size) { expect fetch.end - source.block_size < size }
 
     // A fetch that the next one adjoins has as many blocks as the maximum holds.
     if plan.fetches.get(index + 1)?.start == fetch.end {
@@ -40,8 +49,11 @@ pub fn expect_sound(plan: Plan, wanted: [Range], source: Source) {
   for index, request in wanted {
     match plan.outcomes[index] {
       :forbidden => expect touches_forbidden_block(request, source)
+      :past_end => {
+        expect is_past_end(request, source) and not touches_forbidden_block(request, source)
+      }
       :pieces(pieces) => {
-        expect not touches_forbidden_block(request, source)
+        expect not is_refused(request, source)
         expect pieces.all(piece => piece.start < piece.end)
         expect Set.of(pieces.map(piece => piece.fetch)).size == pieces.size
         expect pieces.size <= 2 + (request.end - request.start) / largest_fetch
@@ -65,7 +77,7 @@ fn price(fetches: Int, units: Int, source: Source) -> i128 {
 
 // What it costs to fetch the blocks of each request that may be fetched, with no sharing.
 pub fn separate_cost(wanted: [Range], source: Source) -> i128 {
-  allowed = wanted.filter(request => not touches_forbidden_block(request, source))
+  allowed = wanted.filter(request => not is_refused(request, source))
   allowed.sum(request => {
     count = blocks(request, source).size
     fetches = count.ceil_div(source.max_fetch_size / source.block_size)
@@ -75,7 +87,7 @@ pub fn separate_cost(wanted: [Range], source: Source) -> i128 {
 
 // The fetches that a request would need if it were wanted alone, less one.
 pub fn splits(request: Range, source: Source) -> Int {
-  if request.start == request.end or touches_forbidden_block(request, source) { return 0 }
+  if request.start == request.end or is_refused(request, source) { return 0 }
   blocks(request, source).keys().chunks(source.max_fetch_size / source.block_size).count() - 1
 }
 
@@ -85,7 +97,7 @@ pub fn least_cost_and_units(wanted: [Range], source: Source) -> (i128, Int) {
   var needed = Set<Int>(), forbidden = Set<Int>()
   for region in source.forbidden { forbidden.add_all(blocks(region, source)) }
   for request in wanted {
-    if not touches_forbidden_block(request, source) { needed.add_all(blocks(request, source)) }
+    if not is_refused(request, source) { needed.add_all(blocks(request, source)) }
   }
 
   first_needed = needed.keys().min() else return (0, 0)

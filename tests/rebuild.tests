@@ -79,6 +79,7 @@ test "a rebuild's errors say what's wrong" {
   expect "{RebuildError.forbidden}" == "the request touches a forbidden block"
   expect "{RebuildError.incomplete(3)}" == "fetch 3 returned less than the request needs"
   expect "{RebuildError.too_long(3)}" == "fetch 3 returned more than was asked for"
+  expect "{RebuildError.past_end}" == "the request runs past the end of the source"
 }
 
 test "units needn't be bytes" {

@@ -46,6 +46,11 @@ test "a forbidden request has no splits" {
   expect planned.outcomes == [:forbidden] and planned.fetches == []
 }
 
+test "a request past the end has no splits" {
+  planned = plan([span(3, 10)], Source { ..unsplit, size: 9 })
+  expect planned.outcomes == [:past_end] and planned.fetches == []
+}
+
 test "an empty request makes no room for another's splits, but counts toward the index" {
   expect plan([span(5, 5), span(3, 10)], unsplit) fails :too_many_splits(1)
 }
