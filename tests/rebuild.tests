@@ -87,3 +87,19 @@ test "units needn't be bytes" {
   rows: List<List<Text>> = [["heron", "otter", "gull"]]
   expect planned.rebuild(0, rows) == ["gull"]
 }
+
+test "an answer that's left from the last round isn't taken for this round's" {
+  source = Source {
+    cost_per_fetch: 100,
+    cost_per_unit: 1,
+    block_size: 4,
+    forbidden: [span(32, 36)],
+  }
+
+  planned = plan([span(4, 9), span(0, 0), span(33, 34)], source)
+  expect planned.fetches == [span(4, 12)]
+
+  given = answers(["jumps ov", "quick br"])
+  expect planned.rebuild(0, given) fails _
+  expect planned.rebuild(2, given) fails :forbidden
+}
