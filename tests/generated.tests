@@ -218,6 +218,25 @@ test "with the true size, a request is rebuilt right unless a whole file is too 
   }
 }
 
+test "stray answers, anywhere among a whole round's, never get a request wrong units" (seed: u32) {
+  var rng = random.new(seed)
+  Case { wanted, source } = random_case(edit rng)
+  file = List.filled_by(case_size, position => position)
+  planned = plan(wanted, source)
+
+  // Each stray is as long as the answer that it displaces, so its size doesn't give it away.
+  var answers = planned.fetches.map(fetch => copy file[fetch.start..fetch.end])
+  for _ in 0..rng.between(1, 3) {
+    at = rng.below(answers.size + 1)
+    answers.insert(at, List.filled(answers.get(at)?.size else 0, -1))
+  }
+
+  for index, request in wanted {
+    right = copy file[request.start..request.end]
+    expect (planned.rebuild(index, answers) catch _ { right }) == right
+  }
+}
+
 data Row { id: Int, cells: List<Text> }
 
 test "each request that isn't refused is rebuilt from a file that ends with the last" (seed: u32) {
