@@ -1,8 +1,7 @@
 # Notes
 
 ## Open questions
-- **Should `rebuild` be told where each answer came from?** It takes plain lists, so it returns wrong units for some mistakes in fetching: a server that sends the whole file for a fetch that's at least as large, or old answers that were left at the front of the list. The alternative is to take each answer with the position that it starts at, and to refuse more answers than there are fetches.
-- **May a request be split between fetches when it would fit in one?** The spec speaks of a request's pieces and asks for the cheapest plan, so it may. That happens even where it saves nothing: with a maximum of 10, requests for 0..6 and 6..12 are fetched as 0..10 and 10..12. If the source changes between fetches, as a device's registers do, the second request is then part old and part new. The alternative is to keep such requests whole, either on a tie or, as an option, at any cost.
+None.
 
 ## Rules that must always hold
 1. I get back exactly what I asked for: a request's pieces, joined in order, are that range of the file.
@@ -19,5 +18,5 @@
 - An empty forbidden region forbids nothing.
 - A refused request adds nothing to the plan, not even its blocks that are allowed, and can't make `plan` fail.
 - The last answer may also be padded only part of the way to the end of its fetch.
-- `rebuild` looks only at the answers that its request needs. It ignores any after the last fetch's.
+- Apart from counting them, `rebuild` looks only at the answers that its request needs. So there may be fewer answers than fetches.
 - Neighboring requests that need several fetches are cut from the left, so only the last of those fetches is short: a fetch that ends where the next one starts has as many blocks as the maximum holds.

@@ -55,7 +55,12 @@ A `Range` runs from `start` up to, but not including, `end`. Its units may be by
 | `fetches` | The ranges to fetch, in order |
 | `outcomes` | For each request, `:forbidden` if it touches a forbidden block, or else `:past_end` if it isn't empty and ends after `size`, or else `:pieces(list)`. The first two are refusals, which add nothing to the plan and can't make it fail. A piece is the units `start..end` of what fetch number `fetch` returns. |
 | `cost` | What the fetches cost in all |
-| `rebuild(index, answers)` | Joins the pieces of `wanted[index]`, given what each fetch returned. It fails with `:forbidden` or `:past_end` if that's the request's outcome, with `:incomplete` if an answer that it needs is missing or too short for a piece, and with `:too_long` if one is longer than its fetch. Those two hold the index of the first such fetch. It panics if `wanted` has no such index. |
+| `rebuild(index, answers)` | Joins the pieces of `wanted[index]`, given what each fetch returned. It panics if `wanted` has no such index. |
+
+`rebuild` fails with the first of these that applies:
+1. `:forbidden` or `:past_end`, if that's the request's outcome.
+2. `:too_many_answers`, if there are more answers than fetches, even for an empty request.
+3. `:incomplete` if an answer that it needs is missing or too short for a piece, or `:too_long` if one is longer than its fetch. Those two hold the index of the first such fetch.
 
 Even with a `size`, the last fetch may run past the end of your file, to the end of its block, and is charged in full. Its answer may stop at the end of the file, or be padded to the end of the fetch. Without a `size`, a request that's past the end may put whole fetches there. Answer those with an empty list, and only the requests that need them fail.
 
@@ -66,7 +71,7 @@ Planning takes O(n log n) time in the number of ranges, plus the time to write o
 ## Mistakes in fetching that can't be caught
 Answers are plain lists without positions, so `rebuild` can't tell where one came from. **Even with the true `size`,** it can return wrong units for:
 - An answer of a plausible length from the wrong place, as when two are swapped, or one is left out and the rest move up. Keep them in the order of `fetches`, with an empty list for a fetch that failed.
-- Answers from an earlier round. Start each round with an empty list.
+- Answers from an earlier round, if the list still has no more answers than the plan has fetches. Start each round with an empty list.
 - The start of the whole file, if the server ignored your range and you stopped reading at the fetch's size. Check that the server honored the range.
 - An answer that's damaged, was cut short before the end of the file and then padded, or is from a file that has changed. A request that would fit in one fetch may be cut between two, so even a small one can be part old and part new.
 
@@ -84,14 +89,14 @@ For every input:
 - The plan's `cost` is what its fetches cost. That's no more than fetching the blocks of each request that isn't refused separately, and **no other legal set of fetches is cheaper**.
 - Of the legal sets of fetches that are equally cheap, none reads fewer units than the plan does.
 - The cost and the number of units read don't depend on the order of the requests, or on those that are repeated, empty or refused, so long as there's a plan. Repeats do count toward `max_splits`.
-- Planning ends. It fails exactly for the three reasons above, with the error and the index given there. It doesn't panic, short of running out of memory.
+- Planning ends. It fails exactly for the reasons above, with the error and the index given there. It doesn't panic, short of running out of memory.
 - `Range.at` returns the range that was asked for, or none exactly when a number is negative or the end doesn't fit in an Int.
 
 For `rebuild`, given the index of one of the plan's requests:
 - If the answers come from the file, it returns exactly the wanted range of it, or fails. So a request for units past the end of the file always fails.
 - With the true `size`, that still holds if any of the answers are the whole file, or are padded past its end.
 - It doesn't fail if the request is inside the file and isn't refused, and each fetch has one answer with all that the file has of it, padded or not.
-- It fails exactly for the four reasons above, with the error and the index given there. It ends, and doesn't panic.
+- It fails exactly for the reasons above, with the error and the index given there. It ends, and doesn't panic.
 
 The claims are on `plan` and `rebuild` in readplan.stet, on `Range.at` in ranges.stet, and in proved.stet. rules.stet defines most of their terms.
 
@@ -101,7 +106,7 @@ The claims are on `plan` and `rebuild` in readplan.stet, on `Range.at` in ranges
 - They assume that memory doesn't run out, and rely on the claims of Stet's own std and `sorted` packages. The proof that `plan` doesn't panic leaves out one check in `sorted`, which fails at 2^48 entries, so a caller can't use `plan` under `must not panic`.
 
 ## What's checked at run time
-Each of these panics if it's wrong: that a `Range` isn't negative or backward, that a `Source`'s costs are at least 0 and its sizes at least 1, and that the index given to `rebuild` is a request's.
+Each of these panics if it's wrong: that a `Range` isn't negative or backward, that a `Source`'s costs, `size` and `max_splits` are at least 0 and its block and fetch sizes at least 1, and that the index given to `rebuild` is a request's.
 
 ## What's only tested
 - That the fetches themselves, and not just their cost and units, don't depend on the order of the requests, or on those that are repeated, empty or refused.

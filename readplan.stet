@@ -349,6 +349,7 @@ pub type RebuildError =
   | incomplete(Size)  // A fetch's answer is missing, or stops before the end of a piece.
   | too_long(Size)    // An answer is larger than its fetch, as when a server sends the whole file.
   | past_end          // The request ends after the source's `size`, so it has no pieces.
+  | too_many_answers  // There are more answers than fetches, so any of them may be out of place.
 
 RebuildError is Shown {
   fn text(self) -> Text {
@@ -357,6 +358,7 @@ RebuildError is Shown {
       :incomplete(fetch) => "fetch {fetch} returned less than the request needs"
       :too_long(fetch) => "fetch {fetch} returned more than was asked for"
       :past_end => "the request runs past the end of the source"
+      :too_many_answers => "there are more answers than fetches"
     }
   }
 }
@@ -370,14 +372,17 @@ pub fn Plan.rebuild<T: Copy + Owned>(self, request: Size, answers: [List<T>]) ->
   claim never panics
   claim succeeds
     == (@outcomes[request] is :pieces(all)
+      and answers.size <= @fetches.size
       and every piece in all { has_arrived(piece, answers, @fetches) })
   claim if succeeds and @outcomes[request] is :pieces(all) {
     identical(result, cut_out(all, answers))
   }
 
-  // A refusal is reported ahead of any fault in the answers.
+  // A refusal is reported first, and then a surplus of answers.
   claim (fails :forbidden) == (@outcomes[request] is :forbidden)
   claim (fails :past_end) == (@outcomes[request] is :past_end)
+  claim (fails :too_many_answers)
+    == (@outcomes[request] is :pieces(_) and answers.size > @fetches.size)
 
   // Any other failure names the fetch of the first piece that hasn't arrived, and its fault.
   claim if fails :incomplete(fetch) {
@@ -398,6 +403,8 @@ pub fn Plan.rebuild<T: Copy + Owned>(self, request: Size, answers: [List<T>]) ->
     :forbidden => fail :forbidden
     :past_end => fail :past_end
   }
+
+  if answers.size > @fetches.size { fail :too_many_answers }
 
   var joined = List<T>()
   for piece in pieces {

@@ -40,8 +40,15 @@ test "an answer that's short or missing fails only the requests that need it" {
   expect sample().rebuild(1, given) == "a".bytes
 }
 
-test "answers after the last fetch's are ignored" {
-  expect sample().rebuild(0, answers(["abcd", "efgh", "ijkl"])) == "cdef".bytes
+test "a surplus answer is reported, even if it's empty or the others are bad too" {
+  given = answers([each("abcd", "a", "abcde"), "efgh", each("ijkl", "")])
+  expect sample().rebuild(0, given) fails :too_many_answers
+}
+
+test "a request past the end is reported as that, even with too many answers" {
+  planned = plan([span(0, 2), span(5, 5)], Source { cost_per_fetch: 0, cost_per_unit: 1, size: 1 })
+  expect planned.rebuild(0, answers(["a"])) fails :past_end
+  expect planned.rebuild(1, answers(["a"])) fails :too_many_answers
 }
 
 test "the whole file isn't mistaken for the range that was asked for" {
@@ -80,6 +87,7 @@ test "a rebuild's errors say what's wrong" {
   expect "{RebuildError.incomplete(3)}" == "fetch 3 returned less than the request needs"
   expect "{RebuildError.too_long(3)}" == "fetch 3 returned more than was asked for"
   expect "{RebuildError.past_end}" == "the request runs past the end of the source"
+  expect "{RebuildError.too_many_answers}" == "there are more answers than fetches"
 }
 
 test "units needn't be bytes" {
@@ -100,6 +108,7 @@ test "an answer that's left from the last round isn't taken for this round's" {
   expect planned.fetches == [span(4, 12)]
 
   given = answers(["jumps ov", "quick br"])
-  expect planned.rebuild(0, given) fails _
+  expect planned.rebuild(0, given) fails :too_many_answers
+  expect planned.rebuild(1, given) fails :too_many_answers
   expect planned.rebuild(2, given) fails :forbidden
 }
