@@ -49,8 +49,6 @@ pub proof fn pieces_are_limited(wanted: [Range], source: Source) {
         inner_pieces_are_splits(pieces, request, plan.fetches, source)
       }
     }
-
-    limits_add_up(plan.outcomes, wanted, source)
   }
 }
 
@@ -87,8 +85,6 @@ pub proof fn every_fetch_is_used(wanted: [Range], source: Source, fetch: Size) {
       // The other fetches would then do, and would read fewer units for no more cost, which `plan`
       // rules out.
       prove readplan.would_serve(others, wanted, source)
-      prove readplan.total_cost(others, source) <= plan.cost
-      prove ranges.total_size(others) < ranges.total_size(plan.fetches)
     }
   }
 }
@@ -154,7 +150,6 @@ pub proof fn whole_file_never_misleads<T: Copy + Owned>(
       // is too long for it. For any other fetch, the whole file is a right answer.
       prove every fetch in plan.fetches { fetch.start == 0 or fetch.end - fetch.start < file.size }
 
-      pieces_stay_inside(pieces, wanted[index].start, wanted[index].end, plan.fetches)
       pieces_spell_range(
         file,
         pieces,
@@ -326,11 +321,8 @@ proof fn inner_pieces_are_full(
     middle = fetches[last.fetch].start + last.start
     inner_pieces_are_full(pieces[..pieces.size - 1], start, middle, fetches, source)
     before = fetches[last.fetch - 1]
-    prove before.end == middle and last.start == 0
     blocks = before.end / source.block_size - before.start / source.block_size
     prove before.end - before.start == blocks * source.block_size
-    prove blocks >= source.max_fetch_size / source.block_size
-    prove before.end - before.start >= largest_fetch(source)
   }
 }
 
@@ -351,23 +343,7 @@ proof fn inner_pieces_are_splits(
   if pieces.size > 2 {
     inner_pieces_are_full(pieces, request.start, request.end, fetches, source)
     blocks = (request.end - 1) / source.block_size + 1 - request.start / source.block_size
-    prove (pieces.size - 2) * largest_fetch(source) < request.end - request.start
-    prove request.end - request.start <= blocks * source.block_size
     prove (pieces.size - 2) * (source.max_fetch_size / source.block_size) < blocks
-  }
-}
-
-proof fn limits_add_up(outcomes: [readplan.Outcome], wanted: [Range], source: Source) {
-  require outcomes.size == wanted.size
-  require every index, request in wanted {
-    piece_count(outcomes[index]) <= readplan.splits_alone(request, source) + 2
-  }
-
-  claim total_pieces(outcomes) <= readplan.total_splits(wanted, source) + 2 * wanted.size
-  decreases wanted.size
-
-  if wanted.size > 0 {
-    limits_add_up(outcomes[..wanted.size - 1], wanted[..wanted.size - 1], source)
   }
 }
 

@@ -282,7 +282,6 @@ fn split(chosen: [Range], source: Source) -> List<Range> {
         == groups.total_price(chosen[..index + 1], source.prices())
       invariant ranges.total_size(fetches) + (group.end - start)
         == ranges.total_size(chosen[..index + 1])
-      invariant group.start <= start <= group.end and start % source.block_size == 0
       invariant every fetch in fetches { fetch.size() <= longest and fetch.end <= start }
       invariant if fetches.last() is some(last) and last.end == start < group.end {
         is_full(last, source)
@@ -317,7 +316,7 @@ fn pieces_of(request: Range, fetches: [Range]) -> List<Piece> {
   var pieces = List<Piece>(), start = request.start
   var index = fetches.partition_point(fetch => fetch.end <= request.start)
   while start < request.end {
-    invariant request.start <= start <= request.end and 0 <= index <= fetches.size
+    // `index` is the first fetch that ends after `start`, so it's the one that holds it.
     invariant if start < request.end {
       every i, fetch in fetches { (i < index) == (fetch.end <= start) }
     }

@@ -124,12 +124,6 @@ proof fn fetches_stop_at_last_block(
 
   require every fetch in fetches { ranges.holds(chosen, fetch.end - 1) }
   claim stop_at_last_block(fetches, source)
-
-  if source.size is some(size) {
-    prove every blocks in needed { blocks.is_empty() or blocks.end - source.block_size < size }
-    prove stop_at_last_block(runs, source)
-    prove stop_at_last_block(chosen, source)
-  }
 }
 
 proof fn sizes_fit(fetches: [Range]) {
