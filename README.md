@@ -66,7 +66,7 @@ Even with a `size`, the last fetch may run past the end of your file, to the end
 
 Planning takes O(n log n) time in the number of ranges, plus the time to write out the fetches and pieces. A million requests take about half a second and 130 MB.
 
-**If ranges come from a stranger, limit how many there are, and set `max_splits` to suit your memory.** A plan lists every fetch and every piece, at about 16 and 32 bytes each, so the default allows one of about 500 MB. `max_splits` doesn't limit how many units a plan fetches, so look at its `cost` before you carry it out.
+**If ranges come from a stranger, limit how many there are, and set `max_splits` to suit your memory.** A plan lists every fetch and every piece, at about 16 and 32 bytes each, so the default allows one of about 500 MB. `max_splits` doesn't limit how many units a plan fetches, so add up the sizes of its `fetches` before you carry it out.
 
 ## Mistakes in fetching that can't be caught
 Answers are plain lists without positions, so `rebuild` can't tell where one came from. **Even with the true `size`,** it can return wrong units for:
@@ -112,6 +112,6 @@ Each of these panics if it's wrong: that a `Range` isn't negative or backward, t
 - That the fetches themselves, and not just their cost and units, don't depend on the order of the requests, or on those that are repeated, empty or refused.
 - That the time and memory of failing with `:too_many_splits` don't grow with the requests' sizes. The tests ask for plans that no memory could hold.
 - The wording of the errors, and a `Source`'s defaults.
-- Speed. test/large.stet plans and rebuilds a million requests, prints the times, and fails if one is over 20 seconds. Memory was measured by hand.
+- Speed. test/large.stet plans, refuses and rebuilds a million requests, plans ten million splits, prints the times, and fails if one is over 20 seconds. Memory was measured by hand.
 
 The tests also compare plans with a search over every legal fetch, in tests/model.tests, at positions and costs up to the largest Int. That search uses none of the claims' terms, so it's a check on what they say.

@@ -213,10 +213,10 @@ pub data Row { id: Int, name: Text, reading: F64?, cells: List<Text> }
 fn use_laws<T: Copy + Owned>(wanted: [Range], source: Source, index: Size, served: Served<T>) {
   if index >= wanted.size { return }
 
-  // This step is what has the law proved for T, so it has to stay.
+  // This step is what has its law proved for T, so it has to stay.
   proof rebuilt_is_exact(served.file, wanted, source, index, served.answers)
   if source.size is some(size) and size == served.file.size {
-    // And so does this one.
+    // This step has to stay for the same reason.
     proof whole_file_never_misleads(served.file, wanted, source, index, served.answers)
   }
 

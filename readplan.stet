@@ -16,6 +16,7 @@ part rules, proofs/readplan
 // The positions from `start` up to, but not including, `end`.
 pub type Range = ranges.Range
 
+// Unlike a Size, this goes up to the largest Int, as a Range's end does.
 pub type Position = Int where it >= 0
 
 // What a source charges, and which fetches it accepts. The two costs may be in any currency, such
