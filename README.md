@@ -82,7 +82,7 @@ Answers are plain lists without positions, so `rebuild` can't tell where one cam
 ## What's proved
 For every input:
 - Each request is reported as forbidden exactly when it touches a forbidden block. Any other is reported as past the end exactly when it isn't empty and ends after `size`. Otherwise its pieces are that range exactly, with no gap or repeat, and no two are from the same fetch.
-- A request has at most `2 + size / largest` pieces, where `largest` is the maximum fetch size rounded down to whole blocks. Every fetch has a piece of some request, so there are no more fetches than pieces.
+- A request for `n` units has at most `2 + n / largest` pieces, where `largest` is the maximum fetch size rounded down to whole blocks. Every fetch has a piece of some request, so there are no more fetches than pieces.
 - A plan has no more pieces than `max_splits` plus twice the number of requests.
 - Fetches are aligned, within the maximum size, clear of forbidden blocks and in order, and none is empty or overlaps another. With a `size`, none goes beyond the file's last block.
 - Neighboring requests are cut from the left: a fetch that ends where the next one starts has no room for another block.
