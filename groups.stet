@@ -12,8 +12,10 @@
 // best of those whose phase is at least the end's.
 import ./ranges { Range }
 import ./staircase { Offer, Score, Staircase }
+import ./stretches { Stretch }
+import ./tournament { Tournament }
 
-part proofs/groups
+part whole_groups, proofs/groups
 
 pub data Prices {
   per_fetch: Int where it >= 0,

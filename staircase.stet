@@ -2,7 +2,7 @@
 import sorted
 
 // A lower cost is better, and of two equal costs, the one with fewer units.
-pub data Score { cost: i128, units: Int }
+pub data Score { cost: i128, units: i128 }
 
 pub fn Score.beats(self, other: Score) -> Bool {
   @cost < other.cost or (@cost == other.cost and @units < other.units)

@@ -58,7 +58,8 @@ fn put(edit nodes: List<Offer?>, leaf: Int, offer: Offer?) {
   }
 }
 
-fn better(one: Offer?, other: Offer?) -> Offer? {
+// Returns the better of two offers, or the first if they tie.
+pub fn better(one: Offer?, other: Offer?) -> Offer? {
   first = one else return other
   second = other else return one
   if second.score.beats(first.score) { other } else { one }
