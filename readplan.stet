@@ -87,19 +87,10 @@ pub fn plan(wanted: [Range], source: Source) -> Plan fails PlanError {
 
   // A bad maximum is reported ahead of any request, and otherwise the first request at fault is.
   claim (fails :no_block_fits) == (source.max_fetch_size < source.block_size)
-  claim if fails :too_far(index) {
-    index < wanted.size
-      and cannot_be_aligned(wanted[index], source)
-      and every earlier in wanted[..index] { not cannot_be_aligned(earlier, source) }
-  }
+  claim if fails :too_far(index) { is_first_too_far(index, wanted, source) }
 
   // Too many splits are reported only if nothing else is wrong.
-  claim if fails :too_many_splits(index) {
-    index < wanted.size
-      and total_splits(wanted[..index], source) <= source.max_splits
-      and total_splits(wanted[..index + 1], source) > source.max_splits
-      and every request in wanted { not cannot_be_aligned(request, source) }
-  }
+  claim if fails :too_many_splits(index) { is_first_over_limit(index, wanted, source) }
 
   claim if succeeds {
     are_in_order(result.fetches) and every fetch in result.fetches { is_legal(fetch, source) }
@@ -142,67 +133,11 @@ pub fn plan(wanted: [Range], source: Source) -> Plan fails PlanError {
 
   if source.max_fetch_size < source.block_size { fail :no_block_fits }
   forbidden = ranges.merged(source.forbidden)
-  longest = source.prices().longest
-
-  // Whole blocks include a forbidden one exactly when they overlap a forbidden region.
-  var needed = List<Range>(), outcomes = List<Outcome>()
-  var splits_left = source.max_splits, first_over: Size? = none
-  for index, request in wanted {
-    invariant outcomes.size == index
-    invariant groups.total_price(needed, source.prices())
-      == wanted[..index].sum(earlier => cost_alone(earlier, source))
-    invariant every blocks in needed { is_needed(blocks, wanted, source) }
-    invariant every i in 0..index {
-      (outcomes[i] is :forbidden) == touches_forbidden_block(wanted[i], source)
-    }
-
-    invariant every i in 0..index {
-      (outcomes[i] is :pieces(_)) == not is_refused(wanted[i], source)
-    }
-
-    invariant every i in 0..index {
-      outcomes[i] is not :pieces(_)
-        or wanted[i].is_empty()
-        or ranges.is_inside_one(wanted[i], needed)
-    }
-
-    invariant if first_over is some(over) {
-      over < index
-        and total_splits(wanted[..over], source) <= source.max_splits
-        and total_splits(wanted[..over + 1], source) > source.max_splits
-        and total_splits(wanted[..index], source) > source.max_splits
-    } else {
-      splits_left >= 0 and splits_left == source.max_splits - total_splits(wanted[..index], source)
-    }
-
-    proof widening_is_exact(request, source)
-    proof alone_costs_its_price(request, source)
-    proof splits_follow_from_size(request, source)
-    blocks = ranges.whole_blocks(request, source.block_size)
-    proof ranges.equally_clear(forbidden, source.forbidden, blocks)
-    if ranges.overlaps_any(forbidden, blocks) {
-      outcomes.push(:forbidden)
-    } else if source.size is some(size) and request.end > size and not request.is_empty() {
-      outcomes.push(:past_end)
-    } else if blocks.end % source.block_size != 0 {
-      fail :too_far(index)
-    } else {
-      outcomes.push(:pieces([]))
-      needed.push(blocks)
-      if first_over is none {
-        splits_left -= splits_of(blocks, longest)
-        if splits_left < 0 { first_over = index }
-      }
-    }
-  }
-
-  // This waits for the loop's end, since a later request may be too far. It has to come before any
-  // work that grows with the requests' sizes.
-  if first_over is some(index) { fail :too_many_splits(index) }
+  Screened { outcomes, needed } = screen(wanted, forbidden, source)
 
   spec unmerged = needed
   runs = ranges.merged(needed)
-  proof ranges.stays_clear(unmerged, forbidden, runs, forbidden)
+  proof ranges.stays_clear(unmerged, source.forbidden, runs, forbidden)
 
   chosen = groups.cheapest(runs, forbidden, source.prices())
 
@@ -230,16 +165,122 @@ pub fn plan(wanted: [Range], source: Source) -> Plan fails PlanError {
 
   proof fetches_stop_at_last_block(wanted, unmerged, runs, chosen, fetches, source)
 
-  spec uncut = outcomes
+  Plan { outcomes: with_pieces(outcomes, wanted, fetches), cost: cost_of(fetches, source), fetches }
+}
+
+// Each request's outcome, with no pieces yet, and the whole blocks of those that aren't refused.
+data Screened { outcomes: List<Outcome>, needed: List<Range> }
+
+// Refuses requests, or the whole plan. `forbidden` is the source's forbidden regions, merged.
+fn screen(wanted: [Range], forbidden: [Range], source: Source) -> Screened fails PlanError {
+  require source.max_fetch_size >= source.block_size
+  proved require is_merged(forbidden, source)
+  claim fails
+    == (any request in wanted { cannot_be_aligned(request, source) }
+      or total_splits(wanted, source) > source.max_splits)
+  claim never (fails :no_block_fits)
+  claim if fails :too_far(index) { is_first_too_far(index, wanted, source) }
+  claim if fails :too_many_splits(index) { is_first_over_limit(index, wanted, source) }
+  claim if succeeds { are_screened(result.outcomes, wanted, source) }
+  claim if succeeds { are_needed(result.needed, wanted, source) }
+  claim if succeeds {
+    groups.total_price(result.needed, source.prices())
+      == wanted.sum(request => cost_alone(request, source))
+  }
+
+  longest = source.prices().longest
+  var needed = List<Range>(), outcomes = List<Outcome>()
+  var splits_left = source.max_splits, first_over: Size? = none
+  for index, request in wanted {
+    invariant outcomes.size == index
+    invariant groups.total_price(needed, source.prices())
+      == wanted[..index].sum(earlier => cost_alone(earlier, source))
+    invariant every blocks in needed { is_needed(blocks, wanted, source) }
+    invariant ranges.all_clear(needed, source.forbidden) and all_aligned(needed, source)
+    invariant every i in 0..index { is_screened(outcomes[i], wanted[i], source) }
+    invariant every i in 0..index {
+      outcomes[i] is not :pieces(_)
+        or wanted[i].is_empty()
+        or ranges.is_inside_one(wanted[i], needed)
+    }
+
+    invariant if first_over is some(over) {
+      over < index
+        and total_splits(wanted[..over], source) <= source.max_splits
+        and total_splits(wanted[..over + 1], source) > source.max_splits
+        and total_splits(wanted[..index], source) > source.max_splits
+    } else {
+      splits_left >= 0 and splits_left == source.max_splits - total_splits(wanted[..index], source)
+    }
+
+    proof widening_is_exact(request, source)
+    proof alone_costs_its_price(request, source)
+    proof splits_follow_from_size(request, source)
+    blocks = ranges.whole_blocks(request, source.block_size)
+    if refusal(request, blocks, forbidden, source) is some(refused) {
+      outcomes.push(refused)
+    } else if blocks.end % source.block_size != 0 {
+      fail :too_far(index)
+    } else {
+      outcomes.push(:pieces([]))
+      needed.push(blocks)
+      if first_over is none {
+        splits_left -= splits_of(blocks, longest)
+        if splits_left < 0 { first_over = index }
+      }
+    }
+  }
+
+  // This waits for the loop's end, since a later request may be too far. It has to come before any
+  // work that grows with the requests' sizes.
+  if first_over is some(index) { fail :too_many_splits(index) }
+
+  Screened { outcomes, needed }
+}
+
+// Why a request with these whole blocks is refused, if it is.
+fn refusal(request: Range, blocks: Range, forbidden: [Range], source: Source) -> Outcome? {
+  proved require is_merged(forbidden, source)
+  proved require blocks.start == ranges.blocks_start(request, source.block_size)
+    and blocks.end == min(ranges.blocks_end(request, source.block_size), Int.max_value())
+  claim (result is not none) == is_refused(request, source)
+  claim if result is some(refused) { is_screened(refused, request, source) }
+
+  // Whole blocks include a forbidden one exactly when they overlap a forbidden region.
+  proof widening_is_exact(request, source)
+  proof ranges.equally_clear(forbidden, source.forbidden, blocks)
+  if ranges.overlaps_any(forbidden, blocks) { return :forbidden }
+  if source.size is some(size) and request.end > size and not request.is_empty() {
+    return :past_end
+  }
+
+  none
+}
+
+// Fills in the pieces of each request that isn't refused.
+fn with_pieces(take outcomes: List<Outcome>, wanted: [Range], fetches: [Range]) -> List<Outcome> {
+  proved require outcomes.size == wanted.size and are_in_order(fetches)
+  proved require every index, request in wanted {
+    outcomes[index] is not :pieces(_)
+      or every position in request.start..request.end { ranges.holds(fetches, position) }
+  }
+
+  claim result.size == wanted.size and every index, request in wanted {
+    is_filled_in(result[index], (old outcomes)[index], request, fetches)
+  }
+
   for index, request in wanted {
     invariant outcomes.size == wanted.size
-    invariant every i in 0..index { is_right(outcomes[i], wanted[i], fetches, source) }
-    invariant every i in index..wanted.size { outcomes[i] == uncut[i] }
+    invariant every i in 0..index {
+      is_filled_in(outcomes[i], (old outcomes)[i], wanted[i], fetches)
+    }
+
+    invariant every i in index..wanted.size { outcomes[i] == (old outcomes)[i] }
 
     if outcomes[index] is :pieces(_) { outcomes[index] = :pieces(pieces_of(request, fetches)) }
   }
 
-  Plan { fetches, outcomes, cost: cost_of(fetches, source) }
+  outcomes
 }
 
 fn Source.prices(self) -> groups.Prices {

@@ -12,6 +12,12 @@ pub spec fn cannot_be_aligned(request: Range, source: Source) -> Bool {
   is_too_far(request, source) and not is_refused(request, source)
 }
 
+pub spec fn is_first_too_far(index: Int, wanted: [Range], source: Source) -> Bool {
+  0 <= index < wanted.size
+    and cannot_be_aligned(wanted[index], source)
+    and every earlier in wanted[..index] { not cannot_be_aligned(earlier, source) }
+}
+
 spec fn is_too_far(request: Range, source: Source) -> Bool {
   request.start < request.end
     and (last_block(request, source) + 1) * source.block_size > Int.max_value()
@@ -130,6 +136,14 @@ pub spec fn splits_alone(request: Range, source: Source) -> Int {
 
 pub spec fn total_splits(wanted: [Range], source: Source) -> Int {
   wanted.sum(request => splits_alone(request, source))
+}
+
+// Whether this request takes the running sum of splits over the limit, and no request is too far.
+pub spec fn is_first_over_limit(index: Int, wanted: [Range], source: Source) -> Bool {
+  0 <= index < wanted.size
+    and total_splits(wanted[..index], source) <= source.max_splits
+    and total_splits(wanted[..index + 1], source) > source.max_splits
+    and every request in wanted { not cannot_be_aligned(request, source) }
 }
 
 // Whether the fetches, which may overlap and be in any order, are legal and hold every position of

@@ -5,6 +5,36 @@ spec fn all_aligned(list: [Range], source: Source) -> Bool {
   every range in list { is_aligned(range, source) }
 }
 
+// Whether the runs hold just the positions of the source's forbidden regions.
+spec fn is_merged(forbidden: [Range], source: Source) -> Bool {
+  ranges.are_runs(forbidden) and every position: Int {
+    ranges.holds(forbidden, position) == ranges.holds(source.forbidden, position)
+  }
+}
+
+// Whether an outcome is right, apart from its pieces.
+spec fn is_screened(outcome: Outcome, request: Range, source: Source) -> Bool {
+  match outcome {
+    :pieces(_) => not is_refused(request, source)
+    else => is_right(outcome, request, [], source)
+  }
+}
+
+spec fn are_screened(outcomes: [Outcome], wanted: [Range], source: Source) -> Bool {
+  outcomes.size == wanted.size
+    and every index, request in wanted { is_screened(outcomes[index], request, source) }
+}
+
+spec fn is_filled_in(
+  outcome: Outcome,
+  screened: Outcome,
+  request: Range,
+  fetches: [Range],
+) -> Bool {
+  if screened is not :pieces(_) { return outcome == screened }
+  outcome is :pieces(pieces) and make_up(pieces, request.start, request.end, fetches)
+}
+
 // A range's whole blocks hold it, and overlap a forbidden region just if it shares a block with
 // one.
 proof fn widening_is_exact(range: Range, source: Source) {
@@ -22,6 +52,16 @@ spec fn is_needed(blocks: Range, wanted: [Range], source: Source) -> Bool {
   any request in wanted {
     not is_refused(request, source) and is_widening(blocks, request, source)
   }
+}
+
+// Whether the ranges are the whole blocks of the requests that may be fetched.
+spec fn are_needed(needed: [Range], wanted: [Range], source: Source) -> Bool {
+  ranges.all_clear(needed, source.forbidden)
+    and all_aligned(needed, source)
+    and (every blocks in needed { is_needed(blocks, wanted, source) })
+    and every request in wanted {
+      is_refused(request, source) or request.is_empty() or ranges.is_inside_one(request, needed)
+    }
 }
 
 spec fn is_widening(blocks: Range, request: Range, source: Source) -> Bool {
