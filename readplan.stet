@@ -11,7 +11,7 @@ import sorted
 import ./groups
 import ./ranges
 
-part rules, proofs/readplan
+part overlapping, rules, proofs/readplan
 
 // The positions from `start` up to, but not including, `end`.
 pub type Range = ranges.Range
@@ -165,7 +165,8 @@ pub fn plan(wanted: [Range], source: Source) -> Plan fails PlanError {
 
   proof fetches_stop_at_last_block(wanted, unmerged, runs, chosen, fetches, source)
 
-  Plan { outcomes: with_pieces(outcomes, wanted, fetches), cost: cost_of(fetches, source), fetches }
+  cost = cost_of(fetches, source)
+  Plan { outcomes: with_pieces(outcomes, wanted, fetches, []), fetches, cost }
 }
 
 // Each request's outcome, with no pieces yet, and the whole blocks of those that aren't refused.
@@ -258,7 +259,12 @@ fn refusal(request: Range, blocks: Range, forbidden: [Range], source: Source) ->
 }
 
 // Fills in the pieces of each request that isn't refused.
-fn with_pieces(take outcomes: List<Outcome>, wanted: [Range], fetches: [Range]) -> List<Outcome> {
+fn with_pieces(
+  take outcomes: List<Outcome>,
+  wanted: [Range],
+  fetches: [Range],
+  successors: [Size],
+) -> List<Outcome> {
   proved require outcomes.size == wanted.size and are_in_order(fetches)
   proved require every index, request in wanted {
     outcomes[index] is not :pieces(_)
@@ -277,7 +283,9 @@ fn with_pieces(take outcomes: List<Outcome>, wanted: [Range], fetches: [Range]) 
 
     invariant every i in index..wanted.size { outcomes[i] == (old outcomes)[i] }
 
-    if outcomes[index] is :pieces(_) { outcomes[index] = :pieces(pieces_of(request, fetches)) }
+    if outcomes[index] is :pieces(_) {
+      outcomes[index] = :pieces(pieces_of(request, fetches, successors))
+    }
   }
 
   outcomes
@@ -349,18 +357,19 @@ fn split(chosen: [Range], source: Source) -> List<Range> {
   fetches
 }
 
-// Cuts a request out of fetches that cover it.
-fn pieces_of(request: Range, fetches: [Range]) -> List<Piece> {
+// Cuts a request out of fetches that cover it. `successors` is what `successors_of` returns for
+// them, and may be left empty if none overlap.
+fn pieces_of(request: Range, fetches: [Range], successors: [Size]) -> List<Piece> {
   proved require are_in_order(fetches)
   proved require every position in request.start..request.end { ranges.holds(fetches, position) }
   claim make_up(result, request.start, request.end, fetches)
 
   var pieces = List<Piece>(), start = request.start
-  var index = fetches.partition_point(fetch => fetch.end <= request.start)
+  var index = fetches.partition_point(fetch => fetch.start <= request.start) - 1
   while start < request.end {
-    // `index` is the first fetch that ends after `start`, so it's the one that holds it.
+    // `index` is the last fetch that starts by `start`, so it's the last that holds it.
     invariant if start < request.end {
-      every i, fetch in fetches { (i < index) == (fetch.end <= start) }
+      every i, fetch in fetches { (i <= index) == (fetch.start <= start) }
     }
 
     decreases request.end - start
@@ -369,7 +378,7 @@ fn pieces_of(request: Range, fetches: [Range]) -> List<Piece> {
     end = min(request.end, fetch.end)
     pieces.push(Piece { fetch: index, start: start - fetch.start, end: end - fetch.start })
     start = end
-    index += 1
+    index = if successors.is_empty() { index + 1 } else { successors[index] }
   }
 
   pieces
