@@ -10,8 +10,9 @@ must only panic explicitly
 import sorted
 import ./groups
 import ./ranges
+import ./stretches { Stretch }
 
-part overlapping, rules, proofs/readplan
+part marked, overlapping, rules, proofs/readplan
 
 // The positions from `start` up to, but not including, `end`.
 pub type Range = ranges.Range
@@ -43,9 +44,10 @@ pub type Outcome =
   | pieces(List<Piece>)
   | forbidden  // It touches a forbidden block, wherever it ends.
   | past_end   // It isn't empty, and ends after the source's `size`.
+  | too_large  // It's marked as whole, and its blocks don't fit in one fetch.
 
 pub type Plan {
-  pub readonly fetches: List<Range>,     // These are in order, and don't overlap.
+  pub readonly fetches: List<Range>,     // These are in order. Only marks can make them overlap.
   pub readonly outcomes: List<Outcome>,  // There's one for each request, in the same order.
   pub readonly cost: i128,               // An Int couldn't hold every product of a size and a cost.
 }
@@ -389,8 +391,8 @@ fn cost_of(fetches: [Range], source: Source) -> i128 {
   claim result == total_cost(fetches, source)
 
   proof sizes_fit(fetches)
-  units = fetches.sum(fetch => fetch.size())
-  i128(source.cost_per_fetch) * i128(fetches.size) + i128(source.cost_per_unit) * i128(units)
+  units = fetches.sum(fetch => i128(fetch.size()))
+  i128(source.cost_per_fetch) * i128(fetches.size) + i128(source.cost_per_unit) * units
 }
 
 // The number in a case is the index of the fetch that's at fault.
@@ -400,6 +402,7 @@ pub type RebuildError =
   | too_long(Size)    // An answer is larger than its fetch, as when a server sends the whole file.
   | past_end          // The request ends after the source's `size`, so it has no pieces.
   | too_many_answers  // There are more answers than fetches, so any of them may be out of place.
+  | too_large         // The request is marked and fits in no fetch, so it has no pieces.
 
 RebuildError is Shown {
   fn text(self) -> Text {
@@ -409,6 +412,7 @@ RebuildError is Shown {
       :too_long(fetch) => "fetch {fetch} returned more than was asked for"
       :past_end => "the request runs past the end of the source"
       :too_many_answers => "there are more answers than fetches"
+      :too_large => "the request is marked as whole, and doesn't fit in one fetch"
     }
   }
 }
@@ -431,6 +435,7 @@ pub fn Plan.rebuild<T: Copy + Owned>(self, request: Size, answers: [List<T>]) ->
   // A refusal is reported first, and then a surplus of answers.
   claim (fails :forbidden) == (@outcomes[request] is :forbidden)
   claim (fails :past_end) == (@outcomes[request] is :past_end)
+  claim (fails :too_large) == (@outcomes[request] is :too_large)
   claim (fails :too_many_answers)
     == (@outcomes[request] is :pieces(_) and answers.size > @fetches.size)
 
@@ -452,6 +457,7 @@ pub fn Plan.rebuild<T: Copy + Owned>(self, request: Size, answers: [List<T>]) ->
     :pieces(list) => list[..]
     :forbidden => fail :forbidden
     :past_end => fail :past_end
+    :too_large => fail :too_large
   }
 
   if answers.size > @fetches.size { fail :too_many_answers }

@@ -84,6 +84,7 @@ pub spec fn is_right(outcome: Outcome, request: Range, fetches: [Range], source:
   match outcome {
     :forbidden => touches_forbidden_block(request, source)
     :past_end => is_past_end(request, source) and not touches_forbidden_block(request, source)
+    :too_large => false
     :pieces(pieces) =>
       not is_refused(request, source) and make_up(pieces, request.start, request.end, fetches)
   }

@@ -40,6 +40,7 @@ fn main() {
     match plan.outcomes[index] {
       :forbidden => Console.print("{range.start}..{range.end} is forbidden")
       :past_end => Console.print("{range.start}..{range.end} is past the end")
+      :too_large => Console.print("{range.start}..{range.end} is too large")
       :pieces(_) => {
         word = plan.rebuild(index, answers).utf8_lossy()
         Console.print("{range.start}..{range.end} is \"{word}\"")

@@ -52,6 +52,7 @@ pub fn expect_sound(plan: Plan, wanted: [Range], source: Source) {
       :past_end => {
         expect is_past_end(request, source) and not touches_forbidden_block(request, source)
       }
+      :too_large => panic("only a marked request can be too large")
       :pieces(pieces) => {
         expect not is_refused(request, source)
         expect pieces.all(piece => piece.start < piece.end)
