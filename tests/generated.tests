@@ -1,5 +1,5 @@
 import random
-import readplan { PlanError, Range, Source, plan }
+import readplan { PlanError, Range, Request, Source, plan, plan_marked }
 import ./model { span }
 
 data Case { wanted: List<Range>, source: Source }
@@ -246,4 +246,137 @@ test "each request that isn't refused is rebuilt from a file that ends with the 
     id: position,
     cells: List.filled(position % 3, "cell {position}"),
   })
+}
+
+data MarkedCase { requests: List<Request>, source: Source }
+
+// Fetches are short and requests are crowded, so that marks overlap and are in the way of cuts.
+fn random_marked_case(edit rng: random.Rng) -> MarkedCase {
+  block_size = 1 + rng.below(3)
+  file_size = block_size * (1 + rng.below(50))
+  source = Source {
+    cost_per_fetch: rng.below(4) * rng.below(20),
+    cost_per_unit: rng.below(4),
+    block_size,
+    max_fetch_size: block_size + rng.below(block_size * 9),
+    forbidden: random_ranges(edit rng, 1, file_size),
+    size: if rng.below(2) == 0 { none } else { file_size - rng.below(file_size / 4 + 2) },
+  }
+
+  requests = List.filled_by(rng.below(16), _ => {
+    start = rng.below(file_size)
+    is_whole = rng.below(2) == 0
+    longest = if not is_whole and rng.below(3) == 0 { 40 } else { source.max_fetch_size + 1 }
+    Request { range: span(start, start + rng.below(longest + 1)), is_whole }
+  })
+
+  MarkedCase { requests, source }
+}
+
+fn expect_best_with_marks(requests: [Request], source: Source) {
+  planned = plan_marked(requests, source)
+  model.expect_sound_with_marks(planned, requests, source)
+  (cost, units) = model.least_with_marks(requests, source)
+  expect planned.cost == cost and planned.fetches.sum(fetch => fetch.size()) == units
+
+  allowed = model.planned_for(requests, source).map(request => request.range)
+  expect planned.cost <= model.separate_cost(allowed, source)
+}
+
+test "a plan with marks keeps every rule, and no other that keeps them whole is better" (
+  seed: u32,
+) {
+  var rng = random.new(seed)
+  for _ in 0..3 {
+    MarkedCase { requests, source } = random_marked_case(edit rng)
+    expect_best_with_marks(requests, source)
+  }
+}
+
+test "a plan with marks is sound and cheapest at any position and any cost" (seed: u32) {
+  var rng = random.new(seed)
+  near = random_marked_case(edit rng)
+  offset = any_magnitude(edit rng, last - case_size - near.source.block_size)
+  requests = near.requests.map(request => Request {
+    ..request,
+    range: span(offset + request.range.start, offset + request.range.end),
+  })
+
+  expect_best_with_marks(requests, Source {
+    ..with_large_costs(edit rng, near.source),
+    forbidden: moved(near.source.forbidden, position => offset + position),
+    size: near.source.size.map(size => offset + size),
+  })
+}
+
+test "every set of marked pairs in a tiny file gets a sound and cheapest plan" {
+  max_fetch_size = each(2..=4)
+  (cost_per_fetch, cost_per_unit) = each((0, 0), (1, 0), (0, 1), (2, 1))
+  background = Request { range: span(0, each(0, 4, 8)) }
+
+  for chosen in 0..128 {
+    pairs = List.filled_by(7, start => Request { range: span(start, start + 2), is_whole: true })
+    marks = pairs.filter(pair => ((chosen >> pair.range.start) & 1) == 1)
+    source = Source { cost_per_fetch, cost_per_unit, max_fetch_size }
+    expect_best_with_marks(marks + [background], source)
+  }
+}
+
+test "with marks, the fetches don't depend on order, or on repeated, empty or refused requests" (
+  seed: u32,
+) {
+  var rng = random.new(seed)
+  MarkedCase { requests, source } = random_marked_case(edit rng)
+  allowed = model.planned_for(requests, source)
+  var twice = allowed + allowed
+  rng.shuffle(edit twice)
+  expect plan_marked(twice, source).fetches == plan_marked(requests, source).fetches
+}
+
+test "if every mark is empty or refused, the other requests get the plan that they would alone" (
+  seed: u32,
+) {
+  var rng = random.new(seed)
+  MarkedCase { requests, source } = random_marked_case(edit rng)
+  wanted = requests.filter(request => not request.is_whole)
+  idle = requests.filter(request => model.planned_for([request], source).is_empty())
+
+  planned = plan_marked(wanted + idle, source)
+  alone = plan(wanted.map(request => request.range), source)
+  expect planned.fetches == alone.fetches and planned.outcomes[..wanted.size] == alone.outcomes
+}
+
+test "with marks, the first request whose splits pass the limit is named" (seed: u32) {
+  var rng = random.new(seed)
+  MarkedCase { requests, source } = random_marked_case(edit rng)
+
+  var max_splits = 0
+  for index, request in requests {
+    if request.is_whole { continue }
+    for _ in 0..model.splits(request.range, source) {
+      expect plan_marked(requests, Source { ..source, max_splits }) fails PlanError.too_many_splits(
+        index
+      )
+      max_splits += 1
+    }
+  }
+
+  expect plan_marked(requests, Source { ..source, max_splits }).fetches
+    == plan_marked(requests, source).fetches
+}
+
+test "if the file changes after each fetch, a marked request is still from one moment" (seed: u32) {
+  var rng = random.new(seed)
+  MarkedCase { requests, source } = random_marked_case(edit rng)
+  planned = plan_marked(requests, source)
+  answers = List.filled_by(planned.fetches.size, moment => {
+    List.filled_by(planned.fetches[moment].size(), i => (planned.fetches[moment].start + i, moment))
+  })
+
+  for index, Request { range, is_whole } in requests {
+    if planned.outcomes[index] is not :pieces(_) { continue }
+    units = planned.rebuild(index, answers)
+    expect units.map(unit => unit.0) == List.filled_by(range.size(), i => range.start + i)
+    if is_whole { expect units.all(unit => unit.1 == units[0].1) }
+  }
 }

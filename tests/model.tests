@@ -1,6 +1,6 @@
 // The spec's rules, written out one position and one block at a time. Nothing here calls the
 // package's code.
-import readplan { Plan, Range, Source }
+import readplan { Piece, Plan, Range, Request, Source }
 
 pub fn span(start: Int, end: Int) -> Range { Range { start, end } }
 
@@ -120,4 +120,118 @@ pub fn least_cost_and_units(wanted: [Range], source: Source) -> (i128, Int) {
   }
 
   best[last_needed + 1 - first_needed]
+}
+
+// The rules for marked requests.
+
+fn is_too_large(request: Request, source: Source) -> Bool {
+  request.is_whole
+    and not is_refused(request.range, source)
+    and blocks(request.range, source).size * source.block_size > source.max_fetch_size
+}
+
+// The requests that aren't empty or refused.
+pub fn planned_for(requests: [Request], source: Source) -> List<Request> {
+  requests.filter(request => {
+    request.range.start < request.range.end
+      and not is_refused(request.range, source)
+      and not is_too_large(request, source)
+  })
+}
+
+fn pieces_from(fetches: [Range], request: Range) -> List<Piece> {
+  var pieces = List<Piece>(), at = request.start
+  while at < request.end {
+    fetch = fetches.find_last_where(range => range.start <= at < range.end)
+      else panic("no fetch holds {at}")
+    end = min(fetches[fetch].end, request.end)
+    pieces.push(Piece { fetch, start: at - fetches[fetch].start, end: end - fetches[fetch].start })
+    at = end
+  }
+
+  pieces
+}
+
+pub fn expect_sound_with_marks(plan: Plan, requests: [Request], source: Source) {
+  for index, fetch in plan.fetches {
+    expect fetch.start % source.block_size == 0 and fetch.end % source.block_size == 0
+    expect 0 < fetch.end - fetch.start <= source.max_fetch_size
+    expect not touches_forbidden_block(fetch, source)
+    if source.size is some(size) { expect fetch.end - source.block_size < size }
+
+    for earlier in plan.fetches[..index] {
+      expect earlier.start < fetch.start and earlier.end < fetch.end
+      expect earlier.end < fetch.start or fetch.end - earlier.start > source.max_fetch_size
+    }
+  }
+
+  expect plan.cost == plan.fetches.sum(fetch => price(1, fetch.end - fetch.start, source))
+  expect plan.outcomes.size == requests.size
+
+  var used = Set<Int>()
+  for index, request in requests {
+    outcome = plan.outcomes[index]
+    if touches_forbidden_block(request.range, source) {
+      expect outcome == :forbidden
+    } else if is_past_end(request.range, source) {
+      expect outcome == :past_end
+    } else if is_too_large(request, source) {
+      expect outcome == :too_large
+    } else {
+      pieces = pieces_from(plan.fetches, request.range)
+      expect outcome == :pieces(pieces)
+      expect pieces.size
+        <= if request.is_whole { 1 } else { 3 * (splits(request.range, source) + 1) }
+      for piece in pieces { used.add(piece.fetch) }
+    }
+  }
+
+  expect used.size == plan.fetches.size
+}
+
+// Each range of block numbers that has to be inside one fetch, in order of their ends.
+fn needs_of(requests: [Request], source: Source) -> List<Range> {
+  var needs = Set<Range>()
+  for request in planned_for(requests, source) {
+    numbers = blocks(request.range, source).keys()
+    for number in numbers { needs.add(span(number, number + 1)) }
+    if request.is_whole { needs.add(span(numbers[0], numbers[0] + numbers.size)) }
+  }
+
+  needs.keys().sorted_by(need => need.end)
+}
+
+// The least cost of any legal set of fetches that keeps the marked requests whole, and the fewest
+// units that it can be had with.
+pub fn least_with_marks(requests: [Request], source: Source) -> (i128, Int) {
+  var forbidden = Set<Int>(), known = Map<List<Range>, (i128, Int)>()
+  for region in source.forbidden { forbidden.add_all(blocks(region, source)) }
+  least_for(needs_of(requests, source), forbidden, source, edit known)
+}
+
+// Some fetch has to hold the first need. This tries each legal one that starts and ends where one
+// of the needs does, since any other could be shorter.
+fn least_for(
+  needs: List<Range>,
+  forbidden: Set<Int>,
+  source: Source,
+  edit known: Map<List<Range>, (i128, Int)>,
+) -> (i128, Int) {
+  first = needs.first() else return (0, 0)
+  if known.get(needs) is some(least) { return least }
+
+  var options = List<(i128, Int)>()
+  for start in Set.of(needs.map(need => need.start).filter(start => start <= first.start)) {
+    for end in Set.of(needs.map(need => need.end)) {
+      size = (end - start) * source.block_size
+      if size > source.max_fetch_size or forbidden.any(block => start <= block < end) { break }
+      left = needs.filter(need => need.start < start or need.end > end)
+      (cost, units) = least_for(left, forbidden, source, edit known)
+      options.push((cost + price(1, size, source), units + size))
+    }
+  }
+
+  least = options.min() else panic("a need can be fetched alone")
+  known[needs] = least
+  least
 }
