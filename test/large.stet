@@ -1,11 +1,12 @@
 // Checks and times plans for a million requests, in shapes that strain different parts of the
 // planner.
 import random
-import readplan { Range, Source }
+import readplan { Plan, Range, Request, Source }
 
 const requests = 1_000_000
 
-// Each case takes under a second, and would take far longer than this if its time were quadratic.
+// Each case takes a second or two at most, and would take far longer than this if its time were
+// quadratic.
 const time_limit = 20s
 
 data WrongPlan { name: Text, fault: Text }
@@ -14,7 +15,26 @@ data WrongPlan { name: Text, fault: Text }
 fn run(name: Str, wanted: [Range], source: Source) -> i128 {
   started = Clock.monotonic()
   plan = readplan.plan(wanted, source)
-  elapsed = Clock.monotonic() - started
+  check(name, plan, Clock.monotonic() - started, wanted, source)
+  plan.cost
+}
+
+// The same for requests with marks, but it returns the plan.
+fn run_marked(name: Str, asked: [Request], source: Source) -> Plan {
+  started = Clock.monotonic()
+  plan = readplan.plan_marked(asked, source)
+  check(name, plan, Clock.monotonic() - started, asked.map(request => request.range), source)
+
+  for index, request in asked {
+    if request.is_whole and plan.outcomes[index] is :pieces(pieces) and pieces.size != 1 {
+      fail WrongPlan { name, fault: "marked request {index} is cut" }
+    }
+  }
+
+  plan
+}
+
+fn check(name: Str, plan: Plan, elapsed: Duration, wanted: [Range], source: Source) {
   Console.print("{name}: {plan.fetches.size} fetches in {elapsed.ms()} ms")
   if elapsed > time_limit { fail WrongPlan { name, fault: "it's too slow" } }
 
@@ -44,8 +64,6 @@ fn run(name: Str, wanted: [Range], source: Source) -> i128 {
   if plan.cost > separate_cost {
     fail WrongPlan { name, fault: "separate fetches are cheaper" }
   }
-
-  plan.cost
 }
 
 // Runs a case whose least cost was worked out by hand.
@@ -54,6 +72,13 @@ fn run_known(name: Str, wanted: [Range], fetches: Int, units: Int) {
   cost = run(name, wanted, source)
   if cost != fetches * source.cost_per_fetch + units {
     fail WrongPlan { name, fault: "it costs {cost}" }
+  }
+}
+
+fn run_known_marked(name: Str, asked: [Request], max_fetch_size: Int, fetches: Int, units: Int) {
+  plan = run_marked(name, asked, Source { cost_per_fetch: 100, cost_per_unit: 1, max_fetch_size })
+  if plan.fetches.size != fetches or plan.cost != fetches * 100 + units {
+    fail WrongPlan { name, fault: "it costs {plan.cost}" }
   }
 }
 
@@ -102,6 +127,12 @@ fn spaced(count: Size, step: Int, size: Int) -> List<Range> {
   List.filled_by(count, i => Range { start: i * step, end: i * step + size })
 }
 
+fn marked(wanted: [Range]) -> List<Request> {
+  wanted.map(range => Request { range, is_whole: true })
+}
+
+fn unmarked(wanted: [Range]) -> List<Request> { wanted.map(range => Request { range }) }
+
 fn scattered(edit rng: random.Rng, count: Size) -> List<Range> {
   List.filled_by(count, _ => {
     start = rng.below(1 << 40)
@@ -145,4 +176,47 @@ fn main() {
 
   run_runaways("refused for too many splits")
   run_rebuilds("rebuilt from one fetch")
+
+  _ = run_marked("marked and scattered", marked(scattered(edit rng, requests)), store)
+  run_marked_shapes(edit rng)
+}
+
+fn run_marked_shapes(edit rng: random.Rng) {
+  run_known_marked(
+    "marked and overlapping",
+    marked(spaced(requests, 1, 10)),
+    max_fetch_size: 19,
+    fetches: 100_000,
+    units: 1_900_000,
+  )
+
+  // Each mark takes a fetch, and each unmarked request has two pieces that are far apart among
+  // them.
+  half = requests / 2
+  run_known_marked(
+    "pieces that skip many fetches",
+    marked(spaced(half, 1, half)) + unmarked(spaced(half, 0, 2 * half - 1)),
+    max_fetch_size: half,
+    fetches: half,
+    units: half * half,
+  )
+
+  // Half a million starts stay in the running, each at its own phase, while the marks go by.
+  starts = unmarked(spaced(half, 100, 1))
+  long = Range { start: half * 100, end: 1_000_000_000_000_000 }
+  marks = List.filled_by(half, _ => {
+    start = long.start + rng.below(long.size() - 2)
+    Range { start, end: start + 2 }
+  })
+
+  source = Source { cost_per_fetch: 1_000_000_000, cost_per_unit: 1, max_fetch_size: 1_000_000_000 }
+  _ = run_marked("small marks in a huge request", starts + unmarked([long]) + marked(marks), source)
+
+  run_known_marked(
+    "a mark, and all the splits that the default allows",
+    unmarked(spaced(1, 0, 10_000_001_000_000)) + marked([Range { start: 999_999, end: 1_000_001 }]),
+    max_fetch_size: 1_000_000,
+    fetches: 10_000_002,
+    units: 10_000_001_000_000,
+  )
 }
