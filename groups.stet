@@ -15,7 +15,7 @@ import ./staircase { Offer, Score, Staircase }
 import ./stretches { Stretch }
 import ./tournament { Tournament }
 
-part whole_groups, proofs/groups
+part whole_groups, proofs/groups, proofs/whole_groups
 
 pub data Prices {
   per_fetch: Int where it >= 0,
@@ -141,8 +141,8 @@ fn cheapest_covers(runs: [Range], forbidden: [Range], prices: Prices) -> List<Co
 // Offers a start for a group, given the score of covering the runs before it.
 fn start_at(start: Int, run: Size, before: Score, prices: Prices) -> Offer {
   require start >= 0
-  proved require is_within(before, start, prices)
-  claim is_modest(result, start, prices)
+  proved require before.cost >= 0 and before.units >= 0
+  claim if is_within(before, start, prices) { is_modest(result, start, prices) }
   claim result.id == run and result.key >= 0 and is_start(result, start, bill_of(before), prices)
 
   score = Score { cost: before.cost - term(start, prices), units: before.units - start }
