@@ -14,15 +14,121 @@ CostOverflow is Shown {
 // Plans the cheapest fetches that cover the requests, and hold each marked one in a single fetch.
 // Of equally cheap plans, it returns one that reads the fewest units. The fetches may overlap.
 pub fn plan_marked(requests: [Request], source: Source) -> Plan fails PlanError | CostOverflow {
+  spec asked = ranges_of(requests, source)
+
+  // The exception is the one that `plan` has.
+  claim never panics except [sorted.SortedMap.count_one_more]
+  claim terminates
+
+  // It fails as `plan` does, apart from the requests that are too large.
+  claim (fails PlanError(_))
+    == (source.max_fetch_size < source.block_size
+      or any range in asked { cannot_be_aligned(range, source) }
+      or total_splits(asked, source) > source.max_splits)
+  claim (fails PlanError.no_block_fits) == (source.max_fetch_size < source.block_size)
+  claim if fails PlanError.too_far(index) { is_first_too_far(index, asked, source) }
+  claim if fails PlanError.too_many_splits(index) { is_first_over_limit(index, asked, source) }
+
+  // Otherwise it only fails if there's no plan whose cost it could report.
+  claim if fails CostOverflow(_) {
+    has_marks(requests, source) and every others: List<Range> {
+      if would_keep_whole(others, requests, source) {
+        total_cost(others, source) > i128.max_value()
+      }
+    }
+  }
+
+  claim if succeeds {
+    every fetch in result.fetches { is_legal(fetch, source) }
+  }
+
+  claim if succeeds {
+    are_staggered(result.fetches) and cannot_be_joined(result.fetches, source)
+  }
+
+  claim if succeeds { stop_at_last_block(result.fetches, source) }
+  claim if succeeds { result.cost == total_cost(result.fetches, source) }
+  claim if succeeds {
+    result.outcomes.size == requests.size and every index, request in requests {
+      is_right_with_marks(result.outcomes[index], request, result.fetches, source)
+    }
+  }
+
+  // It costs no more than fetching each request separately.
+  claim if succeeds { result.cost <= asked.sum(range => cost_alone(range, source)) }
+
+  // Its fetches would do. No other set that would is cheaper, or as cheap with fewer units.
+  claim if succeeds { would_keep_whole(result.fetches, requests, source) }
+  claim if succeeds {
+    every others: List<Range> {
+      if would_keep_whole(others, requests, source) { is_no_worse(result.fetches, others, source) }
+    }
+  }
+
+  // If no mark is left, the fetches and pieces are those of `plan`.
+  claim if succeeds and not has_marks(requests, source) {
+    result.fetches == plan(asked, source).fetches and every index, request in requests {
+      is_too_large(request, source) or result.outcomes[index] == plan(asked, source).outcomes[index]
+    }
+  }
+
   if source.max_fetch_size < source.block_size { fail PlanError.no_block_fits }
   forbidden = ranges.merged(source.forbidden)
-  longest = source.prices().longest
+  Sorted { wanted, marks, too_large } = sort_out(requests, forbidden, source)
 
-  // A request that's too large is planned as an empty one, so that it has no effect on the others.
+  var planned = if marks.is_empty() {
+    plan(wanted, source)
+  } else {
+    plan_around(marks, wanted, forbidden, source)
+  }
+
+  proof if marks.is_empty() { full_fetches_cannot_be_joined(planned.fetches, source) }
+  prove are_staggered(planned.fetches) and cannot_be_joined(planned.fetches, source)
+  prove would_keep_whole(planned.fetches, requests, source)
+  planned.refuse(too_large)
+  planned
+}
+
+// The range to plan for each request, the marked ranges that have to be in a single fetch, and the
+// indexes of the requests that are too large.
+data Sorted { wanted: List<Range>, marks: List<Range>, too_large: List<Size> }
+
+// A request that's too large is planned as an empty one, so that it has no effect on the others.
+fn sort_out(requests: [Request], forbidden: [Range], source: Source) -> Sorted {
+  require source.max_fetch_size >= source.block_size
+  proved require is_merged(forbidden, source)
+  claim result.wanted == ranges_of(requests, source)
+  claim are_marks_of(result.marks, requests, source)
+    and are_marks(result.marks, result.wanted, source)
+  claim result.marks.is_empty() == not has_marks(requests, source)
+  claim every index in result.too_large { index < requests.size }
+  claim every index, request in requests {
+    result.too_large.has(index) == is_too_large(request, source)
+  }
+
+  longest = source.prices().longest
   var wanted = List<Range>(), marks = List<Range>(), too_large = List<Size>()
   for index, request in requests {
+    invariant wanted.size == index
+      and every i in 0..index { wanted[i] == range_of(requests[i], source) }
+    invariant every mark in marks {
+      any i in 0..index {
+        is_kept_whole(requests[i], source) and requests[i].range == mark
+      }
+    }
+
+    invariant every i in 0..index {
+      if is_kept_whole(requests[i], source) { marks.has(requests[i].range) }
+    }
+
+    invariant every i in too_large { i < index and is_too_large(requests[i], source) }
+    invariant every i in 0..index {
+      if is_too_large(requests[i], source) { too_large.has(i) }
+    }
+
     range = request.range
     blocks = ranges.whole_blocks(range, source.block_size)
+    proof fitting_follows_from_size(range, source)
     if not request.is_whole
         or range.is_empty()
         or refusal(range, blocks, forbidden, source) is not none {
@@ -32,33 +138,129 @@ pub fn plan_marked(requests: [Request], source: Source) -> Plan fails PlanError 
       too_large.push(index)
     } else {
       wanted.push(range)
-      marks.push(blocks)
+      marks.push(range)
     }
   }
 
-  var planned = if marks.is_empty() {
-    plan(wanted, source)
-  } else {
-    plan_around(marks, wanted, forbidden, source)
-  }
-
-  for index in too_large { planned.outcomes[index] = :too_large }
-  planned
+  Sorted { wanted, marks, too_large }
 }
 
-// Plans for the wanted ranges, given the whole blocks of those that have to be in a single fetch.
+fn Plan.refuse(edit self, too_large: [Size]) {
+  proved require every index in too_large { index < @outcomes.size }
+  claim @fetches == old @fetches and @cost == old @cost and @outcomes.size == old @outcomes.size
+  claim every index, outcome in @outcomes {
+    outcome == if too_large.has(index) { :too_large } else { (old @outcomes)[index] }
+  }
+
+  for at, index in too_large {
+    invariant @outcomes.size == old @outcomes.size and every i, outcome in @outcomes {
+      outcome == if too_large[..at].has(i) { :too_large } else { (old @outcomes)[i] }
+    }
+
+    @outcomes[index] = :too_large
+  }
+}
+
+// Plans for the wanted ranges, given those of them that have to be in a single fetch.
 fn plan_around(marks: [Range], wanted: [Range], forbidden: [Range], source: Source) -> Plan
     fails PlanError | CostOverflow {
   require source.max_fetch_size >= source.block_size
+  proved require is_merged(forbidden, source) and are_marks(marks, wanted, source)
+  claim (fails PlanError(_))
+    == (any request in wanted { cannot_be_aligned(request, source) }
+      or total_splits(wanted, source) > source.max_splits)
+  claim never fails PlanError.no_block_fits
+  claim if fails PlanError.too_far(index) { is_first_too_far(index, wanted, source) }
+  claim if fails PlanError.too_many_splits(index) { is_first_over_limit(index, wanted, source) }
+  claim if fails CostOverflow(_) { all_overflow(marks, wanted, source) }
+  claim if succeeds { are_best(result.fetches, marks, wanted, source) }
+  claim if succeeds { result.cost == total_cost(result.fetches, source) }
+  claim if succeeds {
+    result.cost <= wanted.sum(request => cost_alone(request, source))
+  }
+
+  claim if succeeds {
+    result.outcomes.size == wanted.size and every index, request in wanted {
+      is_right(result.outcomes[index], request, result.fetches, source)
+    }
+  }
 
   Screened { outcomes, needed } = screen(wanted, forbidden, source)
-  row = stretches.in_a_row(
-    needed.map(range => Stretch { range, is_whole: false })
-      + marks.map(range => Stretch { range, is_whole: true })
-  )
-
-  chosen = groups.cheapest_whole(row, forbidden, source.prices()) else fail CostOverflow {}
-  fetches = joined(split(chosen, source), source)
+  fetches = fetches_around(marks, needed, proof_only(wanted), forbidden, source)
+    else fail CostOverflow {}
   cost = cost_of(fetches, source)
   Plan { outcomes: with_pieces(outcomes, wanted, fetches, successors_of(fetches)), fetches, cost }
+}
+
+// Returns the cheapest fetches that hold the needed blocks and keep the marks whole, or none if
+// their cost doesn't fit in an i128.
+fn fetches_around(
+  marks: [Range],
+  needed: [Range],
+  wanted: ProofOnly<[Range]>,
+  forbidden: [Range],
+  source: Source,
+) -> List<Range>? {
+  require source.max_fetch_size >= source.block_size
+  proved require is_merged(forbidden, source) and are_marks(marks, wanted, source)
+  proved require are_needed(needed, wanted, source)
+  claim if result is none { all_overflow(marks, wanted, source) }
+  claim if result is some(fetches) { are_best(fetches, marks, wanted, source) }
+  claim if result is some(fetches) {
+    total_cost(fetches, source)
+      <= min(groups.total_price(needed, source.prices()), i128.max_value())
+  }
+
+  row = row_of(marks, needed, proof_only(wanted), source)
+  proof row_can_be_covered(row, marks, needed, wanted, forbidden, source)
+  proof needed_is_a_rival(row, marks, needed, wanted, forbidden, source)
+
+  // Any rival plan is one of the covers that the chosen groups are no dearer than.
+  prove every others: List<Range> {
+    if would_serve_marks(others, marks, wanted, source) {
+      groups.is_whole_cover(others, row, forbidden, source.prices())
+        and groups.total_price(others, source.prices()) <= total_cost(others, source)
+    }
+  } by {
+    serving_covers_row(others, row, marks, needed, wanted, forbidden, source)
+    legal_costs_its_price(others, source)
+  }
+
+  chosen = try groups.cheapest_whole(row, forbidden, source.prices())
+  prove all_aligned(chosen, source)
+  cut = split(chosen, source)
+  fetches = joined(cut, source)
+  proof fewer_cost_no_more(fetches, cut, source)
+  proof fetches_are_legal(fetches, chosen, row, needed, wanted, forbidden, source)
+  proof fetches_serve_marks(fetches, cut, chosen, row, marks, needed, wanted, source)
+  fetches
+}
+
+fn row_of(
+  marks: [Range],
+  needed: [Range],
+  wanted: ProofOnly<[Range]>,
+  source: Source,
+) -> List<Stretch> {
+  proved require are_marks(marks, wanted, source) and are_needed(needed, wanted, source)
+  claim is_row_for(result, marks, needed, source)
+
+  var all = needed.map(range => Stretch { range, is_whole: false })
+  spec loose = all
+  for at, mark in marks {
+    invariant all.size == needed.size + at and all[..needed.size] == loose
+    invariant every i in 0..at {
+      all[needed.size + i].is_whole and is_widening(all[needed.size + i].range, marks[i], source)
+    }
+
+    invariant every stretch in all { needed.has(stretch.range) }
+
+    prove any blocks in needed { is_widening(blocks, mark, source) }
+    all.push(Stretch { range: ranges.whole_blocks(mark, source.block_size), is_whole: true })
+  }
+
+  spec given = all
+  row = stretches.in_a_row(all)
+  proof row_stands_for(row, given, marks, needed, source)
+  row
 }

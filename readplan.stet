@@ -12,7 +12,7 @@ import ./groups
 import ./ranges
 import ./stretches { Stretch }
 
-part marked, overlapping, rules, proofs/readplan
+part marked, overlapping, rules, proofs/readplan, proofs/marked
 
 // The positions from `start` up to, but not including, `end`.
 pub type Range = ranges.Range
@@ -137,11 +137,18 @@ pub fn plan(wanted: [Range], source: Source) -> Plan fails PlanError {
   forbidden = ranges.merged(source.forbidden)
   Screened { outcomes, needed } = screen(wanted, forbidden, source)
 
+  proof needed_holds_requests(needed, wanted, source)
   spec unmerged = needed
   runs = ranges.merged(needed)
   proof ranges.stays_clear(unmerged, source.forbidden, runs, forbidden)
 
   chosen = groups.cheapest(runs, forbidden, source.prices())
+
+  // Fetching each request separately is one of the covers that the chosen groups are no dearer
+  // than.
+  proof ranges.stays_clear(unmerged, source.forbidden, unmerged, forbidden)
+  prove groups.is_cover(unmerged, runs, forbidden)
+  prove groups.total_price(chosen, source.prices()) <= groups.total_price(unmerged, source.prices())
 
   // Each group starts and ends where a run does, and the runs are whole blocks.
   prove all_aligned(chosen, source)
@@ -167,6 +174,7 @@ pub fn plan(wanted: [Range], source: Source) -> Plan fails PlanError {
 
   proof fetches_stop_at_last_block(wanted, unmerged, runs, chosen, fetches, source)
 
+  proof cost_fits(fetches, source)
   cost = cost_of(fetches, source)
   Plan { outcomes: with_pieces(outcomes, wanted, fetches, []), fetches, cost }
 }
@@ -203,8 +211,7 @@ fn screen(wanted: [Range], forbidden: [Range], source: Source) -> Screened fails
     invariant every i in 0..index { is_screened(outcomes[i], wanted[i], source) }
     invariant every i in 0..index {
       outcomes[i] is not :pieces(_)
-        or wanted[i].is_empty()
-        or ranges.is_inside_one(wanted[i], needed)
+        or any blocks in needed { is_widening(blocks, wanted[i], source) }
     }
 
     invariant if first_over is some(over) {
@@ -267,7 +274,7 @@ fn with_pieces(
   fetches: [Range],
   successors: [Size],
 ) -> List<Outcome> {
-  proved require outcomes.size == wanted.size and are_in_order(fetches)
+  proved require outcomes.size == wanted.size and can_be_cut(fetches, successors)
   proved require every index, request in wanted {
     outcomes[index] is not :pieces(_)
       or every position in request.start..request.end { ranges.holds(fetches, position) }
@@ -310,12 +317,19 @@ fn splits_of(blocks: Range, longest: Int) -> Int {
 // Splits each group into as few fetches as possible, from the left.
 fn split(chosen: [Range], source: Source) -> List<Range> {
   require source.max_fetch_size >= source.block_size
-  proved require ranges.are_runs(chosen) and all_aligned(chosen, source)
-  claim are_in_order(result) and all_aligned(result, source)
-  claim are_cut_from_left(result, source)
+  proved require all_aligned(chosen, source)
+  claim all_aligned(result, source)
+  claim if ranges.are_runs(chosen) { are_in_order(result) and are_cut_from_left(result, source) }
+  claim if groups.are_chained(chosen, source.prices()) { start_in_order(result) }
+  claim every stretch: Stretch {
+    if is_mark(stretch) and groups.is_served(stretch, chosen, source.prices()) {
+      ranges.is_inside_one(stretch.range, result)
+    }
+  }
+
   claim total_cost(result, source) == groups.total_price(chosen, source.prices())
   claim ranges.total_size(result) == ranges.total_size(chosen)
-  claim every fetch in result { fetch.size() <= source.max_fetch_size }
+  claim every fetch in result { 0 < fetch.size() <= source.max_fetch_size }
   claim every position: Int {
     ranges.holds(result, position) == ranges.holds(chosen, position)
   }
@@ -325,8 +339,21 @@ fn split(chosen: [Range], source: Source) -> List<Range> {
   for index, group in chosen {
     invariant total_cost(fetches, source) == groups.total_price(chosen[..index], source.prices())
     invariant ranges.total_size(fetches) == ranges.total_size(chosen[..index])
-    invariant are_in_order(fetches) and all_aligned(fetches, source)
-    invariant are_cut_from_left(fetches, source)
+    invariant all_aligned(fetches, source)
+    invariant if ranges.are_runs(chosen) {
+      are_in_order(fetches) and are_cut_from_left(fetches, source)
+    }
+
+    invariant if groups.are_chained(chosen, source.prices()) {
+      start_in_order(fetches)
+        and (index == chosen.size or all_start_by(fetches, chosen[index].start))
+    }
+
+    invariant every stretch: Stretch {
+      if is_mark(stretch) and groups.is_served(stretch, chosen[..index], source.prices()) {
+        ranges.is_inside_one(stretch.range, fetches)
+      }
+    }
 
     var start = group.start
     while start < group.end {
@@ -334,9 +361,29 @@ fn split(chosen: [Range], source: Source) -> List<Range> {
         == groups.total_price(chosen[..index + 1], source.prices())
       invariant ranges.total_size(fetches) + (group.end - start)
         == ranges.total_size(chosen[..index + 1])
-      invariant every fetch in fetches { fetch.size() <= longest and fetch.end <= start }
-      invariant if fetches.last() is some(last) and last.end == start < group.end {
+      invariant every fetch in fetches { 0 < fetch.size() <= longest }
+      invariant start == group.end or start % longest == group.start % longest
+      invariant if ranges.are_runs(chosen) {
+        every fetch in fetches { fetch.end <= start }
+      }
+
+      invariant if ranges.are_runs(chosen)
+          and fetches.last() is some(last)
+          and last.end == start < group.end {
         is_full(last, source)
+      }
+
+      invariant if groups.are_chained(chosen, source.prices()) {
+        all_start_by(fetches, start)
+          and (index + 1 == chosen.size or all_start_by(fetches, chosen[index + 1].start))
+      }
+
+      invariant every stretch: Stretch {
+        if is_mark(stretch)
+            and stretch.range.start < start
+            and groups.serves(group, stretch, source.prices()) {
+          ranges.is_inside_one(stretch.range, fetches)
+        }
       }
 
       invariant every position: Int {
@@ -348,6 +395,17 @@ fn split(chosen: [Range], source: Source) -> List<Range> {
 
       end = start + min(longest, group.end - start)
       prove (start + longest) % source.block_size == 0
+      prove (start + longest) % longest == start % longest
+      prove every stretch: Stretch {
+        if is_mark(stretch) and groups.serves(group, stretch, source.prices()) {
+          not stretch.range.start < end < stretch.range.end
+        }
+      } by {
+        if stretch.range.start < end < stretch.range.end {
+          groups.is_a_cut(group.start, end, stretch.range.start, stretch.range.end, source.prices())
+        }
+      }
+
       proof first_fetch_price(start, group.end, source.prices())
       fetches.push(Range { start, end })
       start = end
@@ -362,7 +420,7 @@ fn split(chosen: [Range], source: Source) -> List<Range> {
 // Cuts a request out of fetches that cover it. `successors` is what `successors_of` returns for
 // them, and may be left empty if none overlap.
 fn pieces_of(request: Range, fetches: [Range], successors: [Size]) -> List<Piece> {
-  proved require are_in_order(fetches)
+  proved require can_be_cut(fetches, successors)
   proved require every position in request.start..request.end { ranges.holds(fetches, position) }
   claim make_up(result, request.start, request.end, fetches)
 
@@ -374,8 +432,15 @@ fn pieces_of(request: Range, fetches: [Range], successors: [Size]) -> List<Piece
       every i, fetch in fetches { (i <= index) == (fetch.start <= start) }
     }
 
+    invariant request.start <= start <= request.end
+      and make_up(pieces, request.start, start, fetches)
+    invariant if pieces.last() is some(last) and start < request.end {
+      last.fetch < index and last.end == size_of(fetches[last.fetch])
+    }
+
     decreases request.end - start
 
+    prove ranges.holds(fetches, start)
     fetch = fetches[index]
     end = min(request.end, fetch.end)
     pieces.push(Piece { fetch: index, start: start - fetch.start, end: end - fetch.start })
@@ -387,10 +452,10 @@ fn pieces_of(request: Range, fetches: [Range], successors: [Size]) -> List<Piece
 }
 
 fn cost_of(fetches: [Range], source: Source) -> i128 {
-  proved require are_in_order(fetches)
+  proved require total_cost(fetches, source) <= i128.max_value()
   claim result == total_cost(fetches, source)
 
-  proof sizes_fit(fetches)
+  proof cost_follows_from_size(fetches, source)
   units = fetches.sum(fetch => i128(fetch.size()))
   i128(source.cost_per_fetch) * i128(fetches.size) + i128(source.cost_per_unit) * units
 }

@@ -91,13 +91,18 @@ pub spec fn is_right(outcome: Outcome, request: Range, fetches: [Range], source:
 }
 
 // Whether the pieces lie inside their fetches, one in each, and run from `start` to `end` with no
-// gap or repeat.
+// gap or repeat. No later fetch starts by a piece's first unit, and all but the last piece run to
+// the end of their fetches.
 pub spec fn make_up(pieces: [Piece], start: Int, end: Int, fetches: [Range]) -> Bool {
   reached(pieces, pieces.size, start, fetches) == end and every i, piece in pieces {
     piece.fetch < fetches.size
-      and piece.fetch == pieces[0].fetch + i
+      and (every earlier in 0..i { pieces[earlier].fetch < piece.fetch })
       and 0 <= piece.start < piece.end <= size_of(fetches[piece.fetch])
       and fetches[piece.fetch].start + piece.start == reached(pieces, i, start, fetches)
+      and (i == pieces.size - 1 or piece.end == size_of(fetches[piece.fetch]))
+      and every later in piece.fetch + 1..fetches.size {
+        fetches[piece.fetch].start + piece.start < fetches[later].start
+      }
   }
 }
 
@@ -182,4 +187,88 @@ pub spec fn cut_out<T: Exact>(pieces: [Piece], answers: [List<T>]) -> [T] {
   } else {
     before
   }
+}
+
+// The terms for plans with marks.
+
+pub spec fn is_too_large(request: Request, source: Source) -> Bool {
+  has_to_be_whole(request, source) and not fits_in_a_fetch(request.range, source)
+}
+
+// Whether a request is marked, and isn't empty or refused for any reason.
+pub spec fn is_kept_whole(request: Request, source: Source) -> Bool {
+  has_to_be_whole(request, source) and fits_in_a_fetch(request.range, source)
+}
+
+spec fn has_to_be_whole(request: Request, source: Source) -> Bool {
+  request.is_whole
+    and request.range.start < request.range.end
+    and not is_refused(request.range, source)
+}
+
+spec fn fits_in_a_fetch(range: Range, source: Source) -> Bool {
+  (last_block(range, source) + 1 - first_block(range, source)) * source.block_size
+    <= source.max_fetch_size
+}
+
+pub spec fn has_marks(requests: [Request], source: Source) -> Bool {
+  any request in requests { is_kept_whole(request, source) }
+}
+
+// The requests' ranges, with an empty one for each that's too large. So in the terms above, such a
+// request needs nothing, costs nothing, has no splits and isn't too far.
+pub spec fn ranges_of(requests: [Request], source: Source) -> [Range] {
+  claim result.size == requests.size
+  claim every index, request in requests { result[index] == range_of(request, source) }
+
+  requests.map(request => range_of(request, source))
+}
+
+pub spec fn range_of(request: Request, source: Source) -> Range {
+  if is_too_large(request, source) { Range { start: 0, end: 0 } } else { request.range }
+}
+
+pub spec fn is_right_with_marks(
+  outcome: Outcome,
+  request: Request,
+  fetches: [Range],
+  source: Source,
+) -> Bool {
+  if is_too_large(request, source) {
+    outcome is :too_large
+  } else {
+    is_right(outcome, request.range, fetches, source)
+  }
+}
+
+// Whether no fetch is empty, and each starts later and ends later than those before it.
+pub spec fn are_staggered(fetches: [Range]) -> Bool {
+  every j, fetch in fetches {
+    fetch.start < fetch.end and every i in 0..j {
+      fetches[i].start < fetch.start and fetches[i].end < fetch.end
+    }
+  }
+}
+
+// Whether no two fetches that touch or overlap would fit in one.
+pub spec fn cannot_be_joined(fetches: [Range], source: Source) -> Bool {
+  every j, fetch in fetches {
+    every i in 0..j {
+      fetches[i].end < fetch.start or fetch.end - fetches[i].start > source.max_fetch_size
+    }
+  }
+}
+
+// Whether the fetches would serve the requests, and one of them holds all of each that's marked.
+pub spec fn would_keep_whole(fetches: [Range], requests: [Request], source: Source) -> Bool {
+  would_serve(fetches, ranges_of(requests, source), source) and every request in requests {
+    if is_kept_whole(request, source) { ranges.is_inside_one(request.range, fetches) }
+  }
+}
+
+// Whether the fetches are cheaper than the others, or as cheap with no more units.
+pub spec fn is_no_worse(fetches: [Range], others: [Range], source: Source) -> Bool {
+  total_cost(fetches, source) < total_cost(others, source)
+    or (total_cost(fetches, source) == total_cost(others, source)
+      and ranges.total_size(fetches) <= ranges.total_size(others))
 }

@@ -60,13 +60,22 @@ spec fn are_needed(needed: [Range], wanted: [Range], source: Source) -> Bool {
     and all_aligned(needed, source)
     and (every blocks in needed { is_needed(blocks, wanted, source) })
     and every request in wanted {
-      is_refused(request, source) or request.is_empty() or ranges.is_inside_one(request, needed)
+      is_refused(request, source) or any blocks in needed { is_widening(blocks, request, source) }
     }
 }
 
 spec fn is_widening(blocks: Range, request: Range, source: Source) -> Bool {
   blocks.start == ranges.blocks_start(request, source.block_size)
     and blocks.end == ranges.blocks_end(request, source.block_size)
+}
+
+proof fn needed_holds_requests(needed: [Range], wanted: [Range], source: Source) {
+  require are_needed(needed, wanted, source)
+  claim every request in wanted {
+    is_refused(request, source) or request.is_empty() or ranges.is_inside_one(request, needed)
+  } by {
+    widening_is_exact(request, source)
+  }
 }
 
 proof fn alone_costs_its_price(request: Range, source: Source) {
@@ -172,4 +181,21 @@ proof fn sizes_fit(fetches: [Range]) {
   decreases fetches.size
 
   if fetches.size > 0 { sizes_fit(fetches[..fetches.size - 1]) }
+}
+
+proof fn cost_follows_from_size(fetches: [Range], source: Source) {
+  claim total_cost(fetches, source)
+    == source.cost_per_fetch * fetches.size + source.cost_per_unit * ranges.total_size(fetches)
+  claim 0 <= ranges.total_size(fetches) <= fetches.size * Int.max_value()
+  decreases fetches.size
+
+  if fetches.size > 0 { cost_follows_from_size(fetches[..fetches.size - 1], source) }
+}
+
+proof fn cost_fits(fetches: [Range], source: Source) {
+  require are_in_order(fetches) and fetches.size <= Int.max_value()
+  claim total_cost(fetches, source) <= i128.max_value()
+
+  sizes_fit(fetches)
+  cost_follows_from_size(fetches, source)
 }
