@@ -1,6 +1,9 @@
-// The laws that follow from the claims of `plan` and `rebuild`. Users can't import this file.
+// The laws that follow from the claims of `plan`, `plan_marked` and `rebuild`. Users can't import
+// this file.
 import ./ranges
-import ./readplan { Piece, Range, Source }
+import ./readplan { Piece, Range, Request, Source }
+
+part proved_marked
 
 // Nobody pays or reads more for asking in another order, asking twice, asking for nothing or being
 // refused.
@@ -32,6 +35,14 @@ pub proof fn pieces_are_few(wanted: [Range], source: Source, index: Size) {
     if pieces.size > 0 {
       inner_pieces_are_full(pieces, wanted[index].start, wanted[index].end, plan.fetches, source)
     }
+  }
+}
+
+// Without marks, a request's pieces are from one fetch after another.
+pub proof fn pieces_skip_no_fetch(wanted: [Range], source: Source, index: Size) {
+  require index < wanted.size
+  claim if readplan.plan(wanted, source) returns plan and plan.outcomes[index] is :pieces(pieces) {
+    every i in 1..pieces.size { pieces[i].fetch == pieces[i - 1].fetch + 1 }
   }
 }
 
@@ -194,6 +205,7 @@ pub fn use_laws_with_each_unit(
   wanted: [Range],
   source: Source,
   index: Size,
+  requests: [Request],
   bytes: Served<u8>,
   registers: Served<u16>,
   numbers: Served<Int>,
@@ -203,6 +215,10 @@ pub fn use_laws_with_each_unit(
   use_laws(wanted, source, index, registers)
   use_laws(wanted, source, index, numbers)
   use_laws(wanted, source, index, rows)
+  use_marked_laws(requests, source, index, bytes)
+  use_marked_laws(requests, source, index, registers)
+  use_marked_laws(requests, source, index, numbers)
+  use_marked_laws(requests, source, index, rows)
 }
 
 pub data Served<T: Owned> { file: List<T>, answers: List<List<T>> }
