@@ -33,6 +33,34 @@ fn main() {
 ```
 demo/main.stet is a longer one, with a forbidden region.
 
+## Keeping a value in one fetch
+`plan` may cut any request between two fetches, even a small one. If the source changes between them, you get a value that it never held. To rule that out, use `plan_marked`, and mark the requests that have to be whole.
+
+```stet
+import local/readplan { Range, Request, Source }
+
+// A real program would send a read to the meter here.
+fn read_registers(range: Range) -> List<u16> {
+  List.filled_by(range.size(), i => u16(range.start + i))
+}
+
+fn main() {
+  // A hundred values of two registers each, and then a log that may be cut anywhere.
+  var requests = List.filled_by(100, i => Request {
+    range: Range { start: 2 * i, end: 2 * i + 2 },
+    is_whole: true,
+  })
+
+  requests.push(Request { range: Range { start: 1000, end: 1300 } })
+  meter = Source { cost_per_fetch: 100, cost_per_unit: 1, max_fetch_size: 125 }
+
+  plan = readplan.plan_marked(requests, meter)  // The values take two fetches, and the log three.
+  answers = plan.fetches.map(read_registers)
+  Console.print("{plan.rebuild(62, answers)}")  // [124, 125], both from the same read
+}
+```
+**An unmarked request can still be part old and part new,** as the log can here. And two marked requests may be from different moments.
+
 ## The interface
 A `Range` runs from `start` up to, but not including, `end`. Its units may be bytes, rows, registers or anything else. Building one that's negative or backward panics, so for numbers from outside use `Range.at(start, size)`, which returns none.
 
@@ -50,60 +78,75 @@ A `Range` runs from `start` up to, but not including, `end`. Its units may be by
 2. `:too_far`, if it would have to fetch a block that ends past the largest Int. This holds the index of the first request at fault.
 3. `:too_many_splits`, if the requests have more than `max_splits`. This holds the index of the first request that takes the running sum over.
 
+`plan_marked(requests, source)` takes a list of `Request { range, is_whole }`, where `is_whole` is false by default. It returns the cheapest plan that holds each marked request in one fetch. Fetches may then overlap, and a unit that's fetched twice is paid for twice. If every marked request is empty or refused, the fetches and pieces are those of `plan`. It fails as `plan` does, and then in one more way:
+
+4. `CostOverflow`, a type of its own, if the least cost is more than the largest i128. That takes overlapping fetches of more than the largest Int of units in all, at an enormous price.
+
 | A `Plan` has | Which is |
 |-|-|
-| `fetches` | The ranges to fetch, in order |
-| `outcomes` | For each request, `:forbidden` if it touches a forbidden block, or else `:past_end` if it isn't empty and ends after `size`, or else `:pieces(list)`. The first two are refusals, which add nothing to the plan and can't make it fail. A piece is the units `start..end` of what fetch number `fetch` returns. |
+| `fetches` | The ranges to fetch. Each starts later and ends later than the one before it. |
+| `outcomes` | For each request, `:forbidden` if it touches a forbidden block, or else `:past_end` if it isn't empty and ends after `size`, or else `:too_large` if it's marked and its blocks don't fit in one fetch, or else `:pieces(list)`. The first three are refusals, which add nothing to the plan and can't make it fail. A piece is the units `start..end` of what fetch number `fetch` returns. It's cut from the last fetch that holds its first unit, and runs to the end of that fetch or of the request. |
 | `cost` | What the fetches cost in all |
-| `rebuild(index, answers)` | Joins the pieces of `wanted[index]`, given what each fetch returned. It panics if `wanted` has no such index. |
+| `rebuild(index, answers)` | Joins the pieces of the request with that index, given what each fetch returned. It panics if there's no such request. |
 
 `rebuild` fails with the first of these that applies:
-1. `:forbidden` or `:past_end`, if that's the request's outcome.
+1. `:forbidden`, `:past_end` or `:too_large`, if that's the request's outcome.
 2. `:too_many_answers`, if there are more answers than fetches, even for an empty request.
 3. `:incomplete` if an answer that it needs is missing or too short for a piece, or `:too_long` if one is longer than its fetch. Those two hold the index of the first such fetch.
 
 Even with a `size`, the last fetch may run past the end of your file, to the end of its block, and is charged in full. Its answer may stop at the end of the file, or be padded to the end of the fetch. Without a `size`, a request that's past the end may put whole fetches there. Answer those with an empty list, and only the requests that need them fail.
 
-Planning takes O(n log n) time in the number of ranges, plus the time to write out the fetches and pieces. A million requests take about half a second and 130 MB.
+Planning takes O(n log n) time in the number of ranges, plus the time to write out the fetches and pieces. A million requests take about half a second and 130 MB. With marks they take up to about four seconds and 250 MB.
 
-**If ranges come from a stranger, limit how many there are, and set `max_splits` to suit your memory.** A plan lists every fetch and every piece, at about 16 and 32 bytes each, so the default allows one of about 500 MB. `max_splits` doesn't limit how many units a plan fetches, so add up the sizes of its `fetches` before you carry it out.
+**If ranges come from a stranger, limit how many there are, and set `max_splits` to suit your memory.** A plan lists every fetch and every piece, at about 16 and 32 bytes each, so the default allows one of about 500 MB. Marks can make it three times as large. `max_splits` doesn't limit how many units a plan fetches, so add up the sizes of its `fetches` before you carry it out.
 
 ## Mistakes in fetching that can't be caught
 Answers are plain lists without positions, so `rebuild` can't tell where one came from. **Even with the true `size`,** it can return wrong units for:
 - An answer of a plausible length from the wrong place, as when two are swapped, or one is left out and the rest move up. Keep them in the order of `fetches`, with an empty list for a fetch that failed.
 - Answers from an earlier round, if the list still has no more answers than the plan has fetches. Start each round with an empty list.
 - The start of the whole file, if the server ignored your range and you stopped reading at the fetch's size. Check that the server honored the range.
-- An answer that's damaged, was cut short before the end of the file and then padded, or is from a file that has changed. A request that would fit in one fetch may be cut between two, so even a small one can be part old and part new.
+- An answer that's damaged, was cut short before the end of the file and then padded, or is from a file that has changed. An unmarked request may be cut between two fetches even if it would fit in one, so it can be part old and part new.
 
 **Without a `size`,** or with one that's too large, a request past the end of the file can be planned like any other. Then these get through too:
 - The whole file, in answer to a fetch that such a request has made at least as large as the file. Any request with a piece of that fetch can get wrong units.
 - Padding after the end of the file, which is returned as part of that request.
 
 ## What's proved
-For every input:
-- Each request is reported as forbidden exactly when it touches a forbidden block. Any other is reported as past the end exactly when it isn't empty and ends after `size`. Otherwise its pieces are that range exactly, with no gap or repeat, and no two are from the same fetch.
-- A request for `n` units has at most `2 + n / largest` pieces, where `largest` is the maximum fetch size rounded down to whole blocks. Every fetch has a piece of some request, so there are no more fetches than pieces.
-- A plan has no more pieces than `max_splits` plus twice the number of requests.
-- Fetches are aligned, within the maximum size, clear of forbidden blocks and in order, and none is empty or overlaps another. With a `size`, none goes beyond the file's last block.
-- Neighboring requests are cut from the left: a fetch that ends where the next one starts has no room for another block.
-- The plan's `cost` is what its fetches cost. That's no more than fetching the blocks of each request that isn't refused separately, and **no other legal set of fetches is cheaper**.
-- Of the legal sets of fetches that are equally cheap, none reads fewer units than the plan does.
+For every input, with marks or without:
+- Each request is reported as forbidden exactly when it touches a forbidden block. Any other is reported as past the end exactly when it isn't empty and ends after `size`, and any other as too large exactly when it's marked and its blocks don't fit in one fetch. Otherwise its pieces are that range exactly, with no gap or repeat, and no two are from the same fetch. Each is cut from the last fetch that holds its first unit, and runs to the end of that fetch or of the request.
+- Every fetch has a piece of some request, so there are no more fetches than pieces.
+- Fetches are aligned, within the maximum size, clear of forbidden blocks and in order, and none is empty. With a `size`, none goes beyond the file's last block.
+- The plan's `cost` is what its fetches cost. That's no more than fetching the blocks of each request that isn't refused separately, and **no other legal set of fetches that keeps the marked requests whole is cheaper**.
+- Of those that are equally cheap, none reads fewer units than the plan does.
 - The cost and the number of units read don't depend on the order of the requests, or on those that are repeated, empty or refused, so long as there's a plan. Repeats do count toward `max_splits`.
 - Planning ends. It fails exactly for the reasons above, with the error and the index given there. It doesn't panic, short of running out of memory.
 - `Range.at` returns the range that was asked for, or none exactly when a number is negative or the end doesn't fit in an Int.
 
+For `plan`, and for `plan_marked` if every marked request is empty or refused:
+- No fetch overlaps another.
+- Neighboring requests are cut from the left: a fetch that ends where the next one starts has no room for another block.
+- A request for `n` units has at most `2 + n / largest` pieces, where `largest` is the maximum fetch size rounded down to whole blocks.
+- A plan has no more pieces than `max_splits` plus twice the number of requests.
+
+For `plan_marked`:
+- **A marked request has exactly one piece,** unless it's empty or refused. So has any other such request that lies inside a fetch.
+- Each fetch starts later and ends later than the one before it, and two that touch or overlap wouldn't fit in one.
+- A request has at most three times as many pieces as the fetches that it would need alone. So a plan has no more pieces than three times the sum of `max_splits` and the number of requests.
+- If every marked request is empty or refused, the fetches and pieces are those that `plan` gives for the same ranges, with an empty one in place of each that's too large.
+
 For `rebuild`, given the index of one of the plan's requests:
 - If the answers come from the file, it returns exactly the wanted range of it, or fails. So a request for units past the end of the file always fails.
 - With the true `size`, that still holds if any of the answers are the whole file, or are padded past its end.
+- Whatever the answers are, what it returns for a marked request is a slice of just one of them.
 - It doesn't fail if the request is inside the file and isn't refused, and each fetch has one answer with all that the file has of it, padded or not.
 - It fails exactly for the reasons above, with the error and the index given there. It ends, and doesn't panic.
 
-The claims are on `plan` and `rebuild` in readplan.stet, on `Range.at` in ranges.stet, and in proved.stet. rules.stet defines most of their terms.
+The claims are on `plan` and `rebuild` in readplan.stet, on `plan_marked` in marked.stet, on `Range.at` in ranges.stet, and in proved.stet and proved_marked.stet. rules.stet defines most of their terms.
 
 ### Where the proofs stop
 - Stet proves generic code one type at a time. `rebuild` is proved for bytes, 16-bit registers, Ints, and rows that hold a number, a text, a float and a list. Any other unit runs the same code, which can only copy it, but has no proof of its own. To add one, name it in `use_laws_with_each_unit` in proved.stet.
 - The fetching is yours, and so are the mistakes in it that are listed above.
-- They assume that memory doesn't run out, and rely on the claims of Stet's own std and `sorted` packages. The proof that `plan` doesn't panic leaves out one check in `sorted`, which fails at 2^48 entries, so a caller can't use `plan` under `must not panic`.
+- They assume that memory doesn't run out, and rely on the claims of Stet's own std and `sorted` packages. The proof that planning doesn't panic leaves out one check in `sorted`, which fails at 2^48 entries, so a caller can't use `plan` or `plan_marked` under `must not panic`.
 
 ## What's checked at run time
 Each of these panics if it's wrong: that a `Range` isn't negative or backward, that a `Source`'s costs, `size` and `max_splits` are at least 0 and its block and fetch sizes at least 1, and that the index given to `rebuild` is a request's.
@@ -112,6 +155,6 @@ Each of these panics if it's wrong: that a `Range` isn't negative or backward, t
 - That the fetches themselves, and not just their cost and units, don't depend on the order of the requests, or on those that are repeated, empty or refused.
 - That the time and memory of failing with `:too_many_splits` don't grow with the requests' sizes. The tests ask for plans that no memory could hold.
 - The wording of the errors, and a `Source`'s defaults.
-- Speed. test/large.stet plans, refuses and rebuilds a million requests, plans ten million splits, prints the times, and fails if one is over 20 seconds. Memory was measured by hand.
+- Speed. test/large.stet plans, refuses and rebuilds a million requests, plans ten million splits, plans as much with marks, prints the times, and fails if one is over 20 seconds. Memory was measured by hand.
 
-The tests also compare plans with a search over every legal fetch, in tests/model.tests, at positions and costs up to the largest Int. That search uses none of the claims' terms, so it's a check on what they say.
+The tests also compare plans with searches over the legal fetches, with marks and without, in tests/model.tests, at positions and costs up to the largest Int. Those use none of the claims' terms, so they're a check on what they say.
