@@ -100,7 +100,8 @@ fn cheapest_covers(runs: [Range], forbidden: [Range], prices: Prices) -> List<Co
 
     invariant every i in earliest..index { starts.can_match(offers[i]) }
 
-    // This is why no score overflows.
+    // These two are why no score overflows.
+    invariant is_within(so_far, if index > 0 { runs[index - 1].end } else { 0 }, prices)
     invariant every i, offer in offers { is_modest(offer, runs[i].start, prices) }
 
     if index > 0
@@ -109,6 +110,9 @@ fn cheapest_covers(runs: [Range], forbidden: [Range], prices: Prices) -> List<Co
       spec earliest = index
     }
 
+    // This is the condition of a claim of `start_at`, which the prover doesn't always see by
+    // itself.
+    prove is_within(so_far, run.start, prices)
     own_start = start_at(run.start, index, so_far, prices)
     starts.add(own_start)
     spec offers = offers + [own_start]
