@@ -100,8 +100,10 @@ fn cheapest_covers(runs: [Range], forbidden: [Range], prices: Prices) -> List<Co
 
     invariant every i in earliest..index { starts.can_match(offers[i]) }
 
-    // These two are why no score overflows.
+    // This is why no score overflows.
     invariant is_within(so_far, if index > 0 { runs[index - 1].end } else { 0 }, prices)
+
+    // And this is why no offer's does.
     invariant every i, offer in offers { is_modest(offer, runs[i].start, prices) }
 
     if index > 0

@@ -82,9 +82,6 @@ pub fn plan_marked(requests: [Request], source: Source) -> Plan fails PlanError 
     plan_around(marks, wanted, forbidden, source)
   }
 
-  proof if marks.is_empty() { full_fetches_cannot_be_joined(planned.fetches, source) }
-  prove are_staggered(planned.fetches) and cannot_be_joined(planned.fetches, source)
-  prove would_keep_whole(planned.fetches, requests, source)
   planned.refuse(too_large)
   planned
 }
@@ -111,20 +108,8 @@ fn sort_out(requests: [Request], forbidden: [Range], source: Source) -> Sorted {
   for index, request in requests {
     invariant wanted.size == index
       and every i in 0..index { wanted[i] == range_of(requests[i], source) }
-    invariant every mark in marks {
-      any i in 0..index {
-        is_kept_whole(requests[i], source) and requests[i].range == mark
-      }
-    }
-
-    invariant every i in 0..index {
-      if is_kept_whole(requests[i], source) { marks.has(requests[i].range) }
-    }
 
     invariant every i in too_large { i < index and is_too_large(requests[i], source) }
-    invariant every i in 0..index {
-      if is_too_large(requests[i], source) { too_large.has(i) }
-    }
 
     range = request.range
     blocks = ranges.whole_blocks(range, source.block_size)
@@ -152,13 +137,7 @@ fn Plan.refuse(edit self, too_large: [Size]) {
     outcome == if too_large.has(index) { :too_large } else { (old @outcomes)[index] }
   }
 
-  for at, index in too_large {
-    invariant @outcomes.size == old @outcomes.size and every i, outcome in @outcomes {
-      outcome == if too_large[..at].has(i) { :too_large } else { (old @outcomes)[i] }
-    }
-
-    @outcomes[index] = :too_large
-  }
+  for index in too_large { @outcomes[index] = :too_large }
 }
 
 // Plans for the wanted ranges, given those of them that have to be in a single fetch.
@@ -227,7 +206,6 @@ fn fetches_around(
   }
 
   chosen = try groups.cheapest_whole(row, forbidden, source.prices())
-  prove all_aligned(chosen, source)
   cut = split(chosen, source)
   fetches = joined(cut, source)
   proof fewer_cost_no_more(fetches, cut, source)
@@ -246,16 +224,13 @@ fn row_of(
   claim is_row_for(result, marks, needed, source)
 
   var all = needed.map(range => Stretch { range, is_whole: false })
-  spec loose = all
   for at, mark in marks {
-    invariant all.size == needed.size + at and all[..needed.size] == loose
     invariant every i in 0..at {
       all[needed.size + i].is_whole and is_widening(all[needed.size + i].range, marks[i], source)
     }
 
     invariant every stretch in all { needed.has(stretch.range) }
 
-    prove any blocks in needed { is_widening(blocks, mark, source) }
     all.push(Stretch { range: ranges.whole_blocks(mark, source.block_size), is_whole: true })
   }
 

@@ -17,13 +17,8 @@ fn joined(fetches: [Range], source: Source) -> List<Range> {
 
   var kept = List<Range>()
   for at, fetch in fetches {
-    invariant are_staggered(kept) and cannot_be_joined(kept, source) and all_aligned(kept, source)
     invariant every own in kept { own.size() <= source.max_fetch_size }
     invariant at == fetches.size or all_start_by(kept, fetches[at].start)
-    invariant every i in 0..at { ranges.is_inside_one(fetches[i], kept) }
-    invariant every position: Int {
-      if ranges.holds(kept, position) { ranges.holds(fetches, position) }
-    }
 
     invariant kept.size <= at and ranges.total_size(kept) <= ranges.total_size(fetches[..at])
 

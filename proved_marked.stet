@@ -48,8 +48,6 @@ pub proof fn marked_pieces_are_limited(requests: [Request], source: Source) {
     } by {
       marked_pieces_are_few(requests, source, index)
     }
-
-    pieces_add_up(plan.outcomes, wanted, source)
   }
 }
 
@@ -246,9 +244,6 @@ proof fn inside_has_one_piece(pieces: [Piece], range: Range, fetches: [Range]) {
   require readplan.make_up(pieces, range.start, range.end, fetches)
     and readplan.are_staggered(fetches)
   claim if not range.is_empty() and ranges.is_inside_one(range, fetches) { pieces.size == 1 }
-
-  pieces_stay_inside(pieces, range.start, range.end, fetches)
-  if pieces.size > 1 { prove fetches[pieces[0].fetch].end < range.end }
 }
 
 // Of three pieces in a row, the second's fetch starts after the first piece does, and touches the
@@ -270,11 +265,10 @@ proof fn three_pieces_outrun_a_fetch(
 
   if threes > 0 {
     three_pieces_outrun_a_fetch(pieces, range, fetches, source, threes - 1)
-    (first, second, third) =
-      (pieces[3 * threes - 3], pieces[3 * threes - 2], pieces[3 * threes - 1])
-    prove fetches[first.fetch].start + first.start < fetches[second.fetch].start
-    prove second.fetch < third.fetch and fetches[third.fetch].start <= fetches[second.fetch].end
-    prove fetches[third.fetch].end == fetches[piece.fetch].start + piece.start
+
+    // This is the argument above, for the three pieces before this one.
+    prove fetches[pieces[3 * threes - 1].fetch].end - fetches[pieces[3 * threes - 2].fetch].start
+      > source.max_fetch_size
   }
 }
 
@@ -292,24 +286,8 @@ proof fn three_pieces_for_each_fetch(
   if pieces.size > 3 {
     threes = (pieces.size - 1) / 3
     three_pieces_outrun_a_fetch(pieces, range, fetches, source, threes)
-    pieces_stay_inside(pieces, range.start, range.end, fetches)
     blocks = (range.end - 1) / source.block_size + 1 - range.start / source.block_size
-    prove threes * source.max_fetch_size < range.end - range.start
     prove threes * largest_fetch(source) < blocks * source.block_size
-    prove threes * (source.max_fetch_size / source.block_size) < blocks
-  }
-}
-
-proof fn pieces_add_up(outcomes: [readplan.Outcome], wanted: [Range], source: Source) {
-  require outcomes.size == wanted.size and every index, range in wanted {
-    piece_count(outcomes[index]) <= 3 * readplan.splits_alone(range, source) + 3
-  }
-
-  claim total_pieces(outcomes) <= 3 * (readplan.total_splits(wanted, source) + wanted.size)
-  decreases wanted.size
-
-  if wanted.size > 0 {
-    pieces_add_up(outcomes[..wanted.size - 1], wanted[..wanted.size - 1], source)
   }
 }
 

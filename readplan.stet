@@ -285,13 +285,6 @@ fn with_pieces(
   }
 
   for index, request in wanted {
-    invariant outcomes.size == wanted.size
-    invariant every i in 0..index {
-      is_filled_in(outcomes[i], (old outcomes)[i], wanted[i], fetches)
-    }
-
-    invariant every i in index..wanted.size { outcomes[i] == (old outcomes)[i] }
-
     if outcomes[index] is :pieces(_) {
       outcomes[index] = :pieces(pieces_of(request, fetches, successors))
     }
@@ -395,7 +388,6 @@ fn split(chosen: [Range], source: Source) -> List<Range> {
 
       end = start + min(longest, group.end - start)
       prove (start + longest) % source.block_size == 0
-      prove (start + longest) % longest == start % longest
       prove every stretch: Stretch {
         if is_mark(stretch) and groups.serves(group, stretch, source.prices()) {
           not stretch.range.start < end < stretch.range.end
@@ -410,8 +402,6 @@ fn split(chosen: [Range], source: Source) -> List<Range> {
       fetches.push(Range { start, end })
       start = end
     }
-
-    prove groups.price(start, group.end, source.prices()) == 0
   }
 
   fetches
@@ -440,7 +430,6 @@ fn pieces_of(request: Range, fetches: [Range], successors: [Size]) -> List<Piece
 
     decreases request.end - start
 
-    prove ranges.holds(fetches, start)
     fetch = fetches[index]
     end = min(request.end, fetch.end)
     pieces.push(Piece { fetch: index, start: start - fetch.start, end: end - fetch.start })

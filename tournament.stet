@@ -39,7 +39,6 @@ pub fn Tournament.add(edit self, offer: Offer) {
   }
 
   leaf = @leaf_from(offer.key)
-  prove leaf < @nodes.size and @keys[leaf - @keys.size] == offer.key
   if @nodes[leaf] is some(rival) and not offer.score.beats(rival.score) { return }
   put(edit @nodes, leaf, offer)
 }
@@ -57,16 +56,10 @@ pub fn Tournament.drop(edit self, low: Int, high: Int) {
 
   while @best_in(low, high) is some(offer) {
     invariant @keys == old @keys and @nodes.size == 2 * @keys.size
-    invariant every node in 1..@keys.size { is_winner(@nodes, node) }
-    invariant every leaf in @keys.size..@nodes.size {
-      @nodes[leaf] == (old @nodes)[leaf]
-        or (@nodes[leaf] is none and low <= @keys[leaf - @keys.size] < high)
-    }
 
     decreases @nodes[@keys.size..].count(leaf => leaf is not none)
 
     leaf = @leaf_from(offer.key)
-    prove leaf < @nodes.size and @nodes[leaf] == offer
     spec before = @nodes[@keys.size..]
     put(edit @nodes, leaf, none)
     prove @nodes[@keys.size..] == before.with_item_at(leaf - @keys.size, none)
@@ -109,25 +102,12 @@ fn best_of(nodes: [Offer?], first: Int, end: Int) -> Offer? {
   var best: Offer? = none, left = first, right = end
   while left < right {
     invariant 0 <= left and 0 <= right <= nodes.size and (left >= 1 or right == 0)
-    invariant best is none or is_among(best, nodes, first, end)
     invariant every node in left..right { is_among(nodes[node], nodes, first, end) }
     invariant every leaf in first..end { is_matched(nodes[leaf], best, nodes, left, right) }
     decreases right
 
-    spec before = best
     if left % 2 == 1 { best = better(best, nodes[left]) }
     if right % 2 == 1 { best = better(best, nodes[right - 1]) }
-    prove every leaf in first..end {
-      is_matched(nodes[leaf], best, nodes, (left + 1) / 2, right / 2)
-    } by {
-      parent_matches(nodes[leaf], before, best, nodes, left, right)
-    }
-
-    prove every node in (left + 1) / 2..right / 2 { is_among(nodes[node], nodes, first, end) } by {
-      prove is_winner(nodes, node)
-      prove is_among(nodes[2 * node], nodes, first, end)
-      prove is_among(nodes[2 * node + 1], nodes, first, end)
-    }
 
     left = (left + 1) / 2
     right = right / 2
@@ -149,11 +129,7 @@ fn put(edit nodes: List<Offer?>, leaf: Int, offer: Offer?) {
 
   var node = leaf / 2
   while node > 0 {
-    invariant nodes.size == old nodes.size and 0 <= node < nodes.size / 2
     invariant every other in 1..nodes.size / 2 { other == node or is_winner(nodes, other) }
-    invariant every other in nodes.size / 2..nodes.size {
-      nodes[other] == if other == leaf { offer } else { (old nodes)[other] }
-    }
 
     nodes[node] = better(nodes[2 * node], nodes[2 * node + 1])
     node /= 2
@@ -209,29 +185,4 @@ spec fn is_among(offer: Offer?, nodes: [Offer?], first: Int, end: Int) -> Bool {
 spec fn is_matched(offer: Offer?, best: Offer?, nodes: [Offer?], left: Int, right: Int) -> Bool {
   is_as_good(best, offer)
     or any node in left..right { 0 <= node < nodes.size and is_as_good(nodes[node], offer) }
-}
-
-// One level up, a node's parent stands for it, unless it's an odd one out at either end.
-proof fn parent_matches(
-  offer: Offer?,
-  before: Offer?,
-  best: Offer?,
-  nodes: [Offer?],
-  left: Int,
-  right: Int,
-) {
-  require 1 <= left < right <= nodes.size and is_matched(offer, before, nodes, left, right)
-  require every node in 1..nodes.size / 2 { is_winner(nodes, node) }
-  require is_as_good(best, before)
-  require left % 2 == 0 or is_as_good(best, nodes[left])
-  require right % 2 == 0 or is_as_good(best, nodes[right - 1])
-  claim is_matched(offer, best, nodes, (left + 1) / 2, right / 2)
-
-  if nodes[left..right].find_where(node => is_as_good(node, offer)) is some(at) {
-    parent = (left + at) / 2
-    if (left + 1) / 2 <= parent < right / 2 {
-      prove is_winner(nodes, parent)
-      prove is_as_good(nodes[parent], offer)
-    }
-  }
 }

@@ -63,7 +63,6 @@ fn groups_of(
 
   var groups = List<Range>(), left = row.size
   while left > 0 {
-    invariant 0 <= left <= row.size and are_groups_of(groups, row, forbidden)
     invariant if groups.last() is some(next) {
       left < row.size and next.start == row[left].range.start
     }
@@ -74,7 +73,6 @@ fn groups_of(
       == bill_before(covers, row.size)
     decreases left
 
-    prove is_cheapest_whole(covers, left - 1, row, forbidden, prices)
     first = covers[left - 1].first_run
     group = Range { start: row[first].range.start, end: row[left - 1].range.end }
     proof group_serves(row, first, left - 1, group, forbidden, prices)
@@ -99,9 +97,10 @@ fn cheapest_whole_covers(row: [Stretch], forbidden: [Range], prices: Prices) -> 
     invariant covers.size == index and offers.size == index
     invariant are_cheapest_whole(covers, row, forbidden, prices)
     invariant bill_of(so_far) == bill_before(covers, index)
-    invariant every later in row { starts.takes(later.range.start % prices.longest) }
+
+    // The tournament stands for just the starts from which a group may have come this far.
     invariant are_offers(offers, covers, row, prices)
-    invariant are_allowed_starts(starts, offers, row, forbidden, prices)
+      and are_allowed_starts(starts, offers, row, forbidden, prices)
 
     // This is why no count of units overflows.
     invariant so_far.cost >= 0 and 0 <= so_far.units <= index * Int.max_value()
@@ -118,10 +117,7 @@ fn cheapest_whole_covers(row: [Stretch], forbidden: [Range], prices: Prices) -> 
       price_from_terms(row[i].range.start, end, prices)
     }
 
-    best = best_offer(starts, end, prices) else {
-      prove overflows_next(covers, row, forbidden, prices)
-      return covers
-    }
+    best = best_offer(starts, end, prices) else return covers
 
     prove may_group(row, best.id, index, forbidden, prices)
     prove bill_of(best.score) == bill_via(covers, row, best.id, end, prices)

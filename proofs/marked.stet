@@ -113,28 +113,6 @@ proof fn fitting_follows_from_size(range: Range, source: Source) {
       and fits_in_a_fetch(range, source)
         == (min(end, Int.max_value()) - start <= source.prices().longest)
   }
-
-  if not range.is_empty() {
-    blocks = last_block(range, source) + 1 - first_block(range, source)
-    prove end - start == blocks * source.block_size
-    prove fits_in_a_fetch(range, source) == (blocks <= source.max_fetch_size / source.block_size)
-    prove end - source.block_size < range.end
-    prove fits_in_a_fetch(range, source)
-      or end - start >= source.prices().longest + source.block_size
-  }
-}
-
-proof fn full_fetches_cannot_be_joined(fetches: [Range], source: Source) {
-  require are_in_order(fetches) and are_cut_from_left(fetches, source)
-  require every fetch in fetches { is_legal(fetch, source) }
-  claim are_staggered(fetches) and cannot_be_joined(fetches, source)
-
-  prove every fetch in fetches { size_of(fetch) >= source.block_size }
-  prove every j, fetch in fetches {
-    every i in 0..j {
-      if fetches[i].end >= fetch.start { fetches[i].end <= fetches[i + 1].start and j == i + 1 }
-    }
-  }
 }
 
 proof fn fewer_cost_no_more(fewer: [Range], fetches: [Range], source: Source) {
@@ -172,23 +150,10 @@ proof fn row_stands_for(
 
   claim is_row_for(row, marks, needed, source)
 
-  prove every position: Int {
-    stretches.holds(given, position) == ranges.holds(needed, position)
-  }
-
   prove every i, stretch in given {
     if stretch.is_whole {
       i >= needed.size and is_widening(stretch.range, marks[i - needed.size], source)
     }
-  }
-
-  prove every i, mark in marks {
-    any stretch in row {
-      stretch.is_whole and stretch.range.start <= mark.start and mark.end <= stretch.range.end
-    }
-  } by {
-    widening_is_exact(mark, source)
-    prove stretches.is_kept_whole(given[needed.size + i], row)
   }
 }
 
@@ -208,10 +173,6 @@ proof fn row_can_be_covered(
   prove every stretch in row {
     ranges.is_clear(forbidden, stretch.range.start, stretch.range.end)
   } by {
-    prove every position in stretch.range.start..stretch.range.end {
-      stretches.holds(row, position)
-    }
-
     ranges.stays_clear(needed, source.forbidden, [stretch.range], forbidden)
   }
 
@@ -242,8 +203,6 @@ proof fn needed_is_a_rival(
   prove every mark in marks {
     any blocks in needed { is_widening(blocks, mark, source) }
   }
-
-  prove every stretch in row { not stretch.is_whole or needed.has(stretch.range) }
 }
 
 proof fn serving_covers_row(
@@ -283,9 +242,6 @@ proof fn fetch_holds_blocks(fetch: Range, mark: Range, source: Source) {
   claim fetch.start <= ranges.blocks_start(mark, source.block_size)
   claim ranges.blocks_end(mark, source.block_size) <= fetch.end
   claim size_of(fetch) <= source.prices().longest
-
-  blocks = fetch.end / source.block_size - fetch.start / source.block_size
-  prove fetch.end - fetch.start == blocks * source.block_size
 }
 
 proof fn fetches_are_legal(
@@ -313,11 +269,7 @@ proof fn fetches_are_legal(
   claim stop_at_last_block(fetches, source)
 
   ranges.stays_clear(chosen, forbidden, fetches, source.forbidden)
-  prove every fetch in fetches { is_legal(fetch, source) } by { widening_is_exact(fetch, source) }
-  prove every stretch in row { stretches.holds(row, stretch.range.end - 1) }
-  prove every fetch in fetches { ranges.holds(fetches, fetch.end - 1) }
   runs = row.map(stretch => stretch.range)
-  prove every i, stretch in row { runs[i] == stretch.range }
   fetches_stop_at_last_block(wanted, needed, runs, chosen, fetches, source)
 }
 
@@ -345,11 +297,6 @@ proof fn fetches_serve_marks(
   require every fetch in cut { ranges.is_inside_one(fetch, fetches) }
   require every fetch in fetches { is_legal(fetch, source) }
   claim would_serve_marks(fetches, marks, wanted, source)
-
-  needed_holds_requests(needed, wanted, source)
-  prove every position: Int {
-    if stretches.holds(row, position) { ranges.holds(chosen, position) }
-  }
 
   prove every position: Int {
     if ranges.holds(needed, position) { ranges.holds(fetches, position) }

@@ -73,8 +73,6 @@ proof fn needed_holds_requests(needed: [Range], wanted: [Range], source: Source)
   require are_needed(needed, wanted, source)
   claim every request in wanted {
     is_refused(request, source) or request.is_empty() or ranges.is_inside_one(request, needed)
-  } by {
-    widening_is_exact(request, source)
   }
 }
 

@@ -114,30 +114,15 @@ spec fn is_cut_phase(key: Int, range: Range, prices: Prices) -> Bool {
   phase < key < phase + range.size() or key < phase + range.size() - prices.longest
 }
 
-proof fn phase_after(position: Int, step: Int, prices: Prices) {
-  require position >= 0 and 0 <= step <= prices.longest
-
-  spec sum = position % prices.longest + step
-  claim (position + step) % prices.longest
-    == if sum < prices.longest { sum } else { sum - prices.longest }
-}
-
 proof fn cuts_follow_from_phase(origin: Int, range: Range, prices: Prices) {
   require origin >= 0 and range.size() <= prices.longest
 
   spec key = origin % prices.longest
   claim has_cut(origin, range.start, range.end, prices) == is_cut_phase(key, range, prices)
 
-  prove every position in range.start + 1..range.end {
-    if position % prices.longest == key { is_cut_phase(key, range, prices) }
-  } by {
-    phase_after(range.start, position - range.start, prices)
-  }
-
   if is_cut_phase(key, range, prices) {
     phase = range.start % prices.longest
     step = if key > phase { key - phase } else { key + prices.longest - phase }
-    phase_after(range.start, step, prices)
     is_a_cut(origin, range.start + step, range.start, range.end, prices)
   }
 }
@@ -145,17 +130,6 @@ proof fn cuts_follow_from_phase(origin: Int, range: Range, prices: Prices) {
 pub proof fn is_a_cut(origin: Int, cut: Int, start: Int, end: Int, prices: Prices) {
   require start < cut < end and cut % prices.longest == origin % prices.longest
   claim has_cut(origin, start, end, prices)
-}
-
-// There's no cut between one and the next.
-proof fn no_cut_between(origin: Int, cut: Int, start: Int, end: Int, prices: Prices) {
-  require 0 <= cut <= start and end <= cut + prices.longest
-  require cut % prices.longest == origin % prices.longest
-  claim not has_cut(origin, start, end, prices)
-
-  prove every position in start + 1..end { position % prices.longest != cut % prices.longest } by {
-    phase_after(cut, position - cut, prices)
-  }
 }
 
 // A group may take in one more stretch if the gap before it is clear, and it wouldn't be cut.
@@ -257,16 +231,6 @@ proof fn group_runs_on(
   }
 
   claim may_group(row, first, last, forbidden, prices)
-
-  prove every i in near..last + 1 {
-    if row[i].is_whole {
-      not has_cut(row[first].range.start, row[i].range.start, row[i].range.end, prices)
-    }
-  } by {
-    no_cut_between(row[first].range.start, cut, row[i].range.start, row[i].range.end, prices)
-  }
-
-  prove ranges.is_clear(forbidden, row[first].range.start, row[last].range.end)
 }
 
 // The first cut of a group from `origin` that isn't before the position.
@@ -294,10 +258,6 @@ proof fn reading_on_is_no_dearer(
   require middle <= next_cut(origin, position, prices)
   claim price(origin, middle, prices) + price(next, end, prices)
     <= price(origin, position, prices) + price(position, end, prices)
-
-  prove (middle - origin).ceil_div(prices.longest) == (position - origin).ceil_div(prices.longest)
-  prove (end - next).ceil_div(prices.longest) == 1
-    and (end - position).ceil_div(prices.longest) == 1
 }
 
 // A rival's fetch from `position` starts inside stretch `near`, which we've read up to there. If
@@ -338,15 +298,11 @@ proof fn match_from_inside(
       }
 
       joining_costs_no_more(origin, position, end, prices)
-      prove bill_via(covers, row, first, end, prices).is_at_most(limit)
     } else {
       next = row[near + 1].range.start
       group_runs_on(row, forbidden, prices, near + 1, near + 1, next, last, end)
       reading_on_is_no_dearer(origin, position, row[near].range.end, next, end, prices)
       prove is_cheapest_whole(covers, near, row, forbidden, prices)
-      prove bill_before(covers, near + 1)
-        .is_at_most(bill_via(covers, row, first, row[near].range.end, prices))
-      prove bill_via(covers, row, near + 1, end, prices).is_at_most(limit)
     }
   }
 }
@@ -370,10 +326,6 @@ proof fn match_from_before(
 
   spec limit = paid.plus(bill(position, end, prices))
   claim is_reached(covers, row, forbidden, prices, last, end, limit)
-
-  group_runs_on(row, forbidden, prices, near, near, row[near].range.start, last, end)
-  less_costs_less(row[near].range.start, end, position, end, prices)
-  prove bill_via(covers, row, near, end, prices).is_at_most(limit)
 }
 
 proof fn billed_includes(groups: [Range], index: Int, end: Int, position: Int, prices: Prices) {
@@ -388,8 +340,6 @@ proof fn billed_includes(groups: [Range], index: Int, end: Int, position: Int, p
     .is_at_most(billed_before(groups, position, prices))
 
   paid_includes(groups, index, position, prices)
-  read_grows(groups.without(index), start, position)
-  less_costs_less(start, end, start, groups[index].end, prices)
 }
 
 // A rival's fetches that start before `position` hold all up to `end`, in stretch `last`. Take the
@@ -427,18 +377,15 @@ proof fn keep_up_with(
   decreases position
 
   prove stretches.holds(row, end - 1)
-  prove any other in others { other.start <= held and end <= other.end }
   if others.find_where(other => other.start <= held and end <= other.end) is some(index) {
     start = others[index].start
     paid = billed_before(others, start, prices)
-    prove is_unfinished(row[last], start)
     if row.find_where(stretch => is_unfinished(stretch, start)) is some(near) {
       if row[near].range.start < start {
         keep_up_with(covers, row, forbidden, prices, others, near, start, start)
         match_from_inside(covers, row, forbidden, prices, near, start, last, end, paid)
       } else {
         if near > 0 {
-          prove not is_unfinished(row[near - 1], start)
           keep_up_with(
             covers,
             row,
@@ -449,16 +396,13 @@ proof fn keep_up_with(
             row[near - 1].range.end,
             start,
           )
-          prove is_cheapest_whole(covers, near - 1, row, forbidden, prices)
         }
 
         paid_grows(others, start, start, prices)
-        read_grows(others, start, start)
         match_from_before(covers, row, forbidden, prices, near, start, last, end, paid)
       }
     }
 
-    prove is_reached(covers, row, forbidden, prices, last, end, paid.plus(bill(start, end, prices)))
     billed_includes(others, index, end, position, prices)
   }
 }
@@ -499,7 +443,6 @@ proof fn keep_up_with_groups(
   } else {
     keep_up_with(covers, row, forbidden, prices, others, last, end, end)
     paid_grows(others, end, end, prices)
-    read_grows(others, end, end)
   }
 }
 
@@ -538,13 +481,7 @@ proof fn no_whole_cover_is_cheaper(
     total_price(others, prices) > i128.max_value()
   }
 
-  if row.size == 0 {
-    paid_grows(others, 0, 0, prices)
-    read_grows(others, 0, 0)
-  } else if covers.size == row.size {
-    keep_up_with_groups(covers, row, forbidden, prices, others, row.size - 1)
-    prove is_cheapest_whole(covers, row.size - 1, row, forbidden, prices)
-  } else {
-    keep_up_with_groups(covers, row, forbidden, prices, others, covers.size)
+  if row.size > 0 {
+    keep_up_with_groups(covers, row, forbidden, prices, others, min(covers.size, row.size - 1))
   }
 }
