@@ -22,6 +22,4 @@
 - The last answer may also be padded only part of the way to the end of its fetch.
 - Apart from counting them, `rebuild` looks only at the answers that its request needs. So there may be fewer answers than fetches.
 - In a plan without marks, fetches never overlap. Neighboring requests that need several fetches are cut from the left, so only the last of those fetches is short: a fetch that ends where the next one starts has as many blocks as the maximum holds.
-- In a plan with marks, fetches may overlap. Each starts later and ends later than the one before it, and two that touch or overlap would never fit in one fetch, even if fetches are free.
-- Each piece is cut from the last fetch that holds its first unit, and runs to the end of that fetch or of the request.
 - The order of the requests never settles a tie between plans.

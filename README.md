@@ -129,7 +129,7 @@ For `plan`, and for `plan_marked` if every marked request is empty or refused:
 - A plan has no more pieces than `max_splits` plus twice the number of requests.
 
 For `plan_marked`:
-- **A marked request has exactly one piece,** unless it's empty or refused. So has any other such request that lies inside a fetch.
+- **A marked request has exactly one piece,** unless it's empty or refused. So has an unmarked one that lies inside a fetch, with the same exceptions.
 - Each fetch starts later and ends later than the one before it, and two that touch or overlap wouldn't fit in one.
 - A request has at most three times as many pieces as the fetches that it would need alone. So a plan has no more pieces than three times the sum of `max_splits` and the number of requests.
 - If every marked request is empty or refused, the fetches and pieces are those that `plan` gives for the same ranges, with an empty one in place of each that's too large.

@@ -74,7 +74,7 @@ pub fn plan_marked(requests: [Request], source: Source) -> Plan fails PlanError 
 
   if source.max_fetch_size < source.block_size { fail PlanError.no_block_fits }
   forbidden = ranges.merged(source.forbidden)
-  Sorted { wanted, marks, too_large } = sort_out(requests, forbidden, source)
+  SortedOut { wanted, marks, too_large } = sort_out(requests, forbidden, source)
 
   var planned = if marks.is_empty() {
     plan(wanted, source)
@@ -88,10 +88,10 @@ pub fn plan_marked(requests: [Request], source: Source) -> Plan fails PlanError 
 
 // The range to plan for each request, the marked ranges that have to be in a single fetch, and the
 // indexes of the requests that are too large.
-data Sorted { wanted: List<Range>, marks: List<Range>, too_large: List<Size> }
+data SortedOut { wanted: List<Range>, marks: List<Range>, too_large: List<Size> }
 
 // A request that's too large is planned as an empty one, so that it has no effect on the others.
-fn sort_out(requests: [Request], forbidden: [Range], source: Source) -> Sorted {
+fn sort_out(requests: [Request], forbidden: [Range], source: Source) -> SortedOut {
   require source.max_fetch_size >= source.block_size
   proved require is_merged(forbidden, source)
   claim result.wanted == ranges_of(requests, source)
@@ -127,7 +127,7 @@ fn sort_out(requests: [Request], forbidden: [Range], source: Source) -> Sorted {
     }
   }
 
-  Sorted { wanted, marks, too_large }
+  SortedOut { wanted, marks, too_large }
 }
 
 fn Plan.refuse(edit self, too_large: [Size]) {
