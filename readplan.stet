@@ -12,7 +12,7 @@ import ./groups
 import ./ranges
 import ./stretches { Stretch }
 
-part marked, overlapping, rules, proofs/readplan, proofs/marked
+part marked, overlapping, even_cuts, rules, proofs/readplan, proofs/marked
 
 // The positions from `start` up to, but not including, `end`.
 pub type Range = ranges.Range
@@ -33,6 +33,10 @@ pub data Source {
   // The most splits that the requests may have in all, which limits a plan's memory. A request's
   // splits are the fetches that it would need if it were wanted alone, less one.
   max_splits: Int where it >= 0 = 10_000_000,
+
+  // Whether fetches that follow one another share their blocks equally, and aren't cut from the
+  // left. This never changes the cost, the number of fetches or the units that are read.
+  even_cuts: Bool = false,
 }
 
 // The units from `start` up to `end` of what the fetch with the index `fetch` returns. They're
@@ -101,7 +105,7 @@ pub fn plan(wanted: [Range], source: Source) -> Plan fails PlanError {
   // No fetch goes beyond the source's last block.
   claim if succeeds { stop_at_last_block(result.fetches, source) }
 
-  claim if succeeds { are_cut_from_left(result.fetches, source) }
+  claim if succeeds and not source.even_cuts { are_cut_from_left(result.fetches, source) }
   claim if succeeds { result.cost == total_cost(result.fetches, source) }
   claim if succeeds {
     result.outcomes.size == wanted.size and every index, request in wanted {
@@ -164,7 +168,8 @@ pub fn plan(wanted: [Range], source: Source) -> Plan fails PlanError {
     legal_costs_its_price(others, source)
   }
 
-  fetches = split(chosen, source)
+  var fetches = split(chosen, source)
+  if source.even_cuts { fetches = evened(fetches, source) }
   proof ranges.stays_clear(chosen, forbidden, fetches, source.forbidden)
   prove every position: Int {
     if ranges.holds(unmerged, position) { ranges.holds(chosen, position) }

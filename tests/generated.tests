@@ -380,3 +380,13 @@ test "if the file changes after each fetch, a marked request is still from one m
     if is_whole { expect units.all(unit => unit.1 == units[0].1) }
   }
 }
+
+test "even cuts share out each chain's blocks, and change nothing else" (seed: u32) {
+  var rng = random.new(seed)
+  for _ in 0..3 {
+    Case { wanted, source } = random_case(edit rng)
+    even = Source { ..source, even_cuts: true }
+    requests = wanted.map(range => Request { range })
+    model.expect_evened(plan(wanted, even), plan(wanted, source), requests, even)
+  }
+}

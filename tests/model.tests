@@ -235,3 +235,36 @@ fn least_for(
   known[needs] = least
   least
 }
+
+// The rules for even cuts.
+
+fn chains_of(fetches: [Range]) -> List<List<Range>> {
+  var chains = List<List<Range>>()
+  for index, fetch in fetches {
+    if index == 0 or fetches[index - 1].end != fetch.start { chains.push([]) }
+    chains[chains.size - 1].push(fetch)
+  }
+
+  chains
+}
+
+// Deals a chain's blocks out like cards, and then lays the hands end to end.
+fn dealt(chain: [Range], source: Source) -> List<Range> {
+  var sizes = List.filled(chain.size, 0)
+  for block in 0..chain.sum(fetch => blocks(fetch, source).size) {
+    sizes[block % chain.size] += source.block_size
+  }
+
+  start = chain[0].start
+  List.filled_by(chain.size, i => span(start + sizes[..i].sum(), start + sizes[..i + 1].sum()))
+}
+
+fn units_read(plan: Plan) -> List<Int> { plan.fetches.flat_map(positions).sorted() }
+
+// Compares the plans for the same requests with `even_cuts` on and off.
+pub fn expect_evened(on: Plan, off: Plan, requests: [Request], source: Source) {
+  expect on.cost == off.cost and on.fetches.size == off.fetches.size
+  expect units_read(on) == units_read(off)
+  expect on.fetches == chains_of(off.fetches).flat_map(chain => dealt(chain, source))
+  expect_sound_with_marks(on, requests, source)
+}

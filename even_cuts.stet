@@ -1,0 +1,41 @@
+// Evens out fetches that follow one another. A chain is as many neighboring fetches as there are of
+// which each ends where the next one starts.
+part of readplan
+
+// Shares each chain's blocks equally among its fetches.
+fn evened(take fetches: List<Range>, source: Source) -> List<Range> {
+  var first = 0
+  while first < fetches.size {
+    decreases fetches.size - first
+
+    end = chain_end(fetches, first)
+    shares = shared_equally(fetches[first..end], source)
+    for i, share in shares { fetches[first + i] = share }
+    first = end
+  }
+
+  fetches
+}
+
+// The index after the last fetch of the chain that `first` begins. A lone fetch is a chain of one.
+fn chain_end(fetches: [Range], first: Size) -> Size {
+  var end = first + 1
+  while end < fetches.size and fetches[end - 1].end == fetches[end].start { end += 1 }
+  end
+}
+
+// Cuts a chain anew into as many fetches. The earliest get one each of the blocks left over.
+fn shared_equally(chain: [Range], source: Source) -> List<Range> {
+  blocks = (chain[chain.size - 1].end - chain[0].start) / source.block_size
+  least = blocks / chain.size * source.block_size
+  left_over = blocks % chain.size
+
+  var shares = List<Range>(), start = chain[0].start
+  for i in 0..chain.size {
+    end = start + least + if i < left_over { source.block_size } else { 0 }
+    shares.push(Range { start, end })
+    start = end
+  }
+
+  shares
+}

@@ -1,0 +1,75 @@
+import readplan { Piece, PlanError, Source, plan }
+import ./model { span }
+
+const last = Int.max_value()
+const even = Source { cost_per_fetch: 100, cost_per_unit: 1, max_fetch_size: 10, even_cuts: true }
+
+test "a range just over the maximum is fetched in halves, but only if that's asked for" {
+  wanted = [span(0, 9_000_000)]
+  source = Source { cost_per_fetch: 100, cost_per_unit: 1, max_fetch_size: 8_000_000 }
+  planned = plan(wanted, Source { ..source, even_cuts: true })
+  expect planned.fetches == [span(0, 4_500_000), span(4_500_000, 9_000_000)]
+  expect planned.cost == 9_000_200
+
+  for off in [source, Source { ..source, even_cuts: false }] {
+    expect plan(wanted, off).fetches == [span(0, 8_000_000), span(8_000_000, 9_000_000)]
+  }
+}
+
+test "the earliest fetches get the blocks that are left over" {
+  planned = plan([span(0, 23)], even)
+  expect planned.fetches == [span(0, 8), span(8, 16), span(16, 23)] and planned.cost == 323
+}
+
+test "full fetches, a lone fetch and an empty plan stay as they are" {
+  expect plan([span(0, 30)], even).fetches == [span(0, 10), span(10, 20), span(20, 30)]
+  expect plan([span(0, 10)], even).fetches == [span(0, 10)]
+  expect plan([], even).fetches == []
+}
+
+test "whole blocks are shared, and the request is rebuilt from the new fetches" {
+  file = "The quick brown fox jumps over the lazy dog."
+  planned = plan([span(4, 43)], Source { ..even, block_size: 4, max_fetch_size: 18, size: 44 })
+  expect planned.fetches == [span(4, 20), span(20, 32), span(32, 44)] and planned.cost == 340
+
+  answers = planned.fetches.map(fetch => copy file.bytes[fetch.start..fetch.end])
+  expect planned.rebuild(0, answers) == "quick brown fox jumps over the lazy dog".bytes
+}
+
+test "each chain is evened out by itself" {
+  source = Source { ..even, forbidden: [span(12, 13)] }
+  planned = plan([span(500, 503), span(13, 27), span(0, 12)], source)
+  expect planned.fetches == [span(0, 6), span(6, 12), span(13, 20), span(20, 27), span(500, 503)]
+  expect planned.cost == 529
+}
+
+test "filler is shared like any other block, but a gap that isn't read ends a chain" {
+  planned = plan([span(0, 6), span(7, 13), span(14, 18)], even)
+  expect planned.fetches == [span(0, 9), span(9, 18)] and planned.cost == 218
+  expect planned.outcomes[1]
+    == :pieces([Piece { fetch: 0, start: 7, end: 9 }, Piece { fetch: 1, start: 0, end: 4 }])
+
+  apart = plan([span(0, 2), span(3, 13)], even)
+  expect apart.fetches == [span(0, 2), span(3, 13)] and apart.cost == 212
+}
+
+test "the pieces that even cuts add aren't splits" {
+  wanted = [span(0, 21), span(6, 15), span(6, 15)]
+  planned = plan(wanted, Source { ..even, max_splits: 2 })
+  expect planned.fetches == [span(0, 7), span(7, 14), span(14, 21)] and planned.cost == 321
+  expect planned.outcomes.all(outcome => outcome is :pieces(pieces) and pieces.size == 3)
+  expect plan(wanted, Source { ..even, max_splits: 1 }) fails PlanError.too_many_splits(0)
+}
+
+test "a huge chain is evened out without going through its units" {
+  planned = plan([span(0, 1_000_000_000_001)], Source { ..even, max_fetch_size: 1_000_000_000 })
+  expect planned.cost == 1_000_000_100_101
+  expect planned.fetches.map(fetch => fetch.size())
+    == List.filled(2, 999_001_000) + List.filled(999, 999_000_999)
+}
+
+test "a chain may end at the largest Int" {
+  middle = 4_611_686_018_427_387_904
+  expect plan([span(0, last)], Source { ..even, max_fetch_size: last - 1 }).fetches
+    == [span(0, middle), span(middle, last)]
+}
