@@ -2,15 +2,22 @@
 // which each ends where the next one starts.
 part of readplan
 
-// Shares each chain's blocks equally among its fetches.
-fn evened(take fetches: List<Range>, source: Source) -> List<Range> {
+// Shares each chain's blocks equally among its fetches. A chain stays as it is if that would cut
+// one of the marks.
+fn evened(take fetches: List<Range>, marks: [Range], source: Source) -> List<Range> {
+  // A cut is inside a mark if it comes before any of its units but the first.
+  insides = ranges.merged(marks.map(mark => Range { start: mark.start + 1, end: mark.end }))
+
   var first = 0
   while first < fetches.size {
     decreases fetches.size - first
 
     end = chain_end(fetches, first)
     shares = shared_equally(fetches[first..end], source)
-    for i, share in shares { fetches[first + i] = share }
+    if not has_cut_in(shares, insides) {
+      for i, share in shares { fetches[first + i] = share }
+    }
+
     first = end
   }
 
@@ -38,4 +45,17 @@ fn shared_equally(chain: [Range], source: Source) -> List<Range> {
   }
 
   shares
+}
+
+// Whether two of a chain's fetches meet at a position that one of the runs holds. This walks both
+// lists together, since a search for each cut would take longer than writing out the plan.
+fn has_cut_in(chain: [Range], runs: [Range]) -> Bool {
+  var next = runs.partition_point(run => run.end <= chain[0].start)
+  for i in 1..chain.size {
+    cut = chain[i].start
+    while next < runs.size and runs[next].end <= cut { next += 1 }
+    if next < runs.size and runs[next].start <= cut { return true }
+  }
+
+  false
 }

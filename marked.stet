@@ -165,8 +165,9 @@ fn plan_around(marks: [Range], wanted: [Range], forbidden: [Range], source: Sour
   }
 
   Screened { outcomes, needed } = screen(wanted, forbidden, source)
-  fetches = fetches_around(marks, needed, proof_only(wanted), forbidden, source)
+  var fetches = fetches_around(marks, needed, proof_only(wanted), forbidden, source)
     else fail CostOverflow {}
+  if source.even_cuts { fetches = evened(fetches, marks, source) }
   cost = cost_of(fetches, source)
   Plan { outcomes: with_pieces(outcomes, wanted, fetches, successors_of(fetches)), fetches, cost }
 }

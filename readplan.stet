@@ -169,7 +169,7 @@ pub fn plan(wanted: [Range], source: Source) -> Plan fails PlanError {
   }
 
   var fetches = split(chosen, source)
-  if source.even_cuts { fetches = evened(fetches, source) }
+  if source.even_cuts { fetches = evened(fetches, [], source) }
   proof ranges.stays_clear(chosen, forbidden, fetches, source.forbidden)
   prove every position: Int {
     if ranges.holds(unmerged, position) { ranges.holds(chosen, position) }

@@ -1,5 +1,5 @@
-import readplan { Piece, PlanError, Source, plan }
-import ./model { span }
+import readplan { Piece, PlanError, Source, plan, plan_marked }
+import ./model { loose, span, whole }
 
 const last = Int.max_value()
 const even = Source { cost_per_fetch: 100, cost_per_unit: 1, max_fetch_size: 10, even_cuts: true }
@@ -72,4 +72,33 @@ test "a chain may end at the largest Int" {
   middle = 4_611_686_018_427_387_904
   expect plan([span(0, last)], Source { ..even, max_fetch_size: last - 1 }).fetches
     == [span(0, middle), span(middle, last)]
+}
+
+test "a plan with marks is evened out too" {
+  planned = plan_marked([whole(0, 2), loose(1000, 1300)], Source { ..even, max_fetch_size: 125 })
+  expect planned.fetches == [span(0, 2), span(1000, 1100), span(1100, 1200), span(1200, 1300)]
+  expect planned.cost == 702
+}
+
+test "a chain that holds marks is evened out if its new cuts miss them, however narrowly" {
+  planned = plan_marked([loose(0, 12), whole(4, 6), whole(6, 8)], even)
+  expect planned.fetches == [span(0, 6), span(6, 12)]
+  expect planned.outcomes[2] == :pieces([Piece { fetch: 1, start: 0, end: 2 }])
+}
+
+test "a chain stays as it is if an even cut would be inside a mark, and the others don't" {
+  planned = plan_marked([whole(0, 10), loose(10, 12), loose(100, 112)], even)
+  expect planned.fetches == [span(0, 10), span(10, 12), span(100, 106), span(106, 112)]
+  expect planned.outcomes[0] == :pieces([Piece { fetch: 0, start: 0, end: 10 }])
+}
+
+test "a mark that's empty or refused is in the way of no cut" {
+  idle = [loose(0, 12), whole(6, 6), whole(0, 12)]
+  expect plan_marked(idle, even).fetches == [span(0, 6), span(6, 12)]
+  expect plan_marked(idle + [whole(0, 1)], even).fetches == [span(0, 6), span(6, 12)]
+}
+
+test "a fetch that overlaps a chain isn't part of it" {
+  planned = plan_marked([whole(0, 10), whole(9, 11), loose(11, 23)], even)
+  expect planned.fetches == [span(0, 10), span(9, 16), span(16, 23)]
 }

@@ -293,20 +293,28 @@ test "a plan with marks keeps every rule, and no other that keeps them whole is 
   }
 }
 
-test "a plan with marks is sound and cheapest at any position and any cost" (seed: u32) {
-  var rng = random.new(seed)
-  near = random_marked_case(edit rng)
+// The same case at any position, and with any costs.
+fn moved_far(edit rng: random.Rng, near: MarkedCase) -> MarkedCase {
   offset = any_magnitude(edit rng, last - case_size - near.source.block_size)
   requests = near.requests.map(request => Request {
     ..request,
     range: span(offset + request.range.start, offset + request.range.end),
   })
 
-  expect_best_with_marks(requests, Source {
+  source = Source {
     ..with_large_costs(edit rng, near.source),
     forbidden: moved(near.source.forbidden, position => offset + position),
     size: near.source.size.map(size => offset + size),
-  })
+  }
+
+  MarkedCase { requests, source }
+}
+
+test "a plan with marks is sound and cheapest at any position and any cost" (seed: u32) {
+  var rng = random.new(seed)
+  near = random_marked_case(edit rng)
+  MarkedCase { requests, source } = moved_far(edit rng, near)
+  expect_best_with_marks(requests, source)
 }
 
 test "every set of marked pairs in a tiny file gets a sound and cheapest plan" {
@@ -388,5 +396,20 @@ test "even cuts share out each chain's blocks, and change nothing else" (seed: u
     even = Source { ..source, even_cuts: true }
     requests = wanted.map(range => Request { range })
     model.expect_evened(plan(wanted, even), plan(wanted, source), requests, even)
+  }
+}
+
+fn expect_evened_with_marks(requests: [Request], source: Source) {
+  even = Source { ..source, even_cuts: true }
+  model.expect_evened(plan_marked(requests, even), plan_marked(requests, source), requests, even)
+}
+
+test "with marks, even cuts share out each chain that they can, at any position" (seed: u32) {
+  var rng = random.new(seed)
+  for _ in 0..3 {
+    near = random_marked_case(edit rng)
+    for MarkedCase { requests, source } in [near, moved_far(edit rng, near)] {
+      expect_evened_with_marks(requests, source)
+    }
   }
 }

@@ -1,14 +1,10 @@
 import readplan {
   CostOverflow, Piece, Plan, PlanError, RebuildError, Request, Source, plan, plan_marked,
 }
-import ./model { span }
+import ./model { loose, span, whole }
 
 const last = Int.max_value()
 const remote = Source { cost_per_fetch: 100, cost_per_unit: 1, max_fetch_size: 10 }
-
-fn whole(start: Int, end: Int) -> Request { Request { range: span(start, end), is_whole: true } }
-
-fn loose(start: Int, end: Int) -> Request { Request { range: span(start, end) } }
 
 fn piece_counts(planned: Plan) -> List<Int> {
   planned.outcomes.filter_map(outcome => {

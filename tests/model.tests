@@ -4,6 +4,12 @@ import readplan { Piece, Plan, Range, Request, Source }
 
 pub fn span(start: Int, end: Int) -> Range { Range { start, end } }
 
+pub fn whole(start: Int, end: Int) -> Request {
+  Request { range: span(start, end), is_whole: true }
+}
+
+pub fn loose(start: Int, end: Int) -> Request { Request { range: span(start, end) } }
+
 fn positions(range: Range) -> List<Int> {
   List.filled_by(range.end - range.start, i => range.start + i)
 }
@@ -161,6 +167,9 @@ pub fn expect_sound_with_marks(plan: Plan, requests: [Request], source: Source) 
 
     for earlier in plan.fetches[..index] {
       expect earlier.start < fetch.start and earlier.end < fetch.end
+
+      // Even cuts keep the number of fetches, which needn't be the least if fetches are free.
+      if source.even_cuts and source.cost_per_fetch == 0 and earlier.end == fetch.start { continue }
       expect earlier.end < fetch.start or fetch.end - earlier.start > source.max_fetch_size
     }
   }
@@ -259,12 +268,26 @@ fn dealt(chain: [Range], source: Source) -> List<Range> {
   List.filled_by(chain.size, i => span(start + sizes[..i].sum(), start + sizes[..i + 1].sum()))
 }
 
+// Deals out each chain, unless a marked request would then have several pieces.
+fn evened(fetches: [Range], requests: [Request], source: Source) -> List<Range> {
+  var done = List<Range>()
+  for chain in chains_of(fetches) {
+    even = dealt(chain, source)
+    tried = done + even + fetches[done.size + chain.size..]
+    cuts_a_mark =
+      requests.any(request => request.is_whole and pieces_from(tried, request.range).size > 1)
+    done.extend(if cuts_a_mark { chain } else { even })
+  }
+
+  done
+}
+
 fn units_read(plan: Plan) -> List<Int> { plan.fetches.flat_map(positions).sorted() }
 
 // Compares the plans for the same requests with `even_cuts` on and off.
 pub fn expect_evened(on: Plan, off: Plan, requests: [Request], source: Source) {
   expect on.cost == off.cost and on.fetches.size == off.fetches.size
   expect units_read(on) == units_read(off)
-  expect on.fetches == chains_of(off.fetches).flat_map(chain => dealt(chain, source))
+  expect on.fetches == evened(off.fetches, planned_for(requests, source), source)
   expect_sound_with_marks(on, requests, source)
 }
