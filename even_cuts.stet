@@ -3,8 +3,13 @@
 part of readplan
 
 // Shares each chain's blocks equally among its fetches. A chain stays as it is if that would cut
-// one of the marks.
-fn evened(take fetches: List<Range>, marks: [Range], source: Source) -> List<Range> {
+// one of the marks, or with `must_stay_long`, if two of its new fetches would fit in one.
+fn evened(
+  take fetches: List<Range>,
+  marks: [Range],
+  source: Source,
+  must_stay_long: Bool = false,
+) -> List<Range> {
   // A cut is inside a mark if it comes before any of its units but the first.
   insides = ranges.merged(marks.map(mark => Range { start: mark.start + 1, end: mark.end }))
 
@@ -14,7 +19,7 @@ fn evened(take fetches: List<Range>, marks: [Range], source: Source) -> List<Ran
 
     end = chain_end(fetches, first)
     shares = shared_equally(fetches[first..end], source)
-    if not has_cut_in(shares, insides) {
+    if not has_cut_in(shares, insides) and not (must_stay_long and are_short(shares, source)) {
       for i, share in shares { fetches[first + i] = share }
     }
 
@@ -58,4 +63,19 @@ fn has_cut_in(chain: [Range], runs: [Range]) -> Bool {
   }
 
   false
+}
+
+// Whether the last two shares, which are the smallest, would fit in one fetch.
+fn are_short(shares: [Range], source: Source) -> Bool {
+  shares.size >= 2
+    and shares[shares.size - 1].end - shares[shares.size - 2].start <= source.max_fetch_size
+}
+
+// Whether a request has at most three pieces for each fetch that it would need alone.
+fn has_few_pieces(outcome: Outcome, request: Range, source: Source) -> Bool {
+  require source.max_fetch_size >= source.block_size
+
+  :pieces(pieces) = outcome else return true
+  splits = splits_of(ranges.whole_blocks(request, source.block_size), source.prices().longest)
+  pieces.size <= 3 * (i128(splits) + 1)
 }

@@ -165,9 +165,30 @@ fn plan_around(marks: [Range], wanted: [Range], forbidden: [Range], source: Sour
   }
 
   Screened { outcomes, needed } = screen(wanted, forbidden, source)
-  var fetches = fetches_around(marks, needed, proof_only(wanted), forbidden, source)
+  fetches = fetches_around(marks, needed, proof_only(wanted), forbidden, source)
     else fail CostOverflow {}
-  if source.even_cuts { fetches = evened(fetches, marks, source) }
+  if not source.even_cuts { return plan_with(fetches, outcomes, wanted, source) }
+
+  even = plan_with(evened(fetches, marks, source), outcomes, wanted, source)
+  for index, request in wanted {
+    // If fetches are free, a chain may have more than its blocks need. Equal shares can then be so
+    // short that they break the limit on pieces, which holds as long as no two fit in one fetch.
+    if not has_few_pieces(even.outcomes[index], request, source) {
+      longer = evened(fetches, marks, source, must_stay_long: true)
+      return plan_with(longer, take even.outcomes, wanted, source)
+    }
+  }
+
+  even
+}
+
+// Completes a plan whose fetches may overlap. Any pieces that the outcomes have are replaced.
+fn plan_with(
+  take fetches: List<Range>,
+  take outcomes: List<Outcome>,
+  wanted: [Range],
+  source: Source,
+) -> Plan {
   cost = cost_of(fetches, source)
   Plan { outcomes: with_pieces(outcomes, wanted, fetches, successors_of(fetches)), fetches, cost }
 }

@@ -1,4 +1,4 @@
-import readplan { Piece, PlanError, Source, plan, plan_marked }
+import readplan { Piece, PlanError, Range, Request, Source, plan, plan_marked }
 import ./model { loose, span, whole }
 
 const last = Int.max_value()
@@ -101,4 +101,32 @@ test "a mark that's empty or refused is in the way of no cut" {
 test "a fetch that overlaps a chain isn't part of it" {
   planned = plan_marked([whole(0, 10), whole(9, 11), loose(11, 23)], even)
   expect planned.fetches == [span(0, 10), span(9, 16), span(16, 23)]
+}
+
+// With free fetches, these get a chain of three from 12 to 28, though two would hold it.
+const free = Source { ..even, cost_per_fetch: 0, max_fetch_size: 13 }
+
+const crowded: List<Request> = [
+  whole(0, 13),
+  whole(12, 14),
+  whole(20, 22),
+  loose(0, 28),
+  loose(100, 114),
+]
+
+test "a chain with a fetch to spare is evened out, unless a request would get too many pieces" {
+  others: List<Range> = [span(100, 107), span(107, 114)]
+  expect plan_marked(crowded + [loose(11, 23)], free).fetches
+    == [span(0, 13), span(12, 18), span(18, 23), span(23, 28)] + others
+
+  // Alone this would take one fetch, and those above would give it four pieces.
+  expect plan_marked(crowded + [loose(11, 24)], free).fetches
+    == [span(0, 13), span(12, 14), span(14, 27), span(27, 28)] + others
+}
+
+test "no request over such a chain gets too many pieces, or holds it back for nothing" {
+  start = each(0..28)
+  requests = crowded + [loose(start, each(start..=28))]
+  off = plan_marked(requests, Source { ..free, even_cuts: false })
+  model.expect_evened(plan_marked(requests, free), off, requests, free)
 }

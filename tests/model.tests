@@ -268,15 +268,38 @@ fn dealt(chain: [Range], source: Source) -> List<Range> {
   List.filled_by(chain.size, i => span(start + sizes[..i].sum(), start + sizes[..i + 1].sum()))
 }
 
-// Deals out each chain, unless a marked request would then have several pieces.
+// If a request would get too many pieces, chains whose fetches could then be joined are left too.
 fn evened(fetches: [Range], requests: [Request], source: Source) -> List<Range> {
+  even = all_dealt(fetches, requests, source, _ => false)
+  keeps_limit = requests.all(request => {
+    pieces_from(even, request.range).size <= 3 * (splits(request.range, source) + 1)
+  })
+
+  if keeps_limit { return even }
+  all_dealt(fetches, requests, source, chain => {
+    chain.any(
+      one => chain.any(
+        next => one.end == next.start and next.end - one.start <= source.max_fetch_size
+      )
+    )
+  })
+}
+
+// Deals out each chain, unless a marked request would then have several pieces, or the new fetches
+// are ruled out.
+fn all_dealt(
+  fetches: [Range],
+  requests: [Request],
+  source: Source,
+  is_ruled_out: fn([Range]) -> Bool,
+) -> List<Range> {
   var done = List<Range>()
   for chain in chains_of(fetches) {
     even = dealt(chain, source)
     tried = done + even + fetches[done.size + chain.size..]
     cuts_a_mark =
       requests.any(request => request.is_whole and pieces_from(tried, request.range).size > 1)
-    done.extend(if cuts_a_mark { chain } else { even })
+    done.extend(if cuts_a_mark or is_ruled_out(even) { chain } else { even })
   }
 
   done
