@@ -179,6 +179,7 @@ fn main() {
 
   _ = run_marked("marked and scattered", marked(scattered(edit rng, requests)), store)
   run_marked_shapes(edit rng)
+  run_even_shapes()
 }
 
 fn run_marked_shapes(edit rng: random.Rng) {
@@ -218,5 +219,46 @@ fn run_marked_shapes(edit rng: random.Rng) {
     max_fetch_size: 1_000_000,
     fetches: 10_000_002,
     units: 10_000_001_000_000,
+  )
+}
+
+// Runs a case with even cuts, whose longest fetch was worked out by hand.
+fn run_even(name: Str, asked: [Request], max_fetch_size: Int, fetches: Int, longest: Int) {
+  source = Source { cost_per_fetch: 100, cost_per_unit: 1, max_fetch_size, even_cuts: true }
+  plan = run_marked(name, asked, source)
+  if plan.fetches.size != fetches or plan.fetches.max_by(fetch => fetch.size())?.size() != longest {
+    fail WrongPlan { name, fault: "its fetches have the wrong sizes" }
+  }
+}
+
+fn run_even_shapes() {
+  pairs = unmarked(spaced(requests, 1000, 12))
+  run_even("even, in many chains", pairs, max_fetch_size: 10, fetches: 2 * requests, longest: 6)
+
+  half = requests / 2
+  run_even(
+    "even, with a mark in the way of each chain",
+    pairs[..half] + marked(spaced(half, 1000, 10)),
+    max_fetch_size: 10,
+    fetches: requests,
+    longest: 10,
+  )
+
+  // Each even fetch has one unit less than the maximum.
+  huge = unmarked(spaced(1, 0, 10_000_001 * 99_999_999))
+  run_even(
+    "even, with all the splits that the default allows",
+    huge,
+    max_fetch_size: 100_000_000,
+    fetches: 10_000_001,
+    longest: 99_999_999,
+  )
+
+  run_even(
+    "the same, past a million marks",
+    huge + marked(spaced(requests, 10 * 99_999_999, 2)),
+    max_fetch_size: 100_000_000,
+    fetches: 10_000_001,
+    longest: 99_999_999,
   )
 }
