@@ -12,7 +12,7 @@ import ./groups
 import ./ranges
 import ./stretches { Stretch }
 
-part marked, overlapping, even_cuts, rules, proofs/readplan, proofs/marked
+part marked, overlapping, even_cuts, rules, proofs/readplan, proofs/marked, proofs/even_cuts
 
 // The positions from `start` up to, but not including, `end`.
 pub type Range = ranges.Range

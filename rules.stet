@@ -272,3 +272,78 @@ pub spec fn is_no_worse(fetches: [Range], others: [Range], source: Source) -> Bo
     or (total_cost(fetches, source) == total_cost(others, source)
       and ranges.total_size(fetches) <= ranges.total_size(others))
 }
+
+// The terms for even cuts.
+
+// Whether the fetch with this index starts where the one before it ends.
+spec fn follows_on(fetches: [Range], index: Int) -> Bool {
+  0 < index < fetches.size and fetches[index - 1].end == fetches[index].start
+}
+
+// Whether the fetches with the indexes `first..end` are all of a chain, or one that's in none.
+pub spec fn is_chain(fetches: [Range], first: Int, end: Int) -> Bool {
+  0 <= first < end <= fetches.size
+    and not follows_on(fetches, first)
+    and not follows_on(fetches, end)
+    and every i in first + 1..end { follows_on(fetches, i) }
+}
+
+// The positions from `start` up to `end`, to be shared among `count` fetches.
+pub spec data Sharing { start: Int, end: Int, count: Int }
+
+pub spec fn sharing_of(fetches: [Range], first: Int, end: Int) -> Sharing {
+  require 0 <= first < end <= fetches.size
+
+  Sharing { start: fetches[first].start, end: fetches[end - 1].end, count: end - first }
+}
+
+// The position after the first `taken` equal shares. The earliest get the blocks left over.
+spec fn even_cut(sharing: Sharing, taken: Int, block_size: Int) -> Int {
+  opaque
+
+  if sharing.count <= 0 or block_size <= 0 { return sharing.start }
+  blocks = (sharing.end - sharing.start) / block_size
+  sharing.start
+    + (taken * (blocks / sharing.count) + min(taken, blocks % sharing.count)) * block_size
+}
+
+// Whether the fetches from the index `first` on are the equal shares.
+pub spec fn are_shares(fetches: [Range], first: Int, sharing: Sharing, source: Source) -> Bool {
+  0 <= first and first + sharing.count <= fetches.size and every i in first..first + sharing.count {
+    fetches[i].start == even_cut(sharing, i - first, source.block_size)
+      and fetches[i].end == even_cut(sharing, i + 1 - first, source.block_size)
+  }
+}
+
+// Whether two of the equal shares would meet inside the range.
+pub spec fn would_cut(sharing: Sharing, range: Range, source: Source) -> Bool {
+  any taken in 1..sharing.count {
+    range.start < even_cut(sharing, taken, source.block_size) < range.end
+  }
+}
+
+// Whether the last two of the equal shares would fit in one fetch.
+pub spec fn would_be_short(sharing: Sharing, source: Source) -> Bool {
+  sharing.count >= 2
+    and sharing.end - even_cut(sharing, sharing.count - 2, source.block_size)
+      <= source.max_fetch_size
+}
+
+pub spec fn are_unchanged(fetches: [Range], before: [Range], first: Int, end: Int) -> Bool {
+  0 <= first
+    and end <= min(fetches.size, before.size)
+    and every i in first..end { fetches[i] == before[i] }
+}
+
+// Whether the fetches are as many as the others and read the same units, and none is longer than
+// the longest of those.
+pub spec fn read_the_same(fetches: [Range], others: [Range]) -> Bool {
+  fetches.size == others.size
+    and ranges.total_size(fetches) == ranges.total_size(others)
+    and (every position: Int {
+      ranges.holds(fetches, position) == ranges.holds(others, position)
+    })
+    and every fetch in fetches {
+      any other in others { size_of(fetch) <= size_of(other) }
+    }
+}
