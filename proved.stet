@@ -3,7 +3,7 @@
 import ./ranges
 import ./readplan { Piece, Range, Request, Source }
 
-part proved_marked
+part proved_marked, proved_even_cuts
 
 // Nobody pays or reads more for asking in another order, asking twice, asking for nothing or being
 // refused.
@@ -23,10 +23,10 @@ spec fn adds_nothing(requests: [Range], wanted: [Range], source: Source) -> Bool
   }
 }
 
-// A request takes no more memory than its size calls for: only its first and last pieces can be
-// smaller than the largest fetch.
+// A request takes no more memory than its size calls for: without even cuts, only its first and
+// last pieces can be smaller than the largest fetch.
 pub proof fn pieces_are_few(wanted: [Range], source: Source, index: Size) {
-  require index < wanted.size
+  require index < wanted.size and not source.even_cuts
   claim if readplan.plan(wanted, source) returns plan and plan.outcomes[index] is :pieces(pieces) {
     (pieces.size - 2) * largest_fetch(source) <= wanted[index].end - wanted[index].start
   }
@@ -48,6 +48,7 @@ pub proof fn pieces_skip_no_fetch(wanted: [Range], source: Source, index: Size) 
 
 // No request, however large, makes a plan larger than the caller allowed.
 pub proof fn pieces_are_limited(wanted: [Range], source: Source) {
+  require not source.even_cuts
   claim if readplan.plan(wanted, source) returns plan {
     total_pieces(plan.outcomes) <= source.max_splits + 2 * wanted.size
   }

@@ -106,6 +106,7 @@ pub fn plan(wanted: [Range], source: Source) -> Plan fails PlanError {
   claim if succeeds { stop_at_last_block(result.fetches, source) }
 
   claim if succeeds and not source.even_cuts { are_cut_from_left(result.fetches, source) }
+  claim if succeeds { cannot_be_joined(result.fetches, source) }
   claim if succeeds { result.cost == total_cost(result.fetches, source) }
   claim if succeeds {
     result.outcomes.size == wanted.size and every index, request in wanted {
@@ -137,9 +138,49 @@ pub fn plan(wanted: [Range], source: Source) -> Plan fails PlanError {
     }
   }
 
+  // Even cuts only move the cuts of fetches that are chosen without regard to them.
+  claim if succeeds {
+    before = unevened(wanted, source)
+    if source.even_cuts {
+      are_all_evened(result.fetches, before, source)
+    } else {
+      result.fetches == before
+    }
+  }
+
   if source.max_fetch_size < source.block_size { fail :no_block_fits }
   forbidden = ranges.merged(source.forbidden)
   Screened { outcomes, needed } = screen(wanted, forbidden, source)
+  var fetches = fetches_from_left(needed, proof_only(wanted), forbidden, source)
+  if source.even_cuts {
+    spec from_left = fetches
+    fetches = evened(fetches, [], source)
+    proof recut_is_as_good(fetches, from_left, [], wanted, source)
+    proof evened_stay_in_order(fetches, from_left, source)
+  }
+
+  proof cost_fits(fetches, source)
+  cost = cost_of(fetches, source)
+  Plan { outcomes: with_pieces(outcomes, wanted, fetches, []), fetches, cost }
+}
+
+// Returns the cheapest fetches that hold the needed blocks, cut from the left.
+fn fetches_from_left(
+  take needed: List<Range>,
+  wanted: ProofOnly<[Range]>,
+  forbidden: [Range],
+  source: Source,
+) -> List<Range> {
+  require source.max_fetch_size >= source.block_size
+  proved require is_merged(forbidden, source) and are_needed(needed, wanted, source)
+  claim are_in_order(result)
+    and are_cut_from_left(result, source)
+    and cannot_be_joined(result, source)
+  claim would_serve(result, wanted, source) and stop_at_last_block(result, source)
+  claim total_cost(result, source) <= groups.total_price(old needed, source.prices())
+  claim every others: List<Range> {
+    if would_serve(others, wanted, source) { is_no_worse(result, others, source) }
+  }
 
   proof needed_holds_requests(needed, wanted, source)
   spec unmerged = needed
@@ -165,11 +206,11 @@ pub fn plan(wanted: [Range], source: Source) -> Plan fails PlanError {
     }
   } by {
     serving_covers(others, unmerged, wanted, source)
+    ranges.stays_clear(others, source.forbidden, others, forbidden)
     legal_costs_its_price(others, source)
   }
 
-  var fetches = split(chosen, source)
-  if source.even_cuts { fetches = evened(fetches, [], source) }
+  fetches = split(chosen, source)
   proof ranges.stays_clear(chosen, forbidden, fetches, source.forbidden)
   prove every position: Int {
     if ranges.holds(unmerged, position) { ranges.holds(chosen, position) }
@@ -179,9 +220,8 @@ pub fn plan(wanted: [Range], source: Source) -> Plan fails PlanError {
 
   proof fetches_stop_at_last_block(wanted, unmerged, runs, chosen, fetches, source)
 
-  proof cost_fits(fetches, source)
-  cost = cost_of(fetches, source)
-  Plan { outcomes: with_pieces(outcomes, wanted, fetches, []), fetches, cost }
+  proof cut_from_left_cannot_be_joined(fetches, source)
+  fetches
 }
 
 // Each request's outcome, with no pieces yet, and the whole blocks of those that aren't refused.

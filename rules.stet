@@ -347,3 +347,16 @@ pub spec fn read_the_same(fetches: [Range], others: [Range]) -> Bool {
       any other in others { size_of(fetch) <= size_of(other) }
     }
 }
+
+// Whether the fetches are those from before, with each chain shared equally.
+pub spec fn are_all_evened(fetches: [Range], before: [Range], source: Source) -> Bool {
+  read_the_same(fetches, before)
+    and total_cost(fetches, source) == total_cost(before, source)
+    and every first in 0..before.size {
+      every end in 0..=before.size {
+        if is_chain(before, first, end) {
+          are_shares(fetches, first, sharing_of(before, first, end), source)
+        }
+      }
+    }
+}

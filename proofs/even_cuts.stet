@@ -1,6 +1,15 @@
 // Why a plan still keeps the rules once its cuts are moved.
 part of readplan
 
+// The fetches that `plan` has before it evens them out. Only claims call this. It never reads
+// `even_cuts`, so it links the plan with that on to the one with it off.
+fn unevened(wanted: [Range], source: Source) -> List<Range> fails PlanError {
+  require source.max_fetch_size >= source.block_size
+
+  forbidden = ranges.merged(source.forbidden)
+  fetches_from_left(screen(wanted, forbidden, source).needed, proof_only(wanted), forbidden, source)
+}
+
 spec fn are_whole_blocks(fetches: [Range], source: Source) -> Bool {
   every fetch in fetches { fetch.start < fetch.end and is_aligned(fetch, source) }
 }
@@ -230,4 +239,191 @@ proof fn one_more_chain_is_evened(
       }
     }
   }
+}
+
+proof fn recut_is_as_good(
+  fetches: [Range],
+  before: [Range],
+  marks: [Range],
+  wanted: [Range],
+  source: Source,
+) {
+  require are_recut(fetches, before, marks, source)
+  require would_serve_marks(before, marks, wanted, source) and stop_at_last_block(before, source)
+  claim would_serve_marks(fetches, marks, wanted, source) and stop_at_last_block(fetches, source)
+  claim total_cost(fetches, source) == total_cost(before, source)
+
+  cost_follows_from_size(fetches, source)
+  cost_follows_from_size(before, source)
+  prove every fetch in before { ranges.is_clear(source.forbidden, fetch.start, fetch.end) } by {
+    widening_is_exact(fetch, source)
+  }
+
+  ranges.stays_clear(before, source.forbidden, fetches, source.forbidden)
+  prove every fetch in fetches { is_legal(fetch, source) } by { widening_is_exact(fetch, source) }
+  prove every fetch in fetches {
+    ranges.holds(fetches, fetch.end - 1) and ranges.holds(before, fetch.end - 1)
+  }
+}
+
+// The index of the first fetch of the chain that this one is in, and the index after its last.
+spec fn chain_from(fetches: [Range], index: Int) -> Int {
+  require 0 <= index < fetches.size
+  claim 0 <= result <= index and not follows_on(fetches, result)
+  claim every i in result + 1..=index { follows_on(fetches, i) }
+  decreases index
+
+  if follows_on(fetches, index) { chain_from(fetches, index - 1) } else { index }
+}
+
+spec fn chain_until(fetches: [Range], index: Int) -> Int {
+  require 0 <= index < fetches.size
+  claim index < result <= fetches.size and not follows_on(fetches, result)
+  claim every i in index + 1..result { follows_on(fetches, i) }
+  decreases fetches.size - index
+
+  if follows_on(fetches, index + 1) { chain_until(fetches, index + 1) } else { index + 1 }
+}
+
+// Whether the fetch with this index and the one before it reach further than one fetch could.
+spec fn outrun_a_fetch(fetches: [Range], index: Int, source: Source) -> Bool {
+  0 < index < fetches.size and fetches[index].end - fetches[index - 1].start > source.max_fetch_size
+}
+
+proof fn last_two_shares_are_smallest(sharing: Sharing, taken: Int, block_size: Int) {
+  require can_be_shared(sharing, block_size) and 0 < taken < sharing.count
+  claim even_cut(sharing, taken + 1, block_size) - even_cut(sharing, taken - 1, block_size)
+    >= sharing.end - even_cut(sharing, sharing.count - 2, block_size)
+
+  outer_even_cuts(sharing, block_size)
+  next_even_cut(sharing, taken - 1, block_size)
+  next_even_cut(sharing, taken, block_size)
+  next_even_cut(sharing, sharing.count - 2, block_size)
+  next_even_cut(sharing, sharing.count - 1, block_size)
+}
+
+proof fn long_shares_outrun_a_fetch(
+  fetches: [Range],
+  before: [Range],
+  first: Int,
+  end: Int,
+  index: Int,
+  source: Source,
+) {
+  require is_chain(before, first, end) and are_whole_blocks(before, source) and first < index < end
+
+  spec sharing = sharing_of(before, first, end)
+  claim if are_shares(fetches, first, sharing, source) and not would_be_short(sharing, source) {
+    outrun_a_fetch(fetches, index, source)
+  }
+
+  even_cuts_span(before[first..end], source)
+  last_two_shares_are_smallest(sharing, index - first, source.block_size)
+}
+
+// A chain that's cut from the left needs all of its fetches, so no two of its shares fit in one.
+proof fn full_chain_has_long_shares(chain: [Range], source: Source) {
+  require is_linked(chain) and are_whole_blocks(chain, source) and are_cut_from_left(chain, source)
+  require every fetch in chain { size_of(fetch) <= source.max_fetch_size }
+
+  spec sharing = sharing_of(chain, 0, chain.size)
+  claim not would_be_short(sharing, source)
+
+  if chain.size >= 2 {
+    longest = source.max_fetch_size / source.block_size * source.block_size
+    full = chain[..chain.size - 1]
+    prove every i, fetch in full { longest <= size_of(fetch) } by {
+      prove chain[i].end == chain[i + 1].start and is_full(fetch, source)
+      sizes_differ_by_blocks(fetch, longest, source)
+    }
+
+    prove every fetch in chain { size_of(fetch) <= longest } by {
+      sizes_differ_by_blocks(fetch, longest, source)
+    }
+
+    chain_size_is_between(full, longest, longest)
+    sizes_differ_by_blocks(chain[chain.size - 1], 0, source)
+    even_cuts_span(chain, source)
+    even_cut_is_at_most(sharing, chain.size - 2, longest, source.block_size)
+  }
+}
+
+proof fn even_cut_is_at_most(sharing: Sharing, taken: Int, most: Int, block_size: Int) {
+  require can_be_shared(sharing, block_size) and 0 <= taken <= sharing.count
+  require even_cut(sharing, 1, block_size) - sharing.start <= most
+  claim even_cut(sharing, taken, block_size) <= sharing.start + taken * most
+  decreases taken
+
+  outer_even_cuts(sharing, block_size)
+  if taken > 0 {
+    even_cut_is_at_most(sharing, taken - 1, most, block_size)
+    next_even_cut(sharing, taken - 1, block_size)
+  }
+}
+
+// Whether no fetch is empty, and each starts later and ends later than the one just before it.
+spec fn neighbors_are_staggered(fetches: [Range]) -> Bool {
+  every i, fetch in fetches {
+    fetch.start < fetch.end
+      and (i == 0 or (fetches[i - 1].start < fetch.start and fetches[i - 1].end < fetch.end))
+  }
+}
+
+proof fn order_follows_from_neighbors(fetches: [Range]) {
+  require neighbors_are_staggered(fetches)
+  claim are_staggered(fetches)
+  decreases fetches.size
+
+  if fetches.size > 0 { order_follows_from_neighbors(fetches[..fetches.size - 1]) }
+}
+
+proof fn joining_follows_from_neighbors(fetches: [Range], source: Source) {
+  require are_staggered(fetches)
+  require every i in 1..fetches.size {
+    fetches[i - 1].end < fetches[i].start or outrun_a_fetch(fetches, i, source)
+  }
+
+  claim cannot_be_joined(fetches, source)
+
+  prove every j in 1..fetches.size {
+    every i in 0..j {
+      fetches[i].start <= fetches[j - 1].start and fetches[i].end <= fetches[j - 1].end
+    }
+  }
+}
+
+proof fn cut_from_left_cannot_be_joined(fetches: [Range], source: Source) {
+  require are_in_order(fetches)
+    and are_cut_from_left(fetches, source)
+    and all_aligned(fetches, source)
+  claim cannot_be_joined(fetches, source)
+
+  prove every fetch in fetches { size_of(fetch) >= source.block_size } by {
+    sizes_differ_by_blocks(fetch, 0, source)
+  }
+
+  joining_follows_from_neighbors(fetches, source)
+}
+
+proof fn evened_stay_in_order(fetches: [Range], before: [Range], source: Source) {
+  require are_in_order(before) and are_cut_from_left(before, source)
+  require every fetch in before { is_legal(fetch, source) }
+  require are_evened(fetches, before, fetches.size, [], source, false)
+  require only_cuts_moved(fetches, before, []) and are_whole_blocks(fetches, source)
+  claim are_in_order(fetches) and cannot_be_joined(fetches, source)
+
+  prove every i in 1..fetches.size { fetches[i - 1].end <= fetches[i].start }
+
+  order_follows_from_neighbors(fetches)
+  prove every i in 1..fetches.size {
+    if follows_on(before, i) { outrun_a_fetch(fetches, i, source) }
+  } by {
+    first = chain_from(before, i)
+    end = chain_until(before, i)
+    full_chain_has_long_shares(before[first..end], source)
+    prove is_chain(before, first, end) and is_evened(fetches, before, first, end, [], source, false)
+    long_shares_outrun_a_fetch(fetches, before, first, end, i, source)
+  }
+
+  joining_follows_from_neighbors(fetches, source)
 }

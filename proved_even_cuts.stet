@@ -1,0 +1,50 @@
+// The laws for even cuts.
+part of proved
+
+spec fn turned_on(source: Source) -> Source { Source { ..source, even_cuts: true } }
+spec fn turned_off(source: Source) -> Source { Source { ..source, even_cuts: false } }
+
+// Even cuts never change the cost, the number of fetches or the units that are read, and never make
+// the longest fetch longer.
+pub proof fn even_cuts_cost_nothing(wanted: [Range], source: Source) {
+  claim if readplan.plan(wanted, turned_on(source)) returns on
+      and readplan.plan(wanted, turned_off(source)) returns off {
+    on.cost == off.cost and readplan.read_the_same(on.fetches, off.fetches)
+  }
+}
+
+// Without marks, every chain is shared equally. The only share of a lone fetch is that fetch.
+pub proof fn chains_are_shared_equally(wanted: [Range], source: Source, first: Size, end: Size) {
+  claim if readplan.plan(wanted, turned_on(source)) returns on
+      and readplan.plan(wanted, turned_off(source)) returns off
+      and readplan.is_chain(off.fetches, first, end) {
+    readplan.are_shares(on.fetches, first, readplan.sharing_of(off.fetches, first, end), source)
+  }
+}
+
+// With even cuts or without, a request has at most three pieces for each fetch that it would need
+// alone.
+pub proof fn even_pieces_are_few(wanted: [Range], source: Source, index: Size) {
+  require index < wanted.size
+  claim if readplan.plan(wanted, source) returns plan {
+    piece_count(plan.outcomes[index]) <= 3 * (readplan.splits_alone(wanted[index], source) + 1)
+  }
+
+  if readplan.plan(wanted, source) returns plan and plan.outcomes[index] is :pieces(pieces) {
+    three_pieces_for_each_fetch(pieces, wanted[index], plan.fetches, source)
+  }
+}
+
+pub proof fn even_pieces_are_limited(wanted: [Range], source: Source) {
+  claim if readplan.plan(wanted, source) returns plan {
+    total_pieces(plan.outcomes) <= 3 * (source.max_splits + wanted.size)
+  }
+
+  if readplan.plan(wanted, source) returns plan {
+    prove every index, range in wanted {
+      piece_count(plan.outcomes[index]) <= 3 * readplan.splits_alone(range, source) + 3
+    } by {
+      even_pieces_are_few(wanted, source, index)
+    }
+  }
+}
