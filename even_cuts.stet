@@ -129,7 +129,15 @@ fn are_short(shares: [Range], source: Source) -> Bool {
 // Whether a request has at most three pieces for each fetch that it would need alone.
 fn has_few_pieces(outcome: Outcome, request: Range, source: Source) -> Bool {
   require source.max_fetch_size >= source.block_size
+  proved require is_screened(outcome, request, source) and not cannot_be_aligned(request, source)
+  claim if outcome is :pieces(all) {
+    result == (all.size <= 3 * (splits_alone(request, source) + 1))
+  } else {
+    result
+  }
 
+  proof widening_is_exact(request, source)
+  proof splits_follow_from_size(request, source)
   :pieces(pieces) = outcome else return true
   splits = splits_of(ranges.whole_blocks(request, source.block_size), source.prices().longest)
   pieces.size <= 3 * (i128(splits) + 1)

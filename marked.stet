@@ -43,9 +43,11 @@ pub fn plan_marked(requests: [Request], source: Source) -> Plan fails PlanError 
   }
 
   claim if succeeds {
-    are_staggered(result.fetches) and cannot_be_joined(result.fetches, source)
+    are_staggered(result.fetches) and gain_nothing_by_joining(result.fetches, source)
   }
 
+  claim if succeeds and not source.even_cuts { cannot_be_joined(result.fetches, source) }
+  claim if succeeds { keep_piece_limit(result.outcomes, asked, source) }
   claim if succeeds { stop_at_last_block(result.fetches, source) }
   claim if succeeds { result.cost == total_cost(result.fetches, source) }
   claim if succeeds {
@@ -72,6 +74,15 @@ pub fn plan_marked(requests: [Request], source: Source) -> Plan fails PlanError 
     }
   }
 
+  // Even cuts only move the cuts of fetches that are chosen without regard to them.
+  claim if succeeds and not has_marks(requests, source) {
+    follow_setting(result.fetches, asked, source)
+  }
+
+  claim if succeeds and has_marks(requests, source) {
+    follow_setting_with_marks(result.fetches, requests, source)
+  }
+
   if source.max_fetch_size < source.block_size { fail PlanError.no_block_fits }
   forbidden = ranges.merged(source.forbidden)
   SortedOut { wanted, marks, too_large } = sort_out(requests, forbidden, source)
@@ -80,6 +91,14 @@ pub fn plan_marked(requests: [Request], source: Source) -> Plan fails PlanError 
     plan(wanted, source)
   } else {
     plan_around(marks, wanted, forbidden, source)
+  }
+
+  prove every before: List<Range> {
+    if are_evened_for_marks(planned.fetches, before, marks, source) {
+      are_all_evened_around(planned.fetches, before, requests, source)
+    }
+  } by {
+    marks_stand_for_requests(planned.fetches, before, marks, requests, source)
   }
 
   planned.refuse(too_large)
@@ -164,17 +183,29 @@ fn plan_around(marks: [Range], wanted: [Range], forbidden: [Range], source: Sour
     }
   }
 
+  claim if succeeds { gain_nothing_by_joining(result.fetches, source) }
+  claim if succeeds and not source.even_cuts { cannot_be_joined(result.fetches, source) }
+  claim if succeeds { keep_piece_limit(result.outcomes, wanted, source) }
+  claim if succeeds {
+    follow_setting_around(result.fetches, marks, wanted, forbidden, source)
+  }
+
   Screened { outcomes, needed } = screen(wanted, forbidden, source)
   fetches = fetches_around(marks, needed, proof_only(wanted), forbidden, source)
     else fail CostOverflow {}
   if not source.even_cuts { return plan_with(fetches, outcomes, wanted, source) }
 
-  even = plan_with(evened(fetches, marks, source), outcomes, wanted, source)
+  shared_out = evened(fetches, marks, source)
+  proof evened_stay_best(shared_out, fetches, marks, wanted, source)
+  even = plan_with(shared_out, outcomes, wanted, source)
   for index, request in wanted {
     // If fetches are free, a chain may have more than its blocks need. Equal shares can then be so
     // short that they break the limit on pieces, which holds as long as no two fit in one fetch.
     if not has_few_pieces(even.outcomes[index], request, source) {
+      spec uneven = fetches
       longer = evened(fetches, marks, source, must_stay_long: true)
+      proof evened_stay_best(longer, uneven, marks, wanted, source)
+      proof long_cannot_be_joined(longer, uneven, marks, source)
       return plan_with(longer, take even.outcomes, wanted, source)
     }
   }
@@ -189,8 +220,23 @@ fn plan_with(
   wanted: [Range],
   source: Source,
 ) -> Plan {
+  require source.max_fetch_size >= source.block_size
+  proved require are_staggered(fetches) and would_serve(fetches, wanted, source)
+  proved require are_screened(outcomes, wanted, source)
+    and total_cost(fetches, source) <= i128.max_value()
+  claim result.fetches == old fetches and result.cost == total_cost(result.fetches, source)
+  claim result.outcomes.size == wanted.size and every index, request in wanted {
+    is_right(result.outcomes[index], request, result.fetches, source)
+  }
+
+  claim if cannot_be_joined(result.fetches, source) {
+    keep_piece_limit(result.outcomes, wanted, source)
+  }
+
   cost = cost_of(fetches, source)
-  Plan { outcomes: with_pieces(outcomes, wanted, fetches, successors_of(fetches)), fetches, cost }
+  filled = with_pieces(outcomes, wanted, fetches, successors_of(fetches))
+  proof unjoinable_keep_piece_limit(filled, wanted, fetches, source)
+  Plan { outcomes: filled, fetches, cost }
 }
 
 // Returns the cheapest fetches that hold the needed blocks and keep the marks whole, or none if
@@ -206,7 +252,10 @@ fn fetches_around(
   proved require is_merged(forbidden, source) and are_marks(marks, wanted, source)
   proved require are_needed(needed, wanted, source)
   claim if result is none { all_overflow(marks, wanted, source) }
-  claim if result is some(fetches) { are_best(fetches, marks, wanted, source) }
+  claim if result is some(fetches) {
+    are_best(fetches, marks, wanted, source) and cannot_be_joined(fetches, source)
+  }
+
   claim if result is some(fetches) {
     total_cost(fetches, source)
       <= min(groups.total_price(needed, source.prices()), i128.max_value())

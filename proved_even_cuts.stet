@@ -1,13 +1,13 @@
 // The laws for even cuts.
 part of proved
 
-spec fn turned_on(source: Source) -> Source { Source { ..source, even_cuts: true } }
 spec fn turned_off(source: Source) -> Source { Source { ..source, even_cuts: false } }
 
 // Even cuts never change the cost, the number of fetches or the units that are read, and never make
 // the longest fetch longer.
 pub proof fn even_cuts_cost_nothing(wanted: [Range], source: Source) {
-  claim if readplan.plan(wanted, turned_on(source)) returns on
+  require source.even_cuts
+  claim if readplan.plan(wanted, source) returns on
       and readplan.plan(wanted, turned_off(source)) returns off {
     on.cost == off.cost and readplan.read_the_same(on.fetches, off.fetches)
   }
@@ -15,7 +15,8 @@ pub proof fn even_cuts_cost_nothing(wanted: [Range], source: Source) {
 
 // Without marks, every chain is shared equally. The only share of a lone fetch is that fetch.
 pub proof fn chains_are_shared_equally(wanted: [Range], source: Source, first: Size, end: Size) {
-  claim if readplan.plan(wanted, turned_on(source)) returns on
+  require source.even_cuts
+  claim if readplan.plan(wanted, source) returns on
       and readplan.plan(wanted, turned_off(source)) returns off
       and readplan.is_chain(off.fetches, first, end) {
     readplan.are_shares(on.fetches, first, readplan.sharing_of(off.fetches, first, end), source)
@@ -28,10 +29,6 @@ pub proof fn even_pieces_are_few(wanted: [Range], source: Source, index: Size) {
   require index < wanted.size
   claim if readplan.plan(wanted, source) returns plan {
     piece_count(plan.outcomes[index]) <= 3 * (readplan.splits_alone(wanted[index], source) + 1)
-  }
-
-  if readplan.plan(wanted, source) returns plan and plan.outcomes[index] is :pieces(pieces) {
-    three_pieces_for_each_fetch(pieces, wanted[index], plan.fetches, source)
   }
 }
 
@@ -46,5 +43,45 @@ pub proof fn even_pieces_are_limited(wanted: [Range], source: Source) {
     } by {
       even_pieces_are_few(wanted, source, index)
     }
+  }
+}
+
+// Even cuts cost nothing with marks either.
+pub proof fn marked_even_cuts_cost_nothing(requests: [Request], source: Source) {
+  require source.even_cuts
+  claim if readplan.plan_marked(requests, source) returns on
+      and readplan.plan_marked(requests, turned_off(source)) returns off {
+    on.cost == off.cost and readplan.read_the_same(on.fetches, off.fetches)
+  }
+
+  prove readplan.ranges_of(requests, source) == readplan.ranges_of(requests, turned_off(source))
+  prove readplan.has_marks(requests, source) == readplan.has_marks(requests, turned_off(source))
+
+  if readplan.plan_marked(requests, source) returns on
+      and readplan.plan_marked(requests, turned_off(source)) returns off {
+    if readplan.has_marks(requests, source) {
+      marked_plan_is_evened(requests, source)
+      prove readplan.total_cost(off.fetches, source)
+        == readplan.total_cost(off.fetches, turned_off(source))
+    } else {
+      prove readplan.are_all_evened(on.fetches, off.fetches, source)
+    }
+  }
+}
+
+// With marks, a chain only stays as it is if a mark is in the way, or if fetches are free and two
+// of its shares would fit in one.
+pub proof fn marked_plan_is_evened(requests: [Request], source: Source) {
+  require source.even_cuts and readplan.has_marks(requests, source)
+  claim if readplan.plan_marked(requests, source) returns on
+      and readplan.plan_marked(requests, turned_off(source)) returns off {
+    readplan.are_all_evened_around(on.fetches, off.fetches, requests, source)
+  }
+
+  prove readplan.has_marks(requests, turned_off(source))
+
+  if readplan.plan_marked(requests, source) returns on
+      and readplan.plan_marked(requests, turned_off(source)) returns off {
+    readplan.setting_only_evens(on.fetches, off.fetches, requests, source)
   }
 }

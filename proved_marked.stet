@@ -29,11 +29,6 @@ pub proof fn marked_pieces_are_few(requests: [Request], source: Source, index: S
   claim if readplan.plan_marked(requests, source) returns plan {
     piece_count(plan.outcomes[index]) <= 3 * (readplan.splits_alone(range, source) + 1)
   }
-
-  if readplan.plan_marked(requests, source) returns plan
-      and plan.outcomes[index] is :pieces(pieces) {
-    three_pieces_for_each_fetch(pieces, range, plan.fetches, source)
-  }
 }
 
 pub proof fn marked_pieces_are_limited(requests: [Request], source: Source) {
@@ -244,51 +239,6 @@ proof fn inside_has_one_piece(pieces: [Piece], range: Range, fetches: [Range]) {
   require readplan.make_up(pieces, range.start, range.end, fetches)
     and readplan.are_staggered(fetches)
   claim if not range.is_empty() and ranges.is_inside_one(range, fetches) { pieces.size == 1 }
-}
-
-// Of three pieces in a row, the second's fetch starts after the first piece does, and touches the
-// third's. Those two wouldn't fit in one fetch, so the three hold more than one does.
-proof fn three_pieces_outrun_a_fetch(
-  pieces: [Piece],
-  range: Range,
-  fetches: [Range],
-  source: Source,
-  threes: Int,
-) {
-  require readplan.make_up(pieces, range.start, range.end, fetches)
-  require readplan.cannot_be_joined(fetches, source) and 0 <= 3 * threes < pieces.size
-
-  spec piece = pieces[3 * threes]
-  claim range.start + threes * source.max_fetch_size <= fetches[piece.fetch].start + piece.start
-
-  decreases threes
-
-  if threes > 0 {
-    three_pieces_outrun_a_fetch(pieces, range, fetches, source, threes - 1)
-
-    // This is the argument above, for the three pieces before this one.
-    prove fetches[pieces[3 * threes - 1].fetch].end - fetches[pieces[3 * threes - 2].fetch].start
-      > source.max_fetch_size
-  }
-}
-
-proof fn three_pieces_for_each_fetch(
-  pieces: [Piece],
-  range: Range,
-  fetches: [Range],
-  source: Source,
-) {
-  require source.max_fetch_size >= source.block_size and not readplan.is_refused(range, source)
-  require readplan.make_up(pieces, range.start, range.end, fetches)
-  require readplan.cannot_be_joined(fetches, source)
-  claim pieces.size <= 3 * (readplan.splits_alone(range, source) + 1)
-
-  if pieces.size > 3 {
-    threes = (pieces.size - 1) / 3
-    three_pieces_outrun_a_fetch(pieces, range, fetches, source, threes)
-    blocks = (range.end - 1) / source.block_size + 1 - range.start / source.block_size
-    prove threes * largest_fetch(source) < blocks * source.block_size
-  }
 }
 
 proof fn serves_no_more(fetches: [Range], requests: [Request], known: [Request], source: Source) {

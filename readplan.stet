@@ -107,6 +107,7 @@ pub fn plan(wanted: [Range], source: Source) -> Plan fails PlanError {
 
   claim if succeeds and not source.even_cuts { are_cut_from_left(result.fetches, source) }
   claim if succeeds { cannot_be_joined(result.fetches, source) }
+  claim if succeeds { keep_piece_limit(result.outcomes, wanted, source) }
   claim if succeeds { result.cost == total_cost(result.fetches, source) }
   claim if succeeds {
     result.outcomes.size == wanted.size and every index, request in wanted {
@@ -139,14 +140,7 @@ pub fn plan(wanted: [Range], source: Source) -> Plan fails PlanError {
   }
 
   // Even cuts only move the cuts of fetches that are chosen without regard to them.
-  claim if succeeds {
-    before = unevened(wanted, source)
-    if source.even_cuts {
-      are_all_evened(result.fetches, before, source)
-    } else {
-      result.fetches == before
-    }
-  }
+  claim if succeeds { follow_setting(result.fetches, wanted, source) }
 
   if source.max_fetch_size < source.block_size { fail :no_block_fits }
   forbidden = ranges.merged(source.forbidden)
@@ -161,7 +155,9 @@ pub fn plan(wanted: [Range], source: Source) -> Plan fails PlanError {
 
   proof cost_fits(fetches, source)
   cost = cost_of(fetches, source)
-  Plan { outcomes: with_pieces(outcomes, wanted, fetches, []), fetches, cost }
+  filled = with_pieces(outcomes, wanted, fetches, [])
+  proof unjoinable_keep_piece_limit(filled, wanted, fetches, source)
+  Plan { outcomes: filled, fetches, cost }
 }
 
 // Returns the cheapest fetches that hold the needed blocks, cut from the left.

@@ -259,6 +259,24 @@ pub spec fn cannot_be_joined(fetches: [Range], source: Source) -> Bool {
   }
 }
 
+// The same, except that two which only touch may fit in one if fetches are free.
+pub spec fn gain_nothing_by_joining(fetches: [Range], source: Source) -> Bool {
+  every j, fetch in fetches {
+    every i in 0..j {
+      fetches[i].end < fetch.start
+        or fetch.end - fetches[i].start > source.max_fetch_size
+        or (fetches[i].end == fetch.start and source.cost_per_fetch == 0)
+    }
+  }
+}
+
+// Whether each request has at most three pieces for each fetch that it would need alone.
+pub spec fn keep_piece_limit(outcomes: [Outcome], wanted: [Range], source: Source) -> Bool {
+  outcomes.size == wanted.size and every index, request in wanted {
+    if outcomes[index] is :pieces(pieces) { pieces.size <= 3 * (splits_alone(request, source) + 1) }
+  }
+}
+
 // Whether the fetches would serve the requests, and one of them holds all of each that's marked.
 pub spec fn would_keep_whole(fetches: [Range], requests: [Request], source: Source) -> Bool {
   would_serve(fetches, ranges_of(requests, source), source) and every request in requests {
@@ -358,5 +376,69 @@ pub spec fn are_all_evened(fetches: [Range], before: [Range], source: Source) ->
           are_shares(fetches, first, sharing_of(before, first, end), source)
         }
       }
+    }
+}
+
+// Whether the chain `first..end` is unchanged if equal shares would cut a marked request. Otherwise
+// it has to be shared equally, unless fetches are free and two of its shares would fit in one.
+pub spec fn is_evened_around(
+  fetches: [Range],
+  before: [Range],
+  first: Int,
+  end: Int,
+  requests: [Request],
+  source: Source,
+) -> Bool {
+  require 0 <= first < end <= before.size
+
+  sharing = sharing_of(before, first, end)
+  stays = are_unchanged(fetches, before, first, end)
+  if any request in requests {
+    is_kept_whole(request, source) and would_cut(sharing, request.range, source)
+  } {
+    return stays
+  }
+
+  are_shares(fetches, first, sharing, source)
+    or (stays and source.cost_per_fetch == 0 and would_be_short(sharing, source))
+}
+
+pub spec fn are_all_evened_around(
+  fetches: [Range],
+  before: [Range],
+  requests: [Request],
+  source: Source,
+) -> Bool {
+  read_the_same(fetches, before)
+    and total_cost(fetches, source) == total_cost(before, source)
+    and every first in 0..before.size {
+      every end in 0..=before.size {
+        if is_chain(before, first, end) {
+          is_evened_around(fetches, before, first, end, requests, source)
+        }
+      }
+    }
+}
+
+// Whether the fetches are those chosen without regard to `even_cuts`, and evened out if it's on.
+pub spec fn follow_setting(fetches: [Range], wanted: [Range], source: Source) -> Bool {
+  opaque
+
+  unevened(wanted, source) is some(before)
+    and if source.even_cuts { are_all_evened(fetches, before, source) } else { fetches == before }
+}
+
+pub spec fn follow_setting_with_marks(
+  fetches: [Range],
+  requests: [Request],
+  source: Source,
+) -> Bool {
+  opaque
+
+  unevened_marked(requests, source) is some(before)
+    and if source.even_cuts {
+      are_all_evened_around(fetches, before, requests, source)
+    } else {
+      fetches == before
     }
 }

@@ -3,11 +3,34 @@ part of readplan
 
 // The fetches that `plan` has before it evens them out. Only claims call this. It never reads
 // `even_cuts`, so it links the plan with that on to the one with it off.
-fn unevened(wanted: [Range], source: Source) -> List<Range> fails PlanError {
-  require source.max_fetch_size >= source.block_size
-
+//
+// Its result is optional so that a claim that it's `some` also tells a proof that the call returns.
+fn unevened(wanted: [Range], source: Source) -> List<Range>? {
+  if source.max_fetch_size < source.block_size { return none }
   forbidden = ranges.merged(source.forbidden)
-  fetches_from_left(screen(wanted, forbidden, source).needed, proof_only(wanted), forbidden, source)
+  screened = screen(wanted, forbidden, source) catch _ { return none }
+  fetches_from_left(screened.needed, proof_only(wanted), forbidden, source)
+}
+
+// The same for `plan_marked`, if any marks are left.
+fn unevened_marked(requests: [Request], source: Source) -> List<Range>? {
+  if source.max_fetch_size < source.block_size { return none }
+  forbidden = ranges.merged(source.forbidden)
+  sorted_out = sort_out(requests, forbidden, source)
+  unevened_around(sorted_out.marks, sorted_out.wanted, forbidden, source)
+}
+
+fn unevened_around(
+  marks: [Range],
+  wanted: [Range],
+  forbidden: [Range],
+  source: Source,
+) -> List<Range>? {
+  require source.max_fetch_size >= source.block_size
+  proved require is_merged(forbidden, source) and are_marks(marks, wanted, source)
+
+  screened = screen(wanted, forbidden, source) catch _ { return none }
+  fetches_around(marks, screened.needed, proof_only(wanted), forbidden, source)
 }
 
 spec fn are_whole_blocks(fetches: [Range], source: Source) -> Bool {
@@ -241,6 +264,26 @@ proof fn one_more_chain_is_evened(
   }
 }
 
+proof fn same_units_serve(fetches: [Range], before: [Range], wanted: [Range], source: Source) {
+  require would_serve(before, wanted, source)
+  require every fetch in fetches {
+    is_aligned(fetch, source) and size_of(fetch) <= source.max_fetch_size
+  }
+
+  require every position: Int {
+    ranges.holds(fetches, position) == ranges.holds(before, position)
+  }
+
+  claim would_serve(fetches, wanted, source)
+
+  prove every fetch in before { ranges.is_clear(source.forbidden, fetch.start, fetch.end) } by {
+    widening_is_exact(fetch, source)
+  }
+
+  ranges.stays_clear(before, source.forbidden, fetches, source.forbidden)
+  prove every fetch in fetches { is_legal(fetch, source) } by { widening_is_exact(fetch, source) }
+}
+
 proof fn recut_is_as_good(
   fetches: [Range],
   before: [Range],
@@ -255,12 +298,7 @@ proof fn recut_is_as_good(
 
   cost_follows_from_size(fetches, source)
   cost_follows_from_size(before, source)
-  prove every fetch in before { ranges.is_clear(source.forbidden, fetch.start, fetch.end) } by {
-    widening_is_exact(fetch, source)
-  }
-
-  ranges.stays_clear(before, source.forbidden, fetches, source.forbidden)
-  prove every fetch in fetches { is_legal(fetch, source) } by { widening_is_exact(fetch, source) }
+  same_units_serve(fetches, before, wanted, source)
   prove every fetch in fetches {
     ranges.holds(fetches, fetch.end - 1) and ranges.holds(before, fetch.end - 1)
   }
@@ -426,4 +464,194 @@ proof fn evened_stay_in_order(fetches: [Range], before: [Range], source: Source)
   }
 
   joining_follows_from_neighbors(fetches, source)
+}
+
+// The rest is for plans with marks, whose fetches may overlap.
+
+spec fn are_evened_for_marks(
+  fetches: [Range],
+  before: [Range],
+  marks: [Range],
+  source: Source,
+) -> Bool {
+  read_the_same(fetches, before)
+    and total_cost(fetches, source) == total_cost(before, source)
+    and (are_evened(fetches, before, fetches.size, marks, source, false)
+      or (source.cost_per_fetch == 0
+        and are_evened(fetches, before, fetches.size, marks, source, true)))
+}
+
+spec fn follow_setting_around(
+  fetches: [Range],
+  marks: [Range],
+  wanted: [Range],
+  forbidden: [Range],
+  source: Source,
+) -> Bool {
+  opaque
+
+  source.max_fetch_size >= source.block_size
+    and is_merged(forbidden, source)
+    and are_marks(marks, wanted, source)
+    and unevened_around(marks, wanted, forbidden, source) is some(before)
+    and if source.even_cuts {
+      are_evened_for_marks(fetches, before, marks, source)
+    } else {
+      fetches == before
+    }
+}
+
+// Neighbors only overlap where a mark is in the way of every cut. Otherwise they could meet there,
+// and read fewer units.
+proof fn overlap_is_marked(
+  fetches: [Range],
+  index: Int,
+  cut: Int,
+  marks: [Range],
+  wanted: [Range],
+  source: Source,
+) {
+  require are_best(fetches, marks, wanted, source)
+    and 0 < index < fetches.size
+    and cut % source.block_size == 0
+
+  spec earlier = fetches[index - 1]
+  spec later = fetches[index]
+  spec is_in_overlap = later.start < earlier.end and later.start <= cut <= earlier.end
+  claim if is_in_overlap { is_in_a_mark(cut, marks) }
+
+  if is_in_overlap and not is_in_a_mark(cut, marks) {
+    left = Range { start: earlier.start, end: cut }
+    right = Range { start: cut, end: later.end }
+    others = fetches.with_item_at(index - 1, left).with_item_at(index, right)
+    prove others[index - 1] == left and others[index] == right
+    prove every mark in marks { ranges.is_inside_one(mark, others) }
+    same_units_serve(others, fetches, wanted, source)
+    prove would_serve_marks(others, marks, wanted, source)
+    prove ranges.total_size(others) < ranges.total_size(fetches)
+    fewer_cost_no_more(others, fetches, source)
+  }
+}
+
+// If two of the best fetches could be joined, that would save neither a unit nor any cost.
+proof fn joining_saves_nothing(
+  fetches: [Range],
+  i: Int,
+  j: Int,
+  marks: [Range],
+  wanted: [Range],
+  source: Source,
+) {
+  require are_best(fetches, marks, wanted, source) and 0 <= i < j < fetches.size
+  require fetches[j].start <= fetches[i].end
+    and fetches[j].end - fetches[i].start <= source.max_fetch_size
+  claim fetches[i].end == fetches[j].start and source.cost_per_fetch == 0
+
+  both = Range { start: fetches[i].start, end: fetches[j].end }
+  others = fetches.with_item_at(i, both).without(j)
+  prove others[i] == both
+  prove every k, fetch in fetches {
+    k == i or k == j or others[if k < j { k } else { k - 1 }] == fetch
+  }
+
+  prove every fetch in fetches { ranges.is_inside_one(fetch, others) }
+  same_units_serve(others, fetches, wanted, source)
+  prove would_serve_marks(others, marks, wanted, source)
+  prove ranges.total_size(others)
+    == ranges.total_size(fetches) - (fetches[i].end - fetches[j].start)
+  cost_follows_from_size(others, source)
+  cost_follows_from_size(fetches, source)
+}
+
+proof fn evened_stay_best(
+  fetches: [Range],
+  before: [Range],
+  marks: [Range],
+  wanted: [Range],
+  source: Source,
+) {
+  require are_best(before, marks, wanted, source)
+  require are_recut(fetches, before, marks, source) and only_cuts_moved(fetches, before, marks)
+  claim are_best(fetches, marks, wanted, source) and gain_nothing_by_joining(fetches, source)
+  claim total_cost(fetches, source) == total_cost(before, source)
+
+  recut_is_as_good(fetches, before, marks, wanted, source)
+
+  // No cut has moved into a mark, so none has moved into a neighbor that overlaps its chain.
+  prove every i in 1..fetches.size {
+    fetches[i - 1].start < fetches[i].start and fetches[i - 1].end < fetches[i].end
+  } by {
+    overlap_is_marked(before, i, fetches[i - 1].start, marks, wanted, source)
+    overlap_is_marked(before, i, fetches[i].end, marks, wanted, source)
+  }
+
+  order_follows_from_neighbors(fetches)
+  prove are_best(fetches, marks, wanted, source)
+  prove every j, fetch in fetches {
+    every i in 0..j {
+      if fetch.start <= fetches[i].end and fetch.end - fetches[i].start <= source.max_fetch_size {
+        fetches[i].end == fetch.start and source.cost_per_fetch == 0
+      }
+    }
+  } by {
+    joining_saves_nothing(fetches, i, j, marks, wanted, source)
+  }
+}
+
+proof fn long_cannot_be_joined(fetches: [Range], before: [Range], marks: [Range], source: Source) {
+  require cannot_be_joined(before, source) and are_whole_blocks(before, source)
+  require are_evened(fetches, before, fetches.size, marks, source, true)
+    and only_cuts_moved(fetches, before, marks)
+  require are_staggered(fetches) and gain_nothing_by_joining(fetches, source)
+  claim cannot_be_joined(fetches, source)
+
+  prove every i in 1..fetches.size {
+    if follows_on(before, i) { outrun_a_fetch(fetches, i, source) }
+  } by {
+    first = chain_from(before, i)
+    end = chain_until(before, i)
+    prove is_chain(before, first, end)
+      and is_evened(fetches, before, first, end, marks, source, true)
+    long_shares_outrun_a_fetch(fetches, before, first, end, i, source)
+  }
+
+  joining_follows_from_neighbors(fetches, source)
+}
+
+proof fn marks_stand_for_requests(
+  fetches: [Range],
+  before: [Range],
+  marks: [Range],
+  requests: [Request],
+  source: Source,
+) {
+  require are_marks_of(marks, requests, source)
+    and are_evened_for_marks(fetches, before, marks, source)
+  claim are_all_evened_around(fetches, before, requests, source)
+
+  prove every sharing: Sharing {
+    (any mark in marks { would_cut(sharing, mark, source) }) == any request in requests {
+      is_kept_whole(request, source) and would_cut(sharing, request.range, source)
+    }
+  }
+}
+
+proof fn unevened_ignores_setting(requests: [Request], source: Source) {
+  claim if unevened_marked(requests, source) is some(on)
+      and unevened_marked(requests, Source { ..source, even_cuts: false }) is some(off) {
+    on == off
+  }
+}
+
+internal proof fn setting_only_evens(
+  on: [Range],
+  off: [Range],
+  requests: [Request],
+  source: Source,
+) {
+  require source.even_cuts and follow_setting_with_marks(on, requests, source)
+  require follow_setting_with_marks(off, requests, Source { ..source, even_cuts: false })
+  claim are_all_evened_around(on, off, requests, source)
+
+  unevened_ignores_setting(requests, source)
 }

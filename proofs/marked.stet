@@ -67,7 +67,6 @@ spec fn would_serve_marks(
 
 spec fn are_best(fetches: [Range], marks: [Range], wanted: [Range], source: Source) -> Bool {
   are_staggered(fetches)
-    and cannot_be_joined(fetches, source)
     and stop_at_last_block(fetches, source)
     and would_serve_marks(fetches, marks, wanted, source)
     and every others: List<Range> {
@@ -300,5 +299,73 @@ proof fn fetches_serve_marks(
 
   prove every position: Int {
     if ranges.holds(needed, position) { ranges.holds(fetches, position) }
+  }
+}
+
+// Of three pieces in a row, the second's fetch starts after the first piece does, and touches the
+// third's. Those two wouldn't fit in one fetch, so the three hold more than one does.
+proof fn three_pieces_outrun_a_fetch(
+  pieces: [Piece],
+  range: Range,
+  fetches: [Range],
+  source: Source,
+  threes: Int,
+) {
+  require make_up(pieces, range.start, range.end, fetches)
+  require cannot_be_joined(fetches, source) and 0 <= 3 * threes < pieces.size
+
+  spec piece = pieces[3 * threes]
+  claim range.start + threes * source.max_fetch_size <= fetches[piece.fetch].start + piece.start
+
+  decreases threes
+
+  if threes > 0 {
+    three_pieces_outrun_a_fetch(pieces, range, fetches, source, threes - 1)
+
+    // This is the argument above, for the three pieces before this one.
+    prove fetches[pieces[3 * threes - 1].fetch].end - fetches[pieces[3 * threes - 2].fetch].start
+      > source.max_fetch_size
+  }
+}
+
+proof fn three_pieces_for_each_fetch(
+  pieces: [Piece],
+  range: Range,
+  fetches: [Range],
+  source: Source,
+) {
+  require source.max_fetch_size >= source.block_size and not is_refused(range, source)
+  require make_up(pieces, range.start, range.end, fetches)
+  require cannot_be_joined(fetches, source)
+  claim pieces.size <= 3 * (splits_alone(range, source) + 1)
+
+  if pieces.size > 3 {
+    threes = (pieces.size - 1) / 3
+    three_pieces_outrun_a_fetch(pieces, range, fetches, source, threes)
+    blocks = (range.end - 1) / source.block_size + 1 - range.start / source.block_size
+    prove threes * source.prices().longest < blocks * source.block_size
+  }
+}
+
+proof fn unjoinable_keep_piece_limit(
+  outcomes: [Outcome],
+  wanted: [Range],
+  fetches: [Range],
+  source: Source,
+) {
+  require source.max_fetch_size >= source.block_size and outcomes.size == wanted.size
+  require every index, request in wanted { is_right(outcomes[index], request, fetches, source) }
+  claim if cannot_be_joined(fetches, source) { keep_piece_limit(outcomes, wanted, source) }
+
+  if cannot_be_joined(fetches, source) {
+    prove every index, request in wanted {
+      if outcomes[index] is :pieces(pieces) {
+        pieces.size <= 3 * (splits_alone(request, source) + 1)
+      }
+    } by {
+      if outcomes[index] is :pieces(pieces) {
+        three_pieces_for_each_fetch(pieces, request, fetches, source)
+      }
+    }
   }
 }
