@@ -1,5 +1,5 @@
-// Evens out fetches that follow one another. A chain is as many neighboring fetches as there are of
-// which each ends where the next one starts.
+// Evens out fetches that follow one another. In a chain, each fetch ends where the next one starts,
+// and the chain goes on for as long as that holds.
 part of readplan
 
 // Shares each chain's blocks equally among its fetches. A chain stays as it is if that would cut

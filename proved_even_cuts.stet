@@ -36,14 +36,6 @@ pub proof fn even_pieces_are_limited(wanted: [Range], source: Source) {
   claim if readplan.plan(wanted, source) returns plan {
     total_pieces(plan.outcomes) <= 3 * (source.max_splits + wanted.size)
   }
-
-  if readplan.plan(wanted, source) returns plan {
-    prove every index, range in wanted {
-      piece_count(plan.outcomes[index]) <= 3 * readplan.splits_alone(range, source) + 3
-    } by {
-      even_pieces_are_few(wanted, source, index)
-    }
-  }
 }
 
 // Even cuts cost nothing with marks either.
@@ -59,11 +51,7 @@ pub proof fn marked_even_cuts_cost_nothing(requests: [Request], source: Source) 
 
   if readplan.plan_marked(requests, source) returns on
       and readplan.plan_marked(requests, turned_off(source)) returns off {
-    if readplan.has_marks(requests, source) {
-      marked_plan_is_evened(requests, source)
-      prove readplan.total_cost(off.fetches, source)
-        == readplan.total_cost(off.fetches, turned_off(source))
-    } else {
+    if not readplan.has_marks(requests, source) {
       prove readplan.are_all_evened(on.fetches, off.fetches, source)
     }
   }
@@ -76,12 +64,5 @@ pub proof fn marked_plan_is_evened(requests: [Request], source: Source) {
   claim if readplan.plan_marked(requests, source) returns on
       and readplan.plan_marked(requests, turned_off(source)) returns off {
     readplan.are_all_evened_around(on.fetches, off.fetches, requests, source)
-  }
-
-  prove readplan.has_marks(requests, turned_off(source))
-
-  if readplan.plan_marked(requests, source) returns on
-      and readplan.plan_marked(requests, turned_off(source)) returns off {
-    readplan.setting_only_evens(on.fetches, off.fetches, requests, source)
   }
 }

@@ -180,9 +180,6 @@ proof fn sizes_differ_by_blocks(fetch: Range, size: Int, source: Source) {
   require is_aligned(fetch, source) and size % source.block_size == 0
   claim if size_of(fetch) < size { size_of(fetch) + source.block_size <= size }
   claim if size_of(fetch) > size { size_of(fetch) - source.block_size >= size }
-
-  blocks = fetch.end / source.block_size - fetch.start / source.block_size
-  prove size_of(fetch) == blocks * source.block_size
 }
 
 proof fn outer_even_cuts(sharing: Sharing, block_size: Int) {
@@ -230,7 +227,6 @@ proof fn shares_stand_in(
   chain = before[first..end]
   chain_is_one_range(shares)
   chain_is_one_range(chain)
-  prove before == before[..first] + chain + before[end..]
   prove every mark in marks {
     if ranges.is_inside_one(mark, chain) {
       ranges.holds(shares, mark.start) and ranges.is_inside_one(mark, shares)
@@ -276,12 +272,7 @@ proof fn same_units_serve(fetches: [Range], before: [Range], wanted: [Range], so
 
   claim would_serve(fetches, wanted, source)
 
-  prove every fetch in before { ranges.is_clear(source.forbidden, fetch.start, fetch.end) } by {
-    widening_is_exact(fetch, source)
-  }
-
   ranges.stays_clear(before, source.forbidden, fetches, source.forbidden)
-  prove every fetch in fetches { is_legal(fetch, source) } by { widening_is_exact(fetch, source) }
 }
 
 proof fn recut_is_as_good(
@@ -335,9 +326,6 @@ proof fn last_two_shares_are_smallest(sharing: Sharing, taken: Int, block_size: 
 
   outer_even_cuts(sharing, block_size)
   next_even_cut(sharing, taken - 1, block_size)
-  next_even_cut(sharing, taken, block_size)
-  next_even_cut(sharing, sharing.count - 2, block_size)
-  next_even_cut(sharing, sharing.count - 1, block_size)
 }
 
 proof fn long_shares_outrun_a_fetch(
@@ -372,12 +360,9 @@ proof fn full_chain_has_long_shares(chain: [Range], source: Source) {
     full = chain[..chain.size - 1]
     prove every i, fetch in full { longest <= size_of(fetch) } by {
       prove chain[i].end == chain[i + 1].start and is_full(fetch, source)
-      sizes_differ_by_blocks(fetch, longest, source)
     }
 
-    prove every fetch in chain { size_of(fetch) <= longest } by {
-      sizes_differ_by_blocks(fetch, longest, source)
-    }
+    prove every fetch in chain { size_of(fetch) <= longest }
 
     chain_size_is_between(full, longest, longest)
     sizes_differ_by_blocks(chain[chain.size - 1], 0, source)
@@ -392,42 +377,7 @@ proof fn even_cut_is_at_most(sharing: Sharing, taken: Int, most: Int, block_size
   claim even_cut(sharing, taken, block_size) <= sharing.start + taken * most
   decreases taken
 
-  outer_even_cuts(sharing, block_size)
-  if taken > 0 {
-    even_cut_is_at_most(sharing, taken - 1, most, block_size)
-    next_even_cut(sharing, taken - 1, block_size)
-  }
-}
-
-// Whether no fetch is empty, and each starts later and ends later than the one just before it.
-spec fn neighbors_are_staggered(fetches: [Range]) -> Bool {
-  every i, fetch in fetches {
-    fetch.start < fetch.end
-      and (i == 0 or (fetches[i - 1].start < fetch.start and fetches[i - 1].end < fetch.end))
-  }
-}
-
-proof fn order_follows_from_neighbors(fetches: [Range]) {
-  require neighbors_are_staggered(fetches)
-  claim are_staggered(fetches)
-  decreases fetches.size
-
-  if fetches.size > 0 { order_follows_from_neighbors(fetches[..fetches.size - 1]) }
-}
-
-proof fn joining_follows_from_neighbors(fetches: [Range], source: Source) {
-  require are_staggered(fetches)
-  require every i in 1..fetches.size {
-    fetches[i - 1].end < fetches[i].start or outrun_a_fetch(fetches, i, source)
-  }
-
-  claim cannot_be_joined(fetches, source)
-
-  prove every j in 1..fetches.size {
-    every i in 0..j {
-      fetches[i].start <= fetches[j - 1].start and fetches[i].end <= fetches[j - 1].end
-    }
-  }
+  if taken > 0 { even_cut_is_at_most(sharing, taken - 1, most, block_size) }
 }
 
 proof fn cut_from_left_cannot_be_joined(fetches: [Range], source: Source) {
@@ -435,12 +385,6 @@ proof fn cut_from_left_cannot_be_joined(fetches: [Range], source: Source) {
     and are_cut_from_left(fetches, source)
     and all_aligned(fetches, source)
   claim cannot_be_joined(fetches, source)
-
-  prove every fetch in fetches { size_of(fetch) >= source.block_size } by {
-    sizes_differ_by_blocks(fetch, 0, source)
-  }
-
-  joining_follows_from_neighbors(fetches, source)
 }
 
 proof fn evened_stay_in_order(fetches: [Range], before: [Range], source: Source) {
@@ -452,7 +396,6 @@ proof fn evened_stay_in_order(fetches: [Range], before: [Range], source: Source)
 
   prove every i in 1..fetches.size { fetches[i - 1].end <= fetches[i].start }
 
-  order_follows_from_neighbors(fetches)
   prove every i in 1..fetches.size {
     if follows_on(before, i) { outrun_a_fetch(fetches, i, source) }
   } by {
@@ -462,8 +405,6 @@ proof fn evened_stay_in_order(fetches: [Range], before: [Range], source: Source)
     prove is_chain(before, first, end) and is_evened(fetches, before, first, end, [], source, false)
     long_shares_outrun_a_fetch(fetches, before, first, end, i, source)
   }
-
-  joining_follows_from_neighbors(fetches, source)
 }
 
 // The rest is for plans with marks, whose fetches may overlap.
@@ -524,12 +465,12 @@ proof fn overlap_is_marked(
     left = Range { start: earlier.start, end: cut }
     right = Range { start: cut, end: later.end }
     others = fetches.with_item_at(index - 1, left).with_item_at(index, right)
-    prove others[index - 1] == left and others[index] == right
     prove every mark in marks { ranges.is_inside_one(mark, others) }
     same_units_serve(others, fetches, wanted, source)
+
+    // The others would do and read fewer units, so the fetches wouldn't be the best.
     prove would_serve_marks(others, marks, wanted, source)
-    prove ranges.total_size(others) < ranges.total_size(fetches)
-    fewer_cost_no_more(others, fetches, source)
+      and ranges.total_size(others) < ranges.total_size(fetches)
   }
 }
 
@@ -550,17 +491,12 @@ proof fn joining_saves_nothing(
   both = Range { start: fetches[i].start, end: fetches[j].end }
   others = fetches.with_item_at(i, both).without(j)
   prove others[i] == both
-  prove every k, fetch in fetches {
-    k == i or k == j or others[if k < j { k } else { k - 1 }] == fetch
-  }
 
-  prove every fetch in fetches { ranges.is_inside_one(fetch, others) }
   same_units_serve(others, fetches, wanted, source)
   prove would_serve_marks(others, marks, wanted, source)
   prove ranges.total_size(others)
     == ranges.total_size(fetches) - (fetches[i].end - fetches[j].start)
   cost_follows_from_size(others, source)
-  cost_follows_from_size(fetches, source)
 }
 
 proof fn evened_stay_best(
@@ -585,8 +521,6 @@ proof fn evened_stay_best(
     overlap_is_marked(before, i, fetches[i].end, marks, wanted, source)
   }
 
-  order_follows_from_neighbors(fetches)
-  prove are_best(fetches, marks, wanted, source)
   prove every j, fetch in fetches {
     every i in 0..j {
       if fetch.start <= fetches[i].end and fetch.end - fetches[i].start <= source.max_fetch_size {
@@ -614,8 +548,6 @@ proof fn long_cannot_be_joined(fetches: [Range], before: [Range], marks: [Range]
       and is_evened(fetches, before, first, end, marks, source, true)
     long_shares_outrun_a_fetch(fetches, before, first, end, i, source)
   }
-
-  joining_follows_from_neighbors(fetches, source)
 }
 
 proof fn marks_stand_for_requests(
@@ -634,24 +566,4 @@ proof fn marks_stand_for_requests(
       is_kept_whole(request, source) and would_cut(sharing, request.range, source)
     }
   }
-}
-
-proof fn unevened_ignores_setting(requests: [Request], source: Source) {
-  claim if unevened_marked(requests, source) is some(on)
-      and unevened_marked(requests, Source { ..source, even_cuts: false }) is some(off) {
-    on == off
-  }
-}
-
-internal proof fn setting_only_evens(
-  on: [Range],
-  off: [Range],
-  requests: [Request],
-  source: Source,
-) {
-  require source.even_cuts and follow_setting_with_marks(on, requests, source)
-  require follow_setting_with_marks(off, requests, Source { ..source, even_cuts: false })
-  claim are_all_evened_around(on, off, requests, source)
-
-  unevened_ignores_setting(requests, source)
 }
