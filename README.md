@@ -61,6 +61,26 @@ fn main() {
 ```
 **An unmarked request can still be part old and part new,** as the log can here. And two marked requests may be from different moments.
 
+## Evening out fetches
+With a maximum of 8 MB, a range of 9 MB is fetched as 8 MB and 1 MB. Set the source's `even_cuts`, and it's two fetches of 4.5 MB. That helps if you run the fetches side by side, and so wait for the longest. It gains nothing if you run them one after another.
+
+```stet
+import local/readplan { Range, Source }
+
+fn main() {
+  source = Source { cost_per_fetch: 100, cost_per_unit: 1, max_fetch_size: 10, even_cuts: true }
+  plan = readplan.plan([Range { start: 0, end: 23 }], source)
+  Console.print("{plan.fetches.map(fetch => fetch.size())}")  // [8, 8, 7], and not [10, 10, 3]
+}
+```
+Fetches make a *chain* for as long as each ends exactly where the next one starts. A chain keeps its start, its end and its number of fetches, and they share its blocks equally, filler included. If some are left over, the earliest fetches get one more each. A fetch that's in no chain stays as it is.
+
+**The setting never changes what you pay, how many fetches there are, or which units are read.** But shorter fetches can give a request more pieces: up to three times as many as the fetches that it would need alone.
+
+With marks, some chains stay as they are, and the others are still evened out:
+- A chain stays if an even cut would fall inside a marked request, which is never put together from two fetches.
+- If `cost_per_fetch` is 0, a chain may have more fetches than its blocks need, and two of its even fetches may then fit in one. All such chains stay if evening out would give any request more pieces than the limit above.
+
 ## The interface
 A `Range` runs from `start` up to, but not including, `end`. Its units may be bytes, rows, registers or anything else. Building one that's negative or backward panics, so for numbers from outside use `Range.at(start, size)`, which returns none.
 
@@ -72,6 +92,7 @@ A `Range` runs from `start` up to, but not including, `end`. Its units may be by
 | `forbidden` | Ranges whose blocks are never fetched | None |
 | `size` | The file's size, from 0 up. Give it if you know it, since more wrong answers are then caught. | Unknown, so no request is past the end |
 | `max_splits` | The most splits that the requests may have in all, from 0 up. A request's splits are the fetches that it would need if it were wanted alone, less one. Empty and refused requests have none, and a repeated one counts each time. | 10,000,000 |
+| `even_cuts` | Whether fetches that follow one another share their blocks equally | Off |
 
 `plan(wanted, source)` takes requests in any order, and they may overlap. It fails with the first of these that applies:
 1. `:no_block_fits`, if the maximum is less than a block.
@@ -98,7 +119,7 @@ Even with a `size`, the last fetch may run past the end of your file, to the end
 
 Planning takes O(n log n) time in the number of ranges, plus the time to write out the fetches and pieces. A million requests take about half a second and 130 MB. With marks they take up to about four seconds and 250 MB.
 
-**If ranges come from a stranger, limit how many there are, and set `max_splits` to suit your memory.** A plan lists every fetch and every piece, at about 16 and 32 bytes each, so the default allows one of about 500 MB. Marks can make it three times as large. `max_splits` doesn't limit how many units a plan fetches, so add up the sizes of its `fetches` before you carry it out.
+**If ranges come from a stranger, limit how many there are, and set `max_splits` to suit your memory.** A plan lists every fetch and every piece, at about 16 and 32 bytes each, so the default allows one of about 500 MB. Marks or `even_cuts` can make it three times as large. `max_splits` doesn't limit how many units a plan fetches, so add up the sizes of its `fetches` before you carry it out.
 
 ## Mistakes in fetching that can't be caught
 Answers are plain lists without positions, so `rebuild` can't tell where one came from. **Even with the true `size`,** it can return wrong units for:
@@ -112,8 +133,9 @@ Answers are plain lists without positions, so `rebuild` can't tell where one cam
 - Padding after the end of the file, which is returned as part of that request.
 
 ## What's proved
-For every input, with marks or without:
+For every input, with marks or without, and with `even_cuts` on or off:
 - Each request is reported as forbidden exactly when it touches a forbidden block. Any other is reported as past the end exactly when it isn't empty and ends after `size`, and any other as too large exactly when it's marked and its blocks don't fit in one fetch. Otherwise its pieces are that range exactly, with no gap or repeat, and no two are from the same fetch. Each is cut from the last fetch that holds its first unit, and runs to the end of that fetch or of the request.
+- A request has at most three times as many pieces as the fetches that it would need alone. So a plan has no more pieces than three times the sum of `max_splits` and the number of requests.
 - Every fetch has a piece of some request, so there are no more fetches than pieces.
 - Fetches are aligned, within the maximum size, clear of forbidden blocks and in order, and none is empty. With a `size`, none goes beyond the file's last block.
 - The plan's `cost` is what its fetches cost. That's no more than fetching the blocks of each request that isn't refused separately, and **no other legal set of fetches that keeps the marked requests whole is cheaper**.
@@ -124,15 +146,21 @@ For every input, with marks or without:
 
 For `plan`, and for `plan_marked` if every marked request is empty or refused:
 - No fetch overlaps another.
+
+For those, with `even_cuts` off:
 - Neighboring requests are cut from the left: a fetch that ends where the next one starts has no room for another block.
 - A request for `n` units has at most `2 + n / largest` pieces, where `largest` is the maximum fetch size rounded down to whole blocks.
 - A plan has no more pieces than `max_splits` plus twice the number of requests.
 
 For `plan_marked`:
 - **A marked request has exactly one piece,** unless it's empty or refused. So has an unmarked one that lies inside a fetch, with the same exceptions.
-- Each fetch starts later and ends later than the one before it, and two that touch or overlap wouldn't fit in one.
-- A request has at most three times as many pieces as the fetches that it would need alone. So a plan has no more pieces than three times the sum of `max_splits` and the number of requests.
+- Each fetch starts later and ends later than the one before it, and two that touch or overlap wouldn't fit in one. The exception is two that only touch, if `even_cuts` is on and `cost_per_fetch` is 0.
 - If every marked request is empty or refused, the fetches and pieces are those that `plan` gives for the same ranges, with an empty one in place of each that's too large.
+
+For a plan with `even_cuts` on, compared with the one with it off:
+- It costs the same, has as many fetches and reads the same units. Its longest fetch is no longer.
+- Without marks, each chain is shared equally as described above, and any other fetch stays as it is.
+- With marks, a chain stays as it is if an even cut would fall inside a marked request that isn't refused. Any other is shared equally, except that it may stay as it is if `cost_per_fetch` is 0 and two of its even fetches would fit in one.
 
 For `rebuild`, given the index of one of the plan's requests:
 - If the answers come from the file, it returns exactly the wanted range of it, or fails. So a request for units past the end of the file always fails.
@@ -141,7 +169,7 @@ For `rebuild`, given the index of one of the plan's requests:
 - It doesn't fail if the request is inside the file and isn't refused, and each fetch has one answer with all that the file has of it, padded or not.
 - It fails exactly for the reasons above, with the error and the index given there. It ends, and doesn't panic.
 
-The claims are on `plan` and `rebuild` in readplan.stet, on `plan_marked` in marked.stet, on `Range.at` in ranges.stet, and in proved.stet and proved_marked.stet. rules.stet defines most of their terms.
+The claims are on `plan` and `rebuild` in readplan.stet, on `plan_marked` in marked.stet, on `Range.at` in ranges.stet, and in proved.stet, proved_marked.stet and proved_even_cuts.stet. rules.stet defines most of their terms.
 
 ### Where the proofs stop
 - Stet proves generic code one type at a time. `rebuild` is proved for bytes, 16-bit registers, Ints, and rows that hold a number, a text, a float and a list. Any other unit runs the same code, which can only copy it, but has no proof of its own. To add one, name it in `use_laws_with_each_unit` in proved.stet.
@@ -154,7 +182,8 @@ Each of these panics if it's wrong: that a `Range` isn't negative or backward, t
 ## What's only tested
 - That the fetches themselves, and not just their cost and units, don't depend on the order of the requests, or on those that are repeated, empty or refused.
 - That the time and memory of failing with `:too_many_splits` don't grow with the requests' sizes. The tests ask for plans that no memory could hold.
+- That a chain whose even fetches could be joined stays as it is only if a mark is in the way, or some request would otherwise get too many pieces.
 - The wording of the errors, and a `Source`'s defaults.
-- Speed. test/large.stet plans, refuses and rebuilds a million requests, plans ten million splits, plans as much with marks, prints the times, and fails if one is over 20 seconds. Memory was measured by hand.
+- Speed. test/large.stet plans, refuses and rebuilds a million requests, plans ten million splits, plans as much with marks and with `even_cuts`, prints the times, and fails if one is over 20 seconds. Memory was measured by hand.
 
-The tests also compare plans with searches over the legal fetches, with marks and without, in tests/model.tests, at positions and costs up to the largest Int. Those use none of the claims' terms, so they're a check on what they say.
+The tests also compare plans with searches over the legal fetches, with marks and without, in tests/model.tests, at positions and costs up to the largest Int. They compare even cuts with dealing out a chain's blocks one at a time. Those use none of the claims' terms, so they're a check on what they say.
