@@ -465,12 +465,16 @@ proof fn overlap_is_marked(
     left = Range { start: earlier.start, end: cut }
     right = Range { start: cut, end: later.end }
     others = fetches.with_item_at(index - 1, left).with_item_at(index, right)
+
+    // A mark that was in either fetch is on one side of the cut, so it's in one of these.
+    prove others[index - 1] == left and others[index] == right
     prove every mark in marks { ranges.is_inside_one(mark, others) }
     same_units_serve(others, fetches, wanted, source)
 
     // The others would do and read fewer units, so the fetches wouldn't be the best.
     prove would_serve_marks(others, marks, wanted, source)
       and ranges.total_size(others) < ranges.total_size(fetches)
+    fewer_cost_no_more(others, fetches, source)
   }
 }
 
@@ -492,10 +496,19 @@ proof fn joining_saves_nothing(
   others = fetches.with_item_at(i, both).without(j)
   prove others[i] == both
 
+  // The rest are kept, so each of the fetches is inside one of the others.
+  prove every k, fetch in fetches {
+    k == i or k == j or others[if k < j { k } else { k - 1 }] == fetch
+  }
+
+  prove every fetch in fetches { ranges.is_inside_one(fetch, others) }
   same_units_serve(others, fetches, wanted, source)
   prove would_serve_marks(others, marks, wanted, source)
   prove ranges.total_size(others)
     == ranges.total_size(fetches) - (fetches[i].end - fetches[j].start)
+
+  // The others save the cost of one fetch, and of the units that the two had in common.
+  cost_follows_from_size(fetches, source)
   cost_follows_from_size(others, source)
 }
 
@@ -517,6 +530,8 @@ proof fn evened_stay_best(
   prove every i in 1..fetches.size {
     fetches[i - 1].start < fetches[i].start and fetches[i - 1].end < fetches[i].end
   } by {
+    // The new cuts are between blocks, as the lemma needs.
+    prove is_aligned(fetches[i - 1], source) and is_aligned(fetches[i], source)
     overlap_is_marked(before, i, fetches[i - 1].start, marks, wanted, source)
     overlap_is_marked(before, i, fetches[i].end, marks, wanted, source)
   }
