@@ -144,29 +144,29 @@ For every input, with marks or without, and with `even_cuts` on or off:
 - Planning ends. It fails exactly for the reasons above, with the error and the index given there. It doesn't panic, short of running out of memory.
 - `Range.at` returns the range that was asked for, or none exactly when a number is negative or the end doesn't fit in an Int.
 
-For `plan`, and for `plan_marked` if every marked request is empty or refused:
+For a plan without marks, which is one from `plan`, or from `plan_marked` if every marked request is empty or refused:
 - No fetch overlaps another.
 
-For those, with `even_cuts` off:
+For a plan without marks, if `even_cuts` is off:
 - Neighboring requests are cut from the left: a fetch that ends where the next one starts has no room for another block.
 - A request for `n` units has at most `2 + n / largest` pieces, where `largest` is the maximum fetch size rounded down to whole blocks.
 - A plan has no more pieces than `max_splits` plus twice the number of requests.
 
 For `plan_marked`:
-- **A marked request has exactly one piece,** unless it's empty or refused. So has an unmarked one that lies inside a fetch, with the same exceptions.
+- **A marked request has exactly one piece,** unless it's empty or refused. The same goes for an unmarked one that lies inside a single fetch.
 - Each fetch starts later and ends later than the one before it, and two that touch or overlap wouldn't fit in one. The exception is two that only touch, if `even_cuts` is on and `cost_per_fetch` is 0.
 - If every marked request is empty or refused, the fetches and pieces are those that `plan` gives for the same ranges, with an empty one in place of each that's too large.
 
 For a plan with `even_cuts` on, compared with the one with it off:
 - It costs the same, has as many fetches and reads the same units. Its longest fetch is no longer.
 - Without marks, each chain is shared equally as described above, and any other fetch stays as it is.
-- With marks, a chain stays as it is if an even cut would fall inside a marked request that isn't refused. Any other is shared equally, except that it may stay as it is if `cost_per_fetch` is 0 and two of its even fetches would fit in one.
+- With marks, a chain stays as it is if an even cut would fall inside a marked request that isn't refused. Any other is shared equally, with one exception: it may stay as it is if `cost_per_fetch` is 0 and two of its even fetches would fit in one. When it does stay is only tested.
 
 For `rebuild`, given the index of one of the plan's requests:
-- If the answers come from the file, it returns exactly the wanted range of it, or fails. So a request for units past the end of the file always fails.
-- With the true `size`, that still holds if any of the answers are the whole file, or are padded past its end.
+- If each answer is what the file holds from the start of its own fetch, with no padding, it returns exactly the wanted range, or fails. That holds even if answers are cut short. With such answers, a request for units past the end of the file fails.
+- With the true `size`, all of that still holds if any of the answers are the whole file, or are padded past its end.
 - Whatever the answers are, what it returns for a marked request is a slice of just one of them.
-- It doesn't fail if the request is inside the file and isn't refused, and each fetch has one answer with all that the file has of it, padded or not.
+- It doesn't fail if the request is inside the file and isn't refused, and each fetch has one answer with all that the file has of it. An answer may be padded, but not past the end of its fetch.
 - It fails exactly for the reasons above, with the error and the index given there. It ends, and doesn't panic.
 
 The claims are on `plan` and `rebuild` in readplan.stet, on `plan_marked` in marked.stet, on `Range.at` in ranges.stet, and in proved.stet, proved_marked.stet and proved_even_cuts.stet. rules.stet defines most of their terms.
@@ -182,7 +182,7 @@ Each of these panics if it's wrong: that a `Range` isn't negative or backward, t
 ## What's only tested
 - That the fetches themselves, and not just their cost and units, don't depend on the order of the requests, or on those that are repeated, empty or refused.
 - That the time and memory of failing with `:too_many_splits` don't grow with the requests' sizes. The tests ask for plans that no memory could hold.
-- That a chain whose even fetches could be joined stays as it is only if a mark is in the way, or some request would otherwise get too many pieces.
+- That with marks and a `cost_per_fetch` of 0, a chain with no mark in the way is left uneven only if evening out the plan would give some request too many pieces.
 - The wording of the errors, and a `Source`'s defaults.
 - Speed. test/large.stet plans, refuses and rebuilds a million requests, plans ten million splits, plans as much with marks and with `even_cuts`, prints the times, and fails if one is over 20 seconds. Memory was measured by hand.
 
