@@ -1,5 +1,38 @@
 # Reviews
 
+## 2027-01-08, at e4e6fbd (where the last review didn't look)
+**Two bugs, each of which stops a program that uses the package from being released.** I found no wrong plan or unit.
+
+To see either, make a project with `stet new DIR tool`, remove its test/ and the files in its src/, and run `stet add PATH/TO/readplan local/readplan`. Put the example in src/main.stet, unchanged, and run `stet release`. Both also happen with an empty cache, and with `--thorough`.
+
+The right answer to both is a release. SPEC.md asks for "a package that other programs import", a release is how a Stet program ships, and these are README.md's own examples. `stet build` works, and both then print what README.md says. The package's own `stet release` passes too, and so does the caller's `stet prove deps`.
+
+### Bug 1: a program that calls `rebuild` can't be released
+The input is README.md's first example. `stet release` exits with 1, and builds nothing:
+```
+deps/local.readplan/readplan.stet:565:19: error: unproved: This range may be out of bounds, and `must only panic explicitly` covers it. This is in package `local/readplan`. Its author needs to fix it.
+```
+It's the same for a program that only plans 0..2 and rebuilds it, with units of u16, Int or Text. demo/main.stet can be released from inside the package, but fails in this way from another project. The example fails at a080a0c and 07f45c3 too, so this isn't new.
+
+### Bug 2: a program that calls `plan_marked` can't be proved or released
+The input is README.md's second example, with its call of `rebuild` or without. `stet release` exits with 1, and builds nothing:
+```
+release: FAILED: 2 claims aren't proved (deps/local.readplan/proofs/even_cuts.stet:462, deps/local.readplan/proofs/even_cuts.stet:493).
+```
+The caller's `stet prove` exits with 3 for the same two claims, even with `--thorough --fresh`, though the caller has no claim and doesn't set `even_cuts`. At 07f45c3, before there was such a setting, this example only shows bug 1.
+
+README.md's third example, which calls only `plan`, is released.
+
+### What else I tried
+- 100,000 random cases of up to 300 requests, through `plan` and `plan_marked` with `even_cuts` off, against the package at 07f45c3. Every plan and error was the same (rule 11). Four large shapes also took the same number of instructions, to within 0.2%.
+- 50,000 more with the setting on or off, in plain, development, JavaScript and Wasm builds of a caller. Positions were around 2^31, 2^32, 2^53 and the largest Int. All four builds agreed.
+- Fetching and rebuilding from one plan in many tasks, with units that have no proof: Texts, records, Bools, optionals and Frozen values. No unit was wrong.
+- A million requests in orders that are hard to sort, and with a forbidden region in each of the last half million gaps. They took up to 0.7 s without marks and 3.9 s with them, and at most 260 MB.
+- Refusing a million requests and one mark for too many splits. It took 0.03 s and under 100 MB, whether each had a thousand units or 4 * 10^18.
+
+### A gap for the owner to decide
+**Planning can take 40% more memory than README.md's figure for choosing `max_splits`.** With a maximum of 10, 625,000 separate requests of 161 units are just within the default. That figure makes their plan 510 MB, and the program's peak was over 710 MB.
+
 ## 2027-01-07, at 2ac6e2d (after `even_cuts`)
 **No bug found.**
 
