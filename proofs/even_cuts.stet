@@ -442,6 +442,10 @@ spec fn follow_setting_around(
     }
 }
 
+// `are_best` only compares fetches with rivals that a List can hold, so a lemma that builds a rival
+// has to require this. The package's own proof finds it unasked, but a caller's doesn't.
+spec fn fit_in_a_list(fetches: [Range]) -> Bool { fetches.size <= 1 << 48 }
+
 // Neighbors only overlap where a mark is in the way of every cut. Otherwise they could meet there,
 // and read fewer units.
 proof fn overlap_is_marked(
@@ -452,9 +456,8 @@ proof fn overlap_is_marked(
   wanted: [Range],
   source: Source,
 ) {
-  require are_best(fetches, marks, wanted, source)
-    and 0 < index < fetches.size
-    and cut % source.block_size == 0
+  require are_best(fetches, marks, wanted, source) and fit_in_a_list(fetches)
+  require 0 < index < fetches.size and cut % source.block_size == 0
 
   spec earlier = fetches[index - 1]
   spec later = fetches[index]
@@ -487,7 +490,8 @@ proof fn joining_saves_nothing(
   wanted: [Range],
   source: Source,
 ) {
-  require are_best(fetches, marks, wanted, source) and 0 <= i < j < fetches.size
+  require are_best(fetches, marks, wanted, source) and fit_in_a_list(fetches)
+  require 0 <= i < j < fetches.size
   require fetches[j].start <= fetches[i].end
     and fetches[j].end - fetches[i].start <= source.max_fetch_size
   claim fetches[i].end == fetches[j].start and source.cost_per_fetch == 0
@@ -519,7 +523,7 @@ proof fn evened_stay_best(
   wanted: [Range],
   source: Source,
 ) {
-  require are_best(before, marks, wanted, source)
+  require are_best(before, marks, wanted, source) and fit_in_a_list(before)
   require are_recut(fetches, before, marks, source) and only_cuts_moved(fetches, before, marks)
   claim are_best(fetches, marks, wanted, source) and gain_nothing_by_joining(fetches, source)
   claim total_cost(fetches, source) == total_cost(before, source)
