@@ -562,6 +562,10 @@ pub fn Plan.rebuild<T: Copy + Owned>(self, request: Size, answers: [List<T>]) ->
     answer = answers.get(piece.fetch) else fail :incomplete(piece.fetch)
     if answer.size < piece.end { fail :incomplete(piece.fetch) }
     if answer.size > @fetches[piece.fetch].size() { fail :too_long(piece.fetch) }
+
+    // Plan's claim rules this out. But a caller's release has to prove the range below for its own
+    // type of unit, and doesn't use the package's claims for that.
+    if not 0 <= piece.start <= piece.end { panic("a plan's pieces aren't negative or backward") }
     joined.extend(answer[piece.start..piece.end])
   }
 
