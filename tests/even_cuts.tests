@@ -1,4 +1,4 @@
-import readplan { Piece, PlanError, Range, Request, Source, plan, plan_marked }
+import readplan { Piece, Plan, PlanError, Range, Request, Source, plan, plan_marked }
 import ./model { loose, span, whole }
 
 const last = Int.max_value()
@@ -90,6 +90,53 @@ test "a chain stays as it is if an even cut would be inside a mark, and the othe
   planned = plan_marked([whole(0, 10), loose(10, 12), loose(100, 112)], even)
   expect planned.fetches == [span(0, 10), span(10, 12), span(100, 106), span(106, 112)]
   expect planned.outcomes[0] == :pieces([Piece { fetch: 0, start: 0, end: 10 }])
+}
+
+// Plans neighboring marked values of two registers each.
+fn poll(values: Size, even_cuts: Bool) -> Plan {
+  requests = List.filled_by(values, i => whole(2 * i, 2 * i + 2))
+  plan_marked(requests, Source { ..even, max_fetch_size: 125, even_cuts })
+}
+
+test "an even cut in the middle of a mark moves to its end" {
+  planned = poll(63, even_cuts: true)
+  expect planned.fetches == [span(0, 64), span(64, 126)] and planned.cost == 326
+  expect poll(63, even_cuts: false).fetches == [span(0, 122), span(122, 126)]
+
+  requests = [loose(0, 9_000_000), whole(4_499_999, 4_500_001)]
+  large = plan_marked(requests, Source { ..even, max_fetch_size: 8_000_000 })
+  expect large.fetches == [span(0, 4_500_001), span(4_500_001, 9_000_000)]
+  expect large.cost == 9_000_200
+}
+
+test "a cut moves to the nearer side of a mark, and moves no other cut" {
+  planned = plan_marked([loose(0, 23), whole(7, 10)], even)
+  expect planned.fetches == [span(0, 7), span(7, 16), span(16, 23)] and planned.cost == 323
+}
+
+test "a cut moves clear of marks that overlap, but may stop between two that touch" {
+  planned = plan_marked([loose(0, 12), whole(5, 7), whole(6, 9)], even)
+  expect planned.fetches == [span(0, 5), span(5, 12)] and planned.cost == 212
+  expect plan_marked([loose(0, 12), whole(3, 7), whole(7, 10)], even).fetches
+    == [span(0, 7), span(7, 12)]
+}
+
+test "a cut moves by whole blocks, until it's inside no mark" {
+  source = Source { ..even, block_size: 4, max_fetch_size: 32 }
+  planned = plan_marked([loose(0, 40), whole(19, 21), whole(23, 25)], source)
+  expect planned.fetches == [span(0, 16), span(16, 40)] and planned.cost == 240
+}
+
+test "a chain stays as it is if its moved cuts would make a fetch longer than its longest" {
+  planned = plan_marked([loose(0, 26), loose(100, 112), whole(8, 11), whole(16, 20)], even)
+  expect planned.fetches == [span(0, 8), span(8, 16), span(16, 26), span(100, 106), span(106, 112)]
+  expect planned.cost == 538
+}
+
+test "a cut moves out of a huge mark without going through its units" {
+  requests = [loose(0, last), whole(1 << 61, last - 5)]
+  expect plan_marked(requests, Source { ..even, max_fetch_size: last - 1 }).fetches
+    == [span(0, 1 << 61), span(1 << 61, last)]
 }
 
 test "a mark that's empty or refused is in the way of no cut" {
