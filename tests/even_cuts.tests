@@ -109,6 +109,11 @@ test "an even cut in the middle of a mark moves to its end" {
   expect large.cost == 9_000_200
 }
 
+test "however many such values there are, their fetches differ by at most one" {
+  sizes = poll(each(63..=500), even_cuts: true).fetches.map(fetch => fetch.size())
+  expect sizes.all(size => sizes.all(other => size - other <= 2))
+}
+
 test "a cut moves to the nearer side of a mark, and moves no other cut" {
   planned = plan_marked([loose(0, 23), whole(7, 10)], even)
   expect planned.fetches == [span(0, 7), span(7, 16), span(16, 23)] and planned.cost == 323

@@ -413,3 +413,27 @@ test "with marks, even cuts share out each chain that they can, at any position"
     }
   }
 }
+
+// One long request makes long chains, and the marks on it are in the way of many of their cuts.
+fn random_chain_case(edit rng: random.Rng) -> MarkedCase {
+  block_size = 1 + rng.below(3)
+  max_fetch_size = 3 * block_size + rng.below(block_size * 12)
+  size = max_fetch_size + rng.below(5 * max_fetch_size)
+  marks = List.filled_by(1 + rng.below(12), _ => {
+    start = rng.below(size)
+    model.whole(start, start + 2 + rng.below(1 + rng.below(max_fetch_size)))
+  })
+
+  source = Source { cost_per_fetch: rng.below(2), cost_per_unit: 1, block_size, max_fetch_size }
+  MarkedCase { requests: marks + [model.loose(0, size)], source }
+}
+
+test "each even cut of a long chain moves to the nearest place that's in no mark" (seed: u32) {
+  var rng = random.new(seed)
+  for _ in 0..3 {
+    near = random_chain_case(edit rng)
+    for MarkedCase { requests, source } in [near, moved_far(edit rng, near)] {
+      expect_evened_with_marks(requests, source)
+    }
+  }
+}

@@ -285,24 +285,46 @@ fn evened(fetches: [Range], requests: [Request], source: Source) -> List<Range> 
   })
 }
 
-// Deals out each chain, unless a marked request would then have several pieces, or the new fetches
-// are ruled out.
+// Looks further and further from a cut, on the later side first, for a place that's in no mark.
+fn out_of_marks(cut: Int, requests: [Request], source: Source) -> Int {
+  marks = requests.filter(request => request.is_whole).map(request => request.range)
+  var distance = 0
+  loop {
+    for place in [cut + distance, cut - distance] {
+      if not marks.any(mark => mark.start < place < mark.end) { return place }
+    }
+
+    distance += source.block_size
+  }
+}
+
+// Deals out a chain and moves its cuts, unless a fetch would then be empty, backward or too long.
+fn recut(chain: [Range], requests: [Request], source: Source) -> List<Range>? {
+  cuts = dealt(chain, source)[1..].map(fetch => out_of_marks(fetch.start, requests, source))
+  var fetches = List<Range>(), start = chain[0].start
+  for end in cuts + [chain[chain.size - 1].end] {
+    if end <= start or chain.all(fetch => end - start > fetch.end - fetch.start) { return none }
+    fetches.push(span(start, end))
+    start = end
+  }
+
+  fetches
+}
+
+// Recuts each chain that can be, unless its new fetches are ruled out.
 fn all_dealt(
   fetches: [Range],
   requests: [Request],
   source: Source,
   is_ruled_out: fn([Range]) -> Bool,
 ) -> List<Range> {
-  var done = List<Range>()
-  for chain in chains_of(fetches) {
-    even = dealt(chain, source)
-    tried = done + even + fetches[done.size + chain.size..]
-    cuts_a_mark =
-      requests.any(request => request.is_whole and pieces_from(tried, request.range).size > 1)
-    done.extend(if cuts_a_mark or is_ruled_out(even) { chain } else { even })
-  }
-
-  done
+  chains_of(fetches).flat_map(chain => {
+    if recut(chain, requests, source) is some(even) and not is_ruled_out(even) {
+      even
+    } else {
+      chain
+    }
+  })
 }
 
 fn units_read(plan: Plan) -> List<Int> { plan.fetches.flat_map(positions).sorted() }
@@ -311,6 +333,10 @@ fn units_read(plan: Plan) -> List<Int> { plan.fetches.flat_map(positions).sorted
 pub fn expect_evened(on: Plan, off: Plan, requests: [Request], source: Source) {
   expect on.cost == off.cost and on.fetches.size == off.fetches.size
   expect units_read(on) == units_read(off)
+  for fetch in on.fetches {
+    expect off.fetches.any(other => fetch.end - fetch.start <= other.end - other.start)
+  }
+
   expect on.fetches == evened(off.fetches, planned_for(requests, source), source)
   expect_sound_with_marks(on, requests, source)
 }
