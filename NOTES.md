@@ -1,8 +1,7 @@
 # Notes
 
 ## Open questions
-- **What should `even_cuts` do with a chain if an even cut would fall inside a marked request?** The ticket has the setting apply to any plan, but doesn't name rule 9, so that rule wins. Such a chain stays as it is, and the plan's other chains are evened out. It could instead be made as nearly even as its marks allow.
-- **What should it do if even cuts would give a request more than three times the pieces?** The ticket asks for both equal shares and that limit, and they can clash in a plan with marks whose fetches are free. Rule 7 wins. In just those plans, a chain also stays as it is if two of its even fetches would fit in one.
+None.
 
 ## Rules that must always hold
 1. I get back exactly what I asked for: a request's pieces, joined in order, are that range of the file.
@@ -14,8 +13,9 @@
 7. A plan with neither marks nor `even_cuts` never has more pieces than `max_splits` plus twice the number of my requests. Any other gives a request at most three times as many pieces as the fetches that it would need alone. If it's refused for too many splits, the time and memory that takes don't grow with their sizes.
 8. If I give the true size, a server that answers any fetch with the whole file never gets me wrong units: I get the right ones, or an error.
 9. A marked request is never put together from two fetches.
-10. Turning `even_cuts` on never changes what I pay, how many fetches there are, or which units are read.
+10. Turning `even_cuts` on never changes what I pay, how many fetches there are or which units are read, and never makes the longest fetch longer.
 11. With `even_cuts` off, every plan is exactly what it was before there was such a setting.
+12. Nothing in the package stops a program that uses it as README.md shows from being proved and released.
 
 ## Other rules
 - A plan is "without marks" if every marked request is empty or refused. Its fetches and pieces are then what they'd be if the refused requests were empty and nothing were marked.

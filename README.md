@@ -77,9 +77,11 @@ Fetches make a *chain* for as long as each ends exactly where the next one start
 
 **The setting never changes what you pay, how many fetches there are, or which units are read.** But shorter fetches can give a request more pieces: up to three times as many as the fetches that it would need alone.
 
-With marks, some chains stay as they are, and the others are still evened out:
-- A chain stays if an even cut would fall inside a marked request, which is never put together from two fetches.
-- If `cost_per_fetch` is 0, a chain may have more fetches than its blocks need, and two of its even fetches may then fit in one. All such chains stay if evening out would give any request more pieces than the limit above.
+With marks, each even cut that's inside a marked request moves to the nearest block boundary that's inside none, and to the later one on a tie. Marks that are empty or refused don't count, and a mark's own start and end aren't inside it. Moving one cut moves no other. So with a maximum of 125, 63 marked values of two registers each are cut at 64 and not at 63.
+
+**A chain can still be left uneven,** since that rule doesn't look for the most even cuts possible. And in two cases a chain stays as it is with the setting off, while the others are still evened out:
+- After its cuts have moved, a fetch would be empty or backward, or longer than the chain's longest with the setting off.
+- If `cost_per_fetch` is 0, a chain may have more fetches than its blocks need, and after its cuts have moved, two neighbors may fit in one. All such chains stay if evening out would give any request more pieces than the limit above.
 
 ## The interface
 A `Range` runs from `start` up to, but not including, `end`. Its units may be bytes, rows, registers or anything else. Building one that's negative or backward panics, so for numbers from outside use `Range.at(start, size)`, which returns none.

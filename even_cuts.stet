@@ -2,8 +2,9 @@
 // and the chain goes on for as long as that holds.
 part of readplan
 
-// Shares each chain's blocks equally among its fetches. A chain stays as it is if that would cut
-// one of the marks, or with `must_stay_long`, if two of its new fetches would fit in one.
+// Shares each chain's blocks equally among its fetches, and moves the cuts out of the marks. A
+// chain stays as it is if `recut` refuses it, or with `must_stay_long`, if two of its new fetches
+// would fit in one.
 fn evened(
   take fetches: List<Range>,
   marks: [Range],
@@ -15,12 +16,7 @@ fn evened(
   claim are_recut(result, old fetches, marks, source)
     and only_cuts_moved(result, old fetches, marks)
 
-  // A cut is inside a mark if it comes before any of its units but the first.
-  insides = ranges.merged(marks.map(mark => Range { start: mark.start + 1, end: mark.end }))
-
-  prove every position: Int {
-    ranges.holds(insides, position) == is_in_a_mark(position, marks)
-  }
+  insides = insides_of(marks, source)
 
   spec given = fetches
   var first = 0
@@ -32,16 +28,9 @@ fn evened(
     decreases fetches.size - first
 
     end = chain_end(fetches, first)
-    shares = shared_equally(fetches[first..end], source)
-    spec sharing = sharing_of(given, first, end)
-    prove is_chain(given, first, end) and are_shares(shares, 0, sharing, source)
-    prove every mark in marks {
-      would_cut(sharing, mark, source)
-        == any i in 1..shares.size { mark.start < shares[i].start < mark.end }
-    }
-
     spec before = fetches
-    if not has_cut_in(shares, insides) and not (must_stay_long and are_short(shares, source)) {
+    if recut(fetches[first..end], insides, source) is some(shares)
+        and not (must_stay_long and are_short(shares, source)) {
       for i, share in shares { fetches[first + i] = share }
       proof shares_stand_in(fetches, before, shares, first, marks, source)
     }
@@ -55,6 +44,15 @@ fn evened(
   fetches
 }
 
+// Returns runs that hold a block boundary exactly if it's inside a mark. The positions on either
+// side of each run are block boundaries.
+fn insides_of(marks: [Range], source: Source) -> List<Range> {
+  ranges.merged(marks.map(mark => {
+    blocks = ranges.whole_blocks(mark, source.block_size)
+    Range { start: blocks.start + 1, end: blocks.end }
+  }))
+}
+
 // The index after the last fetch of the chain that `first` begins. A lone fetch is a chain of one.
 fn chain_end(fetches: [Range], first: Size) -> Size {
   proved require first < fetches.size
@@ -64,6 +62,41 @@ fn chain_end(fetches: [Range], first: Size) -> Size {
   var end = first + 1
   while end < fetches.size and fetches[end - 1].end == fetches[end].start { end += 1 }
   end
+}
+
+// Shares a chain equally, and then moves each cut that's in one of the `insides` to its nearer
+// side. Returns none if a fetch would be empty, backward or longer than the chain's longest.
+fn recut(chain: [Range], insides: [Range], source: Source) -> List<Range>? {
+  var shares = shared_equally(chain, source)
+  if insides.is_empty() { return shares }
+
+  var longest = 0
+  for fetch in chain { longest = max(longest, fetch.size()) }
+
+  // This walks both lists together, since a search for each cut would take longer than writing out
+  // the plan.
+  var start = chain[0].start, next = insides.partition_point(run => run.end <= chain[0].start)
+  for i in 0..shares.size {
+    var end = shares[i].end
+    while next < insides.size and insides[next].end <= end { next += 1 }
+    if i + 1 < shares.size and next < insides.size and insides[next].start <= end {
+      end = nearer_side(end, insides[next])
+    }
+
+    if end <= start or end - start > longest { return none }
+    shares[i] = Range { start, end }
+    start = end
+  }
+
+  shares
+}
+
+// The nearest position to a cut that's outside the run which holds it, or the later one on a tie.
+fn nearer_side(cut: Int, run: Range) -> Int {
+  require run.start <= cut < run.end
+
+  before = run.start - 1
+  if cut - before < run.end - cut { before } else { run.end }
 }
 
 // Cuts a chain anew into as many fetches. The earliest get one each of the blocks left over.
@@ -101,29 +134,9 @@ fn shared_equally(chain: [Range], source: Source) -> List<Range> {
   shares
 }
 
-// Whether two of a chain's fetches meet at a position that one of the runs holds. This walks both
-// lists together, since a search for each cut would take longer than writing out the plan.
-fn has_cut_in(chain: [Range], runs: [Range]) -> Bool {
-  proved require is_linked(chain) and ranges.are_runs(runs)
-  claim result == any i in 1..chain.size { ranges.holds(runs, chain[i].start) }
-
-  var next = runs.partition_point(run => run.end <= chain[0].start)
-  for i in 1..chain.size {
-    invariant 0 <= next <= runs.size and every k in 0..next { runs[k].end <= chain[i - 1].start }
-    invariant every k in 1..i { not ranges.holds(runs, chain[k].start) }
-
-    cut = chain[i].start
-    while next < runs.size and runs[next].end <= cut { next += 1 }
-    if next < runs.size and runs[next].start <= cut { return true }
-  }
-
-  false
-}
-
-// Whether the last two shares, which are the smallest, would fit in one fetch.
-fn are_short(shares: [Range], source: Source) -> Bool {
-  shares.size >= 2
-    and shares[shares.size - 1].end - shares[shares.size - 2].start <= source.max_fetch_size
+// Whether two neighbors in a chain would fit in one fetch.
+fn are_short(chain: [Range], source: Source) -> Bool {
+  any i in 1..chain.size { chain[i].end - chain[i - 1].start <= source.max_fetch_size }
 }
 
 // Whether a request has at most three pieces for each fetch that it would need alone.

@@ -261,4 +261,18 @@ fn run_even_shapes() {
     fetches: 10_000_001,
     longest: 99_999_999,
   )
+
+  // Every tenth cut is in the middle of a mark, and moves on by one unit.
+  across_cuts = List.filled_by(requests, i => {
+    cut = (10 * i + 1) * 99_999_999
+    Range { start: cut - 1, end: cut + 1 }
+  })
+
+  run_even(
+    "the same, with a million cuts that move",
+    huge + marked(across_cuts),
+    max_fetch_size: 100_000_001,
+    fetches: 10_000_001,
+    longest: 100_000_000,
+  )
 }

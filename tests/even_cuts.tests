@@ -86,7 +86,7 @@ test "a chain that holds marks is evened out if its new cuts miss them, however 
   expect planned.outcomes[2] == :pieces([Piece { fetch: 1, start: 0, end: 2 }])
 }
 
-test "a chain stays as it is if an even cut would be inside a mark, and the others don't" {
+test "a cut may move back to where it was, and the other chains are still evened out" {
   planned = plan_marked([whole(0, 10), loose(10, 12), loose(100, 112)], even)
   expect planned.fetches == [span(0, 10), span(10, 12), span(100, 106), span(106, 112)]
   expect planned.outcomes[0] == :pieces([Piece { fetch: 0, start: 0, end: 10 }])
@@ -136,6 +136,18 @@ test "a chain stays as it is if its moved cuts would make a fetch longer than it
   planned = plan_marked([loose(0, 26), loose(100, 112), whole(8, 11), whole(16, 20)], even)
   expect planned.fetches == [span(0, 8), span(8, 16), span(16, 26), span(100, 106), span(106, 112)]
   expect planned.cost == 538
+
+  // The cut at 7 would move to 8, and the maximum would allow that.
+  expect plan_marked([loose(0, 13), whole(6, 8), whole(8, 13)], Source {
+    ..free,
+    max_fetch_size: 9,
+  }).fetches == [span(0, 6), span(6, 13)]
+}
+
+test "a chain stays as it is if a cut would move to its end, and leave a fetch empty" {
+  requests = [loose(0, 10), whole(1, 3), whole(3, 5), whole(6, 10)]
+  expect plan_marked(requests, Source { ..free, max_fetch_size: 4 }).fetches
+    == [span(0, 1), span(1, 5), span(5, 6), span(6, 10)]
 }
 
 test "a cut moves out of a huge mark without going through its units" {
@@ -181,4 +193,15 @@ test "no request over such a chain gets too many pieces, or holds it back for no
   requests = crowded + [loose(start, each(start..=28))]
   off = plan_marked(requests, Source { ..free, even_cuts: false })
   model.expect_evened(plan_marked(requests, free), off, requests, free)
+}
+
+test "whether two fetches would fit in one is judged after the cuts have moved" {
+  requests: List<Request> = [loose(0, 33), whole(4, 14), whole(14, 16)]
+  source = Source { ..free, max_fetch_size: 15 }
+
+  // No two of the equal shares would fit in one, but the middle two of these would.
+  expect plan_marked(requests, source).fetches
+    == [span(0, 14), span(14, 17), span(17, 25), span(25, 33)]
+  expect plan_marked(requests + [loose(12, 27)], source).fetches
+    == [span(0, 4), span(4, 16), span(16, 31), span(31, 33)]
 }
