@@ -162,7 +162,7 @@ For `plan_marked`:
 For a plan with `even_cuts` on, compared with the one with it off:
 - It costs the same, has as many fetches and reads the same units. Its longest fetch is no longer.
 - Without marks, each chain is shared equally as described above, and any other fetch stays as it is.
-- With marks, a chain stays as it is if an even cut would fall inside a marked request that isn't refused. Any other is shared equally, with one exception: it may stay as it is if `cost_per_fetch` is 0 and two of its even fetches would fit in one. When it does stay is only tested.
+- With marks, a chain stays as it is if its even cuts, once moved out of the marks as described above, would make a fetch that's empty, backward or longer than its longest. Any other has just those cuts, with one exception: it may stay as it is if `cost_per_fetch` is 0 and two of the fetches that they make would fit in one. When it does stay is only tested.
 
 For `rebuild`, given the index of one of the plan's requests:
 - If each answer is what the file holds from the start of its own fetch, with no padding, it returns exactly the wanted range, or fails. That holds even if answers are cut short. With such answers, a request for units past the end of the file fails.
@@ -184,7 +184,7 @@ Each of these panics if it's wrong: that a `Range` isn't negative or backward, t
 ## What's only tested
 - That the fetches themselves, and not just their cost and units, don't depend on the order of the requests, or on those that are repeated, empty or refused.
 - That the time and memory of failing with `:too_many_splits` don't grow with the requests' sizes. The tests ask for plans that no memory could hold.
-- That with marks and a `cost_per_fetch` of 0, a chain with no mark in the way is left uneven only if evening out the plan would give some request too many pieces.
+- That with marks and a `cost_per_fetch` of 0, a chain stays because two of its new fetches would fit in one exactly when evening out the plan would give some request too many pieces.
 - The wording of the errors, and a `Source`'s defaults.
 - Speed. test/large.stet plans, refuses and rebuilds a million requests, plans ten million splits, plans as much with marks and with `even_cuts`, prints the times, and fails if one is over 20 seconds. Memory was measured by hand.
 

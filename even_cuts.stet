@@ -11,7 +11,7 @@ fn evened(
   source: Source,
   must_stay_long: Bool = false,
 ) -> List<Range> {
-  proved require are_whole_blocks(fetches, source) and every mark in marks { mark.start < mark.end }
+  proved require are_whole_blocks(fetches, source) and can_be_widened(marks, source)
   claim are_evened(result, old fetches, result.size, marks, source, must_stay_long)
   claim are_recut(result, old fetches, marks, source)
     and only_cuts_moved(result, old fetches, marks)
@@ -28,8 +28,11 @@ fn evened(
     decreases fetches.size - first
 
     end = chain_end(fetches, first)
+    prove is_chain(given, first, end)
+
     spec before = fetches
-    if recut(fetches[first..end], insides, source) is some(shares)
+    proof chain_stands_alone(fetches[first..end], given, first, end, marks, source)
+    if recut(fetches[first..end], insides, proof_only(marks), source) is some(shares)
         and not (must_stay_long and are_short(shares, source)) {
       for i, share in shares { fetches[first + i] = share }
       proof shares_stand_in(fetches, before, shares, first, marks, source)
@@ -47,10 +50,23 @@ fn evened(
 // Returns runs that hold a block boundary exactly if it's inside a mark. The positions on either
 // side of each run are block boundaries.
 fn insides_of(marks: [Range], source: Source) -> List<Range> {
-  ranges.merged(marks.map(mark => {
+  proved require can_be_widened(marks, source)
+  claim are_insides(result, marks, source)
+
+  var insides = List<Range>()
+  for at, mark in marks {
+    invariant insides.size == at
+      and every i, inside in insides { is_inside_of(inside, marks[i], source) }
+
+    proof widening_is_exact(mark, source)
     blocks = ranges.whole_blocks(mark, source.block_size)
-    Range { start: blocks.start + 1, end: blocks.end }
-  }))
+    insides.push(Range { start: blocks.start + 1, end: blocks.end })
+  }
+
+  spec unmerged = insides
+  runs = ranges.merged(insides)
+  proof merged_are_insides(runs, unmerged, marks, source)
+  runs
 }
 
 // The index after the last fetch of the chain that `first` begins. A lone fetch is a chain of one.
@@ -66,29 +82,78 @@ fn chain_end(fetches: [Range], first: Size) -> Size {
 
 // Shares a chain equally, and then moves each cut that's in one of the `insides` to its nearer
 // side. Returns none if a fetch would be empty, backward or longer than the chain's longest.
-fn recut(chain: [Range], insides: [Range], source: Source) -> List<Range>? {
+fn recut(
+  chain: [Range],
+  insides: [Range],
+  marks: ProofOnly<[Range]>,
+  source: Source,
+) -> List<Range>? {
+  proved require is_linked(chain) and are_whole_blocks(chain, source)
+  proved require are_insides(insides, marks, source)
+
+  spec sharing = sharing_of(chain, 0, chain.size)
+  claim (result is not none) == can_be_moved(chain, 0, chain.size, marks, source)
+  claim if result is some(moved) {
+    moved.size == chain.size and are_moved_shares(moved, 0, sharing, marks, source)
+  }
+
+  claim if result is some(moved) {
+    can_replace(moved, chain, source)
+      and every i in 1..moved.size { not is_in_a_mark(moved[i].start, marks) }
+  }
+
+  claim if result is some(moved) {
+    have_short_pair(moved, source) == would_be_short(sharing, marks, source)
+  }
+
   var shares = shared_equally(chain, source)
+  proof even_cuts_span(chain, source)
+  proof no_marks_move_nothing(chain, marks, source)
+  proof moved_shares_are_fit(shares, chain, marks, source)
   if insides.is_empty() { return shares }
 
-  var longest = 0
-  for fetch in chain { longest = max(longest, fetch.size()) }
+  longest = longest_of(chain)
+  spec equal = shares
 
   // This walks both lists together, since a search for each cut would take longer than writing out
   // the plan.
   var start = chain[0].start, next = insides.partition_point(run => run.end <= chain[0].start)
   for i in 0..shares.size {
+    invariant shares.size == chain.size and are_unchanged(shares, equal, i, chain.size)
+    invariant start >= 0 and start == moved_cut(sharing, i, marks, source)
+    invariant 0 <= next <= insides.size
+      and every k in 0..next { insides[k].end <= even_cut(sharing, i, source.block_size) }
+    invariant every j in 0..i {
+      shares[j].start == moved_cut(sharing, j, marks, source)
+        and shares[j].end == moved_cut(sharing, j + 1, marks, source)
+    }
+
+    invariant every j in 0..i { 0 < moved_size(sharing, j, marks, source) <= longest }
+
     var end = shares[i].end
     while next < insides.size and insides[next].end <= end { next += 1 }
+    proof cut_leaves_its_run(sharing, i + 1, next, insides, marks, source)
     if i + 1 < shares.size and next < insides.size and insides[next].start <= end {
       end = nearer_side(end, insides[next])
     }
 
+    prove end - start == moved_size(sharing, i, marks, source)
     if end <= start or end - start > longest { return none }
     shares[i] = Range { start, end }
     start = end
   }
 
+  proof moved_shares_are_fit(shares, chain, marks, source)
   shares
+}
+
+fn longest_of(fetches: [Range]) -> Int {
+  claim every fetch in fetches { size_of(fetch) <= result }
+  claim result == 0 or any fetch in fetches { size_of(fetch) == result }
+
+  var longest = 0
+  for fetch in fetches { longest = max(longest, fetch.size()) }
+  longest
 }
 
 // The nearest position to a cut that's outside the run which holds it, or the later one on a tie.
@@ -136,6 +201,8 @@ fn shared_equally(chain: [Range], source: Source) -> List<Range> {
 
 // Whether two neighbors in a chain would fit in one fetch.
 fn are_short(chain: [Range], source: Source) -> Bool {
+  claim result == have_short_pair(chain, source)
+
   any i in 1..chain.size { chain[i].end - chain[i - 1].start <= source.max_fetch_size }
 }
 

@@ -113,7 +113,7 @@ data SortedOut { wanted: List<Range>, marks: List<Range>, too_large: List<Size> 
 fn sort_out(requests: [Request], forbidden: [Range], source: Source) -> SortedOut {
   require source.max_fetch_size >= source.block_size
   proved require is_merged(forbidden, source)
-  claim result.wanted == ranges_of(requests, source)
+  claim result.wanted == ranges_of(requests, source) and result.marks == marks_of(requests, source)
   claim are_marks_of(result.marks, requests, source)
     and are_marks(result.marks, result.wanted, source)
   claim result.marks.is_empty() == not has_marks(requests, source)
@@ -128,6 +128,7 @@ fn sort_out(requests: [Request], forbidden: [Range], source: Source) -> SortedOu
     invariant wanted.size == index
       and every i in 0..index { wanted[i] == range_of(requests[i], source) }
 
+    invariant marks == marks_of(requests[..index], source)
     invariant every i in too_large { i < index and is_too_large(requests[i], source) }
 
     range = request.range

@@ -57,8 +57,9 @@ pub proof fn marked_even_cuts_cost_nothing(requests: [Request], source: Source) 
   }
 }
 
-// With marks, a chain only stays as it is if a mark is in the way, or if fetches are free and two
-// of its shares would fit in one.
+// With marks, each even cut moves to the nearest block boundary that's inside none. A chain only
+// stays as it is if a fetch would then be empty, backward or longer than its longest, or if fetches
+// are free and two would fit in one.
 pub proof fn marked_plan_is_evened(requests: [Request], source: Source) {
   require source.even_cuts and readplan.has_marks(requests, source)
   claim if readplan.plan_marked(requests, source) returns on

@@ -333,18 +333,90 @@ pub spec fn are_shares(fetches: [Range], first: Int, sharing: Sharing, source: S
   }
 }
 
-// Whether two of the equal shares would meet inside the range.
-pub spec fn would_cut(sharing: Sharing, range: Range, source: Source) -> Bool {
-  any taken in 1..sharing.count {
-    range.start < even_cut(sharing, taken, source.block_size) < range.end
+pub spec fn marks_of(requests: [Request], source: Source) -> [Range] {
+  requests.filter(request => is_kept_whole(request, source)).map(request => request.range)
+}
+
+spec fn is_boundary(position: Int, source: Source) -> Bool { position % source.block_size == 0 }
+
+spec fn is_in_a_mark(cut: Int, marks: [Range]) -> Bool {
+  any mark in marks { mark.start < cut < mark.end }
+}
+
+// These go back or on from a cut, a block at a time, until it's inside no mark.
+spec fn moved_back(cut: Int, marks: [Range], source: Source) -> Int {
+  claim not is_in_a_mark(result, marks)
+  claim if is_boundary(cut, source) { is_boundary(result, source) }
+  decreases max(cut, 0)
+
+  if is_in_a_mark(cut, marks) { moved_back(cut - source.block_size, marks, source) } else { cut }
+}
+
+spec fn moved_on(cut: Int, marks: [Range], source: Source) -> Int {
+  claim not is_in_a_mark(result, marks)
+  claim if is_boundary(cut, source) { is_boundary(result, source) }
+  decreases max(Int.max_value() - cut, 0)
+
+  if is_in_a_mark(cut, marks) { moved_on(cut + source.block_size, marks, source) } else { cut }
+}
+
+// The same as `even_cut`, but moved to the nearest block boundary that's inside no mark, or the
+// later one on a tie. The chain's own start and end don't move.
+spec fn moved_cut(sharing: Sharing, taken: Int, marks: [Range], source: Source) -> Int {
+  opaque
+
+  cut = even_cut(sharing, taken, source.block_size)
+  if not 0 < taken < sharing.count { return cut }
+  earlier = moved_back(cut, marks, source)
+  later = moved_on(cut, marks, source)
+  if cut - earlier < later - cut { earlier } else { later }
+}
+
+// Whether the fetches from the index `first` on are those that the moved cuts make.
+spec fn are_moved_shares(
+  fetches: [Range],
+  first: Int,
+  sharing: Sharing,
+  marks: [Range],
+  source: Source,
+) -> Bool {
+  0 <= first and first + sharing.count <= fetches.size and every i in first..first + sharing.count {
+    fetches[i].start == moved_cut(sharing, i - first, marks, source)
+      and fetches[i].end == moved_cut(sharing, i + 1 - first, marks, source)
   }
 }
 
-// Whether the last two of the equal shares would fit in one fetch.
-pub spec fn would_be_short(sharing: Sharing, source: Source) -> Bool {
-  sharing.count >= 2
-    and sharing.end - even_cut(sharing, sharing.count - 2, source.block_size)
+// Whether none of the fetches that the moved cuts make of the chain `first..end` would be empty,
+// backward or longer than the chain's longest.
+spec fn can_be_moved(
+  before: [Range],
+  first: Int,
+  end: Int,
+  marks: [Range],
+  source: Source,
+) -> Bool {
+  require 0 <= first < end <= before.size
+
+  sharing = sharing_of(before, first, end)
+  every taken in 0..sharing.count {
+    any i in first..end {
+      0 < moved_size(sharing, taken, marks, source) <= size_of(before[i])
+    }
+  }
+}
+
+spec fn moved_size(sharing: Sharing, taken: Int, marks: [Range], source: Source) -> Int {
+  opaque
+
+  moved_cut(sharing, taken + 1, marks, source) - moved_cut(sharing, taken, marks, source)
+}
+
+// Whether two neighbors among those fetches would fit in one.
+spec fn would_be_short(sharing: Sharing, marks: [Range], source: Source) -> Bool {
+  any taken in 1..sharing.count {
+    moved_cut(sharing, taken + 1, marks, source) - moved_cut(sharing, taken - 1, marks, source)
       <= source.max_fetch_size
+  }
 }
 
 pub spec fn are_unchanged(fetches: [Range], before: [Range], first: Int, end: Int) -> Bool {
@@ -379,8 +451,8 @@ pub spec fn are_all_evened(fetches: [Range], before: [Range], source: Source) ->
     }
 }
 
-// Whether the chain `first..end` is unchanged if equal shares would cut a marked request. Otherwise
-// it has to be shared equally, unless fetches are free and two of its shares would fit in one.
+// Whether the chain `first..end` is unchanged if its cuts can't be moved. Otherwise it has to have
+// the moved cuts, unless fetches are free and two of those that they make would fit in one.
 pub spec fn is_evened_around(
   fetches: [Range],
   before: [Range],
@@ -392,15 +464,12 @@ pub spec fn is_evened_around(
   require 0 <= first < end <= before.size
 
   sharing = sharing_of(before, first, end)
+  marks = marks_of(requests, source)
   stays = are_unchanged(fetches, before, first, end)
-  if any request in requests {
-    is_kept_whole(request, source) and would_cut(sharing, request.range, source)
-  } {
-    return stays
-  }
+  if not can_be_moved(before, first, end, marks, source) { return stays }
 
-  are_shares(fetches, first, sharing, source)
-    or (stays and source.cost_per_fetch == 0 and would_be_short(sharing, source))
+  are_moved_shares(fetches, first, sharing, marks, source)
+    or (stays and source.cost_per_fetch == 0 and would_be_short(sharing, marks, source))
 }
 
 pub spec fn are_all_evened_around(

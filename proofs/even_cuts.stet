@@ -41,10 +41,6 @@ spec fn is_linked(chain: [Range]) -> Bool {
   chain.size > 0 and every i in 1..chain.size { chain[i - 1].end == chain[i].start }
 }
 
-spec fn is_in_a_mark(cut: Int, marks: [Range]) -> Bool {
-  any mark in marks { mark.start < cut < mark.end }
-}
-
 // Whether the shares are a chain with the same start, end and count, and no longer a fetch.
 spec fn can_replace(shares: [Range], chain: [Range], source: Source) -> Bool {
   is_linked(shares)
@@ -73,17 +69,7 @@ spec fn only_cuts_moved(fetches: [Range], before: [Range], marks: [Range]) -> Bo
   }
 }
 
-spec fn has_to_stay(
-  sharing: Sharing,
-  marks: [Range],
-  source: Source,
-  must_stay_long: Bool,
-) -> Bool {
-  (must_stay_long and would_be_short(sharing, source))
-    or any mark in marks { would_cut(sharing, mark, source) }
-}
-
-// Whether the chain `first..end` is shared equally, or is unchanged if it has to stay.
+// Whether the chain `first..end` has the moved cuts, or is unchanged if it has to stay.
 spec fn is_evened(
   fetches: [Range],
   before: [Range],
@@ -96,10 +82,11 @@ spec fn is_evened(
   require 0 <= first < end <= before.size
 
   sharing = sharing_of(before, first, end)
-  if has_to_stay(sharing, marks, source, must_stay_long) {
-    are_unchanged(fetches, before, first, end)
+  if can_be_moved(before, first, end, marks, source)
+      and not (must_stay_long and would_be_short(sharing, marks, source)) {
+    are_moved_shares(fetches, first, sharing, marks, source)
   } else {
-    are_shares(fetches, first, sharing, source)
+    are_unchanged(fetches, before, first, end)
   }
 }
 
@@ -205,6 +192,230 @@ proof fn next_even_cut(sharing: Sharing, taken: Int, block_size: Int) {
   claim sharing.start <= cut < next <= sharing.end
   claim cut % block_size == 0 and next % block_size == 0
   claim next - cut <= even_cut(sharing, 1, block_size) - sharing.start
+}
+
+spec fn can_be_widened(marks: [Range], source: Source) -> Bool {
+  every mark in marks { mark.start < mark.end and not is_too_far(mark, source) }
+}
+
+// Whether a range is all of a mark's blocks but their first position.
+spec fn is_inside_of(inside: Range, mark: Range, source: Source) -> Bool {
+  mark.start < mark.end
+    and inside.start - 1 == ranges.blocks_start(mark, source.block_size)
+    and inside.end == ranges.blocks_end(mark, source.block_size)
+}
+
+spec fn are_insides(runs: [Range], marks: [Range], source: Source) -> Bool {
+  ranges.are_runs(runs)
+    and (every run in runs {
+      is_boundary(run.start - 1, source) and is_boundary(run.end, source)
+    })
+    and every cut: Int {
+      if is_boundary(cut, source) { ranges.holds(runs, cut) == is_in_a_mark(cut, marks) }
+    }
+}
+
+proof fn inside_holds_its_boundaries(inside: Range, mark: Range, cut: Int, source: Source) {
+  require is_inside_of(inside, mark, source)
+  claim is_boundary(inside.start - 1, source) and is_boundary(inside.end, source)
+  claim if is_boundary(cut, source) {
+    (inside.start <= cut < inside.end) == (mark.start < cut < mark.end)
+  }
+}
+
+proof fn merged_are_insides(runs: [Range], insides: [Range], marks: [Range], source: Source) {
+  require insides.size == marks.size
+    and every i, inside in insides { is_inside_of(inside, marks[i], source) }
+  require ranges.are_runs(runs)
+  require every position: Int {
+    ranges.holds(runs, position) == ranges.holds(insides, position)
+  }
+
+  require every run in runs {
+    (any inside in insides { inside.start == run.start })
+      and any inside in insides { inside.end == run.end }
+  }
+
+  claim are_insides(runs, marks, source)
+
+  prove every i, inside in insides {
+    is_boundary(inside.start - 1, source) and is_boundary(inside.end, source)
+  } by {
+    inside_holds_its_boundaries(inside, marks[i], 0, source)
+  }
+
+  prove every cut: Int {
+    if is_boundary(cut, source) { ranges.holds(runs, cut) == is_in_a_mark(cut, marks) }
+  } by {
+    prove every i, mark in marks {
+      (insides[i].start <= cut < insides[i].end) == (mark.start < cut < mark.end)
+    } by {
+      inside_holds_its_boundaries(insides[i], mark, cut, source)
+    }
+  }
+}
+
+proof fn moved_back_to_start(cut: Int, index: Int, runs: [Range], marks: [Range], source: Source) {
+  require are_insides(runs, marks, source) and 0 <= index < runs.size
+  require is_boundary(cut, source) and runs[index].start - 1 <= cut < runs[index].end
+  claim moved_back(cut, marks, source) == runs[index].start - 1
+  decreases cut + 1
+
+  prove ranges.holds(runs, cut) == (cut >= runs[index].start)
+
+  if cut >= runs[index].start {
+    boundaries_are_apart(runs[index].start - 1, cut, source)
+    moved_back_to_start(cut - source.block_size, index, runs, marks, source)
+  }
+}
+
+proof fn moved_on_to_end(cut: Int, index: Int, runs: [Range], marks: [Range], source: Source) {
+  require are_insides(runs, marks, source) and 0 <= index < runs.size
+  require is_boundary(cut, source) and runs[index].start <= cut <= runs[index].end
+  claim moved_on(cut, marks, source) == runs[index].end
+  decreases runs[index].end - cut
+
+  prove ranges.holds(runs, cut) == (cut < runs[index].end)
+
+  if cut < runs[index].end {
+    boundaries_are_apart(cut, runs[index].end, source)
+    moved_on_to_end(cut + source.block_size, index, runs, marks, source)
+  }
+}
+
+proof fn boundaries_are_apart(earlier: Int, later: Int, source: Source) {
+  require is_boundary(earlier, source) and is_boundary(later, source) and earlier < later
+  claim earlier + source.block_size <= later
+  claim is_boundary(earlier + source.block_size, source)
+    and is_boundary(later - source.block_size, source)
+}
+
+// `next` is the first of the runs that ends after the even cut.
+proof fn cut_leaves_its_run(
+  sharing: Sharing,
+  taken: Int,
+  next: Int,
+  runs: [Range],
+  marks: [Range],
+  source: Source,
+) {
+  spec cut = even_cut(sharing, taken, source.block_size)
+
+  require are_insides(runs, marks, source)
+    and taken > 0
+    and 0 <= cut <= Int.max_value()
+    and is_boundary(cut, source)
+  require 0 <= next <= runs.size and (next == runs.size or cut < runs[next].end)
+  require every k in 0..next { runs[k].end <= cut }
+
+  spec moved = moved_cut(sharing, taken, marks, source)
+  claim if taken < sharing.count and next < runs.size and runs[next].start <= cut {
+    moved == nearer_side(cut, runs[next])
+  } else {
+    moved == cut
+  }
+
+  if next < runs.size and runs[next].start <= cut {
+    moved_back_to_start(cut, next, runs, marks, source)
+    moved_on_to_end(cut, next, runs, marks, source)
+  } else {
+    prove not ranges.holds(runs, cut)
+  }
+}
+
+spec fn have_short_pair(chain: [Range], source: Source) -> Bool {
+  any i in 1..chain.size { not outrun_a_fetch(chain, i, source) }
+}
+
+proof fn moved_cut_is_clear(sharing: Sharing, taken: Int, marks: [Range], source: Source) {
+  require can_be_shared(sharing, source.block_size) and 0 <= taken <= sharing.count
+
+  spec moved = moved_cut(sharing, taken, marks, source)
+  claim is_boundary(moved, source)
+  claim if taken == 0 { moved == sharing.start }
+  claim if taken == sharing.count { moved == sharing.end }
+  claim if 0 < taken < sharing.count { not is_in_a_mark(moved, marks) }
+
+  outer_even_cuts(sharing, source.block_size)
+  if taken < sharing.count { next_even_cut(sharing, taken, source.block_size) }
+}
+
+proof fn moved_shares_are_fit(shares: [Range], chain: [Range], marks: [Range], source: Source) {
+  require is_linked(chain) and are_whole_blocks(chain, source) and shares.size == chain.size
+
+  spec sharing = sharing_of(chain, 0, chain.size)
+  spec are_moved = can_be_moved(chain, 0, chain.size, marks, source)
+    and are_moved_shares(shares, 0, sharing, marks, source)
+  claim if are_moved { can_replace(shares, chain, source) }
+  claim if are_moved {
+    every i in 1..shares.size { not is_in_a_mark(shares[i].start, marks) }
+  }
+
+  claim if are_moved {
+    have_short_pair(shares, source) == would_be_short(sharing, marks, source)
+  }
+
+  if are_moved {
+    even_cuts_span(chain, source)
+    moved_cut_is_clear(sharing, 0, marks, source)
+    moved_cut_is_clear(sharing, chain.size, marks, source)
+    prove every i, share in shares {
+      is_aligned(share, source)
+        and size_of(share) == moved_size(sharing, i, marks, source)
+        and (i == 0 or not is_in_a_mark(share.start, marks))
+    } by {
+      moved_cut_is_clear(sharing, i, marks, source)
+      moved_cut_is_clear(sharing, i + 1, marks, source)
+    }
+  }
+}
+
+// If no block boundary is inside a mark, the moved cuts are the even ones.
+proof fn no_marks_move_nothing(chain: [Range], marks: [Range], source: Source) {
+  require is_linked(chain) and are_whole_blocks(chain, source)
+
+  spec sharing = sharing_of(chain, 0, chain.size)
+  claim if are_insides([], marks, source) {
+    can_be_moved(chain, 0, chain.size, marks, source) and every taken in 0..=chain.size {
+      moved_cut(sharing, taken, marks, source) == even_cut(sharing, taken, source.block_size)
+    }
+  }
+
+  if are_insides([], marks, source) {
+    even_cuts_span(chain, source)
+    prove every taken in 0..=chain.size {
+      moved_cut(sharing, taken, marks, source) == even_cut(sharing, taken, source.block_size)
+    } by {
+      if 0 < taken < chain.size {
+        next_even_cut(sharing, taken, source.block_size)
+        cut_leaves_its_run(sharing, taken, 0, [], marks, source)
+      }
+    }
+
+    prove every taken in 0..chain.size {
+      0
+        < moved_size(sharing, taken, marks, source)
+        <= even_cut(sharing, 1, source.block_size) - sharing.start
+    } by {
+      next_even_cut(sharing, taken, source.block_size)
+    }
+  }
+}
+
+proof fn chain_stands_alone(
+  chain: [Range],
+  fetches: [Range],
+  first: Int,
+  end: Int,
+  marks: [Range],
+  source: Source,
+) {
+  require is_chain(fetches, first, end) and chain == fetches[first..end]
+  claim is_linked(chain) and sharing_of(chain, 0, chain.size) == sharing_of(fetches, first, end)
+  claim can_be_moved(chain, 0, chain.size, marks, source)
+    == can_be_moved(fetches, first, end, marks, source)
+
+  prove every i in first..end { fetches[i] == chain[i - first] }
 }
 
 proof fn shares_stand_in(
@@ -319,6 +530,12 @@ spec fn outrun_a_fetch(fetches: [Range], index: Int, source: Source) -> Bool {
   0 < index < fetches.size and fetches[index].end - fetches[index - 1].start > source.max_fetch_size
 }
 
+spec fn last_two_shares_are_short(sharing: Sharing, source: Source) -> Bool {
+  sharing.count >= 2
+    and sharing.end - even_cut(sharing, sharing.count - 2, source.block_size)
+      <= source.max_fetch_size
+}
+
 proof fn last_two_shares_are_smallest(sharing: Sharing, taken: Int, block_size: Int) {
   require can_be_shared(sharing, block_size) and 0 < taken < sharing.count
   claim even_cut(sharing, taken + 1, block_size) - even_cut(sharing, taken - 1, block_size)
@@ -339,7 +556,8 @@ proof fn long_shares_outrun_a_fetch(
   require is_chain(before, first, end) and are_whole_blocks(before, source) and first < index < end
 
   spec sharing = sharing_of(before, first, end)
-  claim if are_shares(fetches, first, sharing, source) and not would_be_short(sharing, source) {
+  claim if are_shares(fetches, first, sharing, source)
+      and not last_two_shares_are_short(sharing, source) {
     outrun_a_fetch(fetches, index, source)
   }
 
@@ -353,7 +571,7 @@ proof fn full_chain_has_long_shares(chain: [Range], source: Source) {
   require every fetch in chain { size_of(fetch) <= source.max_fetch_size }
 
   spec sharing = sharing_of(chain, 0, chain.size)
-  claim not would_be_short(sharing, source)
+  claim not last_two_shares_are_short(sharing, source)
 
   if chain.size >= 2 {
     longest = source.max_fetch_size / source.block_size * source.block_size
@@ -387,12 +605,38 @@ proof fn cut_from_left_cannot_be_joined(fetches: [Range], source: Source) {
   claim cannot_be_joined(fetches, source)
 }
 
+proof fn unmarked_chain_is_shared(
+  fetches: [Range],
+  before: [Range],
+  first: Int,
+  end: Int,
+  source: Source,
+) {
+  require is_chain(before, first, end) and are_whole_blocks(before, source)
+  require are_evened(fetches, before, before.size, [], source, false)
+  claim are_shares(fetches, first, sharing_of(before, first, end), source)
+
+  prove is_evened(fetches, before, first, end, [], source, false)
+
+  chain_stands_alone(before[first..end], before, first, end, [], source)
+  no_marks_move_nothing(before[first..end], [], source)
+}
+
 proof fn evened_stay_in_order(fetches: [Range], before: [Range], source: Source) {
   require are_in_order(before) and are_cut_from_left(before, source)
   require every fetch in before { is_legal(fetch, source) }
   require are_evened(fetches, before, fetches.size, [], source, false)
   require only_cuts_moved(fetches, before, []) and are_whole_blocks(fetches, source)
   claim are_in_order(fetches) and cannot_be_joined(fetches, source)
+  claim every first in 0..before.size {
+    every end in 0..=before.size {
+      if is_chain(before, first, end) {
+        are_shares(fetches, first, sharing_of(before, first, end), source)
+      }
+    }
+  } by {
+    unmarked_chain_is_shared(fetches, before, first, end, source)
+  }
 
   prove every i in 1..fetches.size { fetches[i - 1].end <= fetches[i].start }
 
@@ -402,7 +646,7 @@ proof fn evened_stay_in_order(fetches: [Range], before: [Range], source: Source)
     first = chain_from(before, i)
     end = chain_until(before, i)
     full_chain_has_long_shares(before[first..end], source)
-    prove is_chain(before, first, end) and is_evened(fetches, before, first, end, [], source, false)
+    unmarked_chain_is_shared(fetches, before, first, end, source)
     long_shares_outrun_a_fetch(fetches, before, first, end, i, source)
   }
 }
@@ -565,7 +809,6 @@ proof fn long_cannot_be_joined(fetches: [Range], before: [Range], marks: [Range]
     end = chain_until(before, i)
     prove is_chain(before, first, end)
       and is_evened(fetches, before, first, end, marks, source, true)
-    long_shares_outrun_a_fetch(fetches, before, first, end, i, source)
   }
 }
 
@@ -576,13 +819,7 @@ proof fn marks_stand_for_requests(
   requests: [Request],
   source: Source,
 ) {
-  require are_marks_of(marks, requests, source)
+  require marks == marks_of(requests, source)
     and are_evened_for_marks(fetches, before, marks, source)
   claim are_all_evened_around(fetches, before, requests, source)
-
-  prove every sharing: Sharing {
-    (any mark in marks { would_cut(sharing, mark, source) }) == any request in requests {
-      is_kept_whole(request, source) and would_cut(sharing, request.range, source)
-    }
-  }
 }
