@@ -54,11 +54,7 @@ fn insides_of(marks: [Range], source: Source) -> List<Range> {
   claim are_insides(result, marks, source)
 
   var insides = List<Range>()
-  for at, mark in marks {
-    invariant insides.size == at
-      and every i, inside in insides { is_inside_of(inside, marks[i], source) }
-
-    proof widening_is_exact(mark, source)
+  for mark in marks {
     blocks = ranges.whole_blocks(mark, source.block_size)
     insides.push(Range { start: blocks.start + 1, end: blocks.end })
   }

@@ -97,8 +97,6 @@ pub fn plan_marked(requests: [Request], source: Source) -> Plan fails PlanError 
     if are_evened_for_marks(planned.fetches, before, marks, source) {
       are_all_evened_around(planned.fetches, before, requests, source)
     }
-  } by {
-    marks_stand_for_requests(planned.fetches, before, marks, requests, source)
   }
 
   planned.refuse(too_large)

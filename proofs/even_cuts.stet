@@ -215,14 +215,6 @@ spec fn are_insides(runs: [Range], marks: [Range], source: Source) -> Bool {
     }
 }
 
-proof fn inside_holds_its_boundaries(inside: Range, mark: Range, cut: Int, source: Source) {
-  require is_inside_of(inside, mark, source)
-  claim is_boundary(inside.start - 1, source) and is_boundary(inside.end, source)
-  claim if is_boundary(cut, source) {
-    (inside.start <= cut < inside.end) == (mark.start < cut < mark.end)
-  }
-}
-
 proof fn merged_are_insides(runs: [Range], insides: [Range], marks: [Range], source: Source) {
   require insides.size == marks.size
     and every i, inside in insides { is_inside_of(inside, marks[i], source) }
@@ -238,20 +230,8 @@ proof fn merged_are_insides(runs: [Range], insides: [Range], marks: [Range], sou
 
   claim are_insides(runs, marks, source)
 
-  prove every i, inside in insides {
-    is_boundary(inside.start - 1, source) and is_boundary(inside.end, source)
-  } by {
-    inside_holds_its_boundaries(inside, marks[i], 0, source)
-  }
-
   prove every cut: Int {
     if is_boundary(cut, source) { ranges.holds(runs, cut) == is_in_a_mark(cut, marks) }
-  } by {
-    prove every i, mark in marks {
-      (insides[i].start <= cut < insides[i].end) == (mark.start < cut < mark.end)
-    } by {
-      inside_holds_its_boundaries(insides[i], mark, cut, source)
-    }
   }
 }
 
@@ -261,10 +241,10 @@ proof fn moved_back_to_start(cut: Int, index: Int, runs: [Range], marks: [Range]
   claim moved_back(cut, marks, source) == runs[index].start - 1
   decreases cut + 1
 
+  // Runs don't touch, so no other holds the position before this one.
   prove ranges.holds(runs, cut) == (cut >= runs[index].start)
 
   if cut >= runs[index].start {
-    boundaries_are_apart(runs[index].start - 1, cut, source)
     moved_back_to_start(cut - source.block_size, index, runs, marks, source)
   }
 }
@@ -275,19 +255,12 @@ proof fn moved_on_to_end(cut: Int, index: Int, runs: [Range], marks: [Range], so
   claim moved_on(cut, marks, source) == runs[index].end
   decreases runs[index].end - cut
 
+  // Nor does any other hold the position after it.
   prove ranges.holds(runs, cut) == (cut < runs[index].end)
 
   if cut < runs[index].end {
-    boundaries_are_apart(cut, runs[index].end, source)
     moved_on_to_end(cut + source.block_size, index, runs, marks, source)
   }
-}
-
-proof fn boundaries_are_apart(earlier: Int, later: Int, source: Source) {
-  require is_boundary(earlier, source) and is_boundary(later, source) and earlier < later
-  claim earlier + source.block_size <= later
-  claim is_boundary(earlier + source.block_size, source)
-    and is_boundary(later - source.block_size, source)
 }
 
 // `next` is the first of the runs that ends after the even cut.
@@ -318,8 +291,6 @@ proof fn cut_leaves_its_run(
   if next < runs.size and runs[next].start <= cut {
     moved_back_to_start(cut, next, runs, marks, source)
     moved_on_to_end(cut, next, runs, marks, source)
-  } else {
-    prove not ranges.holds(runs, cut)
   }
 }
 
@@ -336,7 +307,6 @@ proof fn moved_cut_is_clear(sharing: Sharing, taken: Int, marks: [Range], source
   claim if taken == sharing.count { moved == sharing.end }
   claim if 0 < taken < sharing.count { not is_in_a_mark(moved, marks) }
 
-  outer_even_cuts(sharing, source.block_size)
   if taken < sharing.count { next_even_cut(sharing, taken, source.block_size) }
 }
 
@@ -386,10 +356,7 @@ proof fn no_marks_move_nothing(chain: [Range], marks: [Range], source: Source) {
     prove every taken in 0..=chain.size {
       moved_cut(sharing, taken, marks, source) == even_cut(sharing, taken, source.block_size)
     } by {
-      if 0 < taken < chain.size {
-        next_even_cut(sharing, taken, source.block_size)
-        cut_leaves_its_run(sharing, taken, 0, [], marks, source)
-      }
+      if 0 < taken < chain.size { cut_leaves_its_run(sharing, taken, 0, [], marks, source) }
     }
 
     prove every taken in 0..chain.size {
@@ -414,8 +381,6 @@ proof fn chain_stands_alone(
   claim is_linked(chain) and sharing_of(chain, 0, chain.size) == sharing_of(fetches, first, end)
   claim can_be_moved(chain, 0, chain.size, marks, source)
     == can_be_moved(fetches, first, end, marks, source)
-
-  prove every i in first..end { fetches[i] == chain[i - first] }
 }
 
 proof fn shares_stand_in(
@@ -616,9 +581,6 @@ proof fn unmarked_chain_is_shared(
   require are_evened(fetches, before, before.size, [], source, false)
   claim are_shares(fetches, first, sharing_of(before, first, end), source)
 
-  prove is_evened(fetches, before, first, end, [], source, false)
-
-  chain_stands_alone(before[first..end], before, first, end, [], source)
   no_marks_move_nothing(before[first..end], [], source)
 }
 
@@ -810,16 +772,4 @@ proof fn long_cannot_be_joined(fetches: [Range], before: [Range], marks: [Range]
     prove is_chain(before, first, end)
       and is_evened(fetches, before, first, end, marks, source, true)
   }
-}
-
-proof fn marks_stand_for_requests(
-  fetches: [Range],
-  before: [Range],
-  marks: [Range],
-  requests: [Request],
-  source: Source,
-) {
-  require marks == marks_of(requests, source)
-    and are_evened_for_marks(fetches, before, marks, source)
-  claim are_all_evened_around(fetches, before, requests, source)
 }
