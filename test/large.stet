@@ -82,6 +82,16 @@ fn run_known_marked(name: Str, asked: [Request], max_fetch_size: Int, fetches: I
   }
 }
 
+// These have just as many splits as the default allows.
+fn run_separate(name: Str) {
+  source = Source { cost_per_fetch: 100, cost_per_unit: 1, max_fetch_size: 10 }
+  plan = run_marked(name, unmarked(spaced(625_000, 1000, 161)), source)
+  pieces = plan.outcomes.sum(outcome => if outcome is :pieces(list) { list.size } else { 0 })
+  if plan.fetches.size != 10_625_000 or pieces != 10_625_000 {
+    fail WrongPlan { name, fault: "it has {plan.fetches.size} fetches and {pieces} pieces" }
+  }
+}
+
 // Each request would take more fetches than any memory holds, and the limit allows half of them.
 fn run_runaways(name: Str) {
   wanted = spaced(requests, 0, 1_000_000_000_001)
@@ -174,6 +184,7 @@ fn main() {
     units: 10_000_001_000_000,
   )
 
+  run_separate("the same splits, in separate requests")
   run_runaways("refused for too many splits")
   run_rebuilds("rebuilt from one fetch")
 

@@ -1,0 +1,61 @@
+// Usage: memory SHAPE NUMBER SETTINGS. Plans one case, and fails if the program's peak memory,
+// which includes the requests themselves, is over README.md's figure.
+import readplan { Range, Request, Source }
+import unix { Process }
+
+table Settings | has_marks: Bool | even_cuts: Bool {
+  plain        | false           | false
+  even         | false           | true
+  marked       | true            | false
+  marked_even  | true            | true
+}
+
+type Shape = separate
+type Failure = bad_arguments | no_measurement | over_the_figure
+
+data Case { requests: List<Request>, source: Source }
+
+const splits = 10_000_000
+const store = Source { cost_per_fetch: 100, cost_per_unit: 1, max_fetch_size: 10 }
+
+// README.md's figure, in bytes.
+fn allowance(case: Case, settings: Settings) -> Int {
+  case.source.max_splits * if settings is :plain { 50 } else { 150 }
+}
+
+fn loose(start: Int, size: Int) -> Request { Request { range: Range { start, end: start + size } } }
+fn whole(start: Int, size: Int) -> Request { Request { ..loose(start, size), is_whole: true } }
+
+// Each request has this many fetches to itself.
+fn separate(fetches: Int) -> Case {
+  step = (10 * fetches).round_up(1000)
+  var requests = List.filled_by(splits / (fetches - 1), i => loose(i * step, 10 * fetches - 9))
+  requests.push(whole(0, 2))
+  Case { requests, source: store }
+}
+
+fn main() {
+  [shape_name, digits, settings_name] = Env.args() else fail Failure.bad_arguments
+  shape = Shape.from_name("{shape_name}") else fail Failure.bad_arguments
+  number = digits.to_int() else fail Failure.bad_arguments
+  settings = Settings.from_name("{settings_name}") else fail Failure.bad_arguments
+
+  case = match shape {
+    :separate => separate(number)
+  }
+
+  source = Source { ..case.source, even_cuts: settings.even_cuts }
+  plan = if settings.has_marks {
+    readplan.plan_marked(case.requests, source)
+  } else {
+    readplan.plan(case.requests.map(request => request.range), source)
+  }
+
+  :ok(_, _, peak) = Process.resource_usage() else fail Failure.no_measurement
+  allowed = allowance(case, settings)
+  Console.print(
+    "{shape.name} {number} {settings.name}: {plan.fetches.size} fetches, "
+      + "{peak / 1_000_000} MB of {allowed / 1_000_000}"
+  )
+  if peak > allowed { fail Failure.over_the_figure }
+}
