@@ -10,7 +10,7 @@ table Settings | has_marks: Bool | even_cuts: Bool {
   marked_even  | true            | true
 }
 
-type Shape = separate
+type Shape = separate | recut | crowded | tiny | forbidden
 type Failure = bad_arguments | no_measurement | over_the_figure
 
 data Case { requests: List<Request>, source: Source }
@@ -34,6 +34,50 @@ fn separate(fetches: Int) -> Case {
   Case { requests, source: store }
 }
 
+// With these, the even cuts give a request too many pieces, so the whole plan is made again.
+const free = Source {
+  cost_per_fetch: 0,
+  cost_per_unit: 1,
+  max_fetch_size: 130,
+  max_splits: splits + 2,
+}
+
+const too_many_pieces: List<Request> = [
+  whole(0, 130),
+  whole(120, 20),
+  whole(200, 20),
+  loose(0, 280),
+  loose(110, 130),
+]
+
+// Separate requests again, in a plan that's made twice.
+fn recut(fetches: Int) -> Case {
+  requests =
+    List.filled_by(splits / (fetches - 1), i => loose(1000 + i * 140 * fetches, 130 * fetches - 9))
+  Case { requests: requests + too_many_pieces, source: free }
+}
+
+// Each request would need this many fetches alone, and the marks give it twice as many pieces.
+fn crowded(fetches: Int) -> Case {
+  marks = List.filled_by(2 * fetches, i => whole(1000 + 66 * i, 66))
+  requests = List.filled(splits / (fetches - 1), loose(1065, 130 * fetches))
+  Case { requests: requests + marks + too_many_pieces, source: free }
+}
+
+// There are no splits. The gaps shrink, so the search for groups has to remember every start.
+fn tiny(count: Int) -> Case {
+  requests = List.filled_by(count, i => whole(i * (2 * count - i), 2))
+  Case {
+    requests: requests.reversed(),
+    source: Source { cost_per_fetch: 1_000_000_000, cost_per_unit: 1, max_splits: 0 },
+  }
+}
+
+fn forbidden(count: Int) -> Case {
+  regions = List.filled_by(count, i => loose(3 * (count - i), 1).range)
+  Case { requests: [whole(0, 2)], source: Source { ..store, forbidden: regions, max_splits: 0 } }
+}
+
 fn main() {
   [shape_name, digits, settings_name] = Env.args() else fail Failure.bad_arguments
   shape = Shape.from_name("{shape_name}") else fail Failure.bad_arguments
@@ -42,6 +86,10 @@ fn main() {
 
   case = match shape {
     :separate => separate(number)
+    :recut => recut(number)
+    :crowded => crowded(number)
+    :tiny => tiny(number)
+    :forbidden => forbidden(number)
   }
 
   source = Source { ..case.source, even_cuts: settings.even_cuts }
