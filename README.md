@@ -119,9 +119,16 @@ A `Range` runs from `start` up to, but not including, `end`. Its units may be by
 
 Even with a `size`, the last fetch may run past the end of your file, to the end of its block, and is charged in full. Its answer may stop at the end of the file, or be padded to the end of the fetch. Without a `size`, a request that's past the end may put whole fetches there. Answer those with an empty list, and only the requests that need them fail.
 
-Planning takes O(n log n) time in the number of ranges, plus the time to write out the fetches and pieces. A million requests take about half a second and 130 MB. With marks they take up to about four seconds and 250 MB.
+Planning takes O(n log n) time in the number of ranges, plus the time to write out the fetches and pieces. A million requests take about half a second, or up to about four seconds with marks.
 
-**If ranges come from a stranger, limit how many there are, and set `max_splits` to suit your memory.** A plan lists every fetch and every piece, at about 16 and 32 bytes each, so the default allows one of about 500 MB. Marks or `even_cuts` can make it three times as large. `max_splits` doesn't limit how many units a plan fetches, so add up the sizes of its `fetches` before you carry it out.
+**If ranges come from a stranger, limit how many there are, and set `max_splits` to suit your memory.** Planning's peak, including the plan that it returns, stays under the figure below. `ranges` is the number of requests plus the number of forbidden regions, and counts those that are repeated, empty or refused.
+
+| Planning | Stays under this many bytes | With the default `max_splits` and 625,000 ranges |
+|-|-|-|
+| With neither marks nor `even_cuts` | 10,000,000 + 80 × `max_splits` + 300 × `ranges` | 998 MB |
+| With marks, `even_cuts` or both | 10,000,000 + 160 × `max_splits` + 500 × `ranges` | 1,923 MB |
+
+That's for a native build. Add what the rest of your program holds, such as the answers and what you rebuild from them. `max_splits` doesn't limit how many units a plan fetches, so add up the sizes of its `fetches` before you carry it out.
 
 ## Mistakes in fetching that can't be caught
 Answers are plain lists without positions, so `rebuild` can't tell where one came from. **Even with the true `size`,** it can return wrong units for:
@@ -186,6 +193,8 @@ Each of these panics if it's wrong: that a `Range` isn't negative or backward, t
 - That the time and memory of failing with `:too_many_splits` don't grow with the requests' sizes. The tests ask for plans that no memory could hold.
 - That with marks and a `cost_per_fetch` of 0, a chain stays because two of its new fetches would fit in one exactly when evening out the plan would give some request too many pieces.
 - The wording of the errors, and a `Source`'s defaults.
-- Speed. test/large.stet plans, refuses and rebuilds a million requests, plans ten million splits, plans as much with marks and with `even_cuts`, prints the times, and fails if one is over 20 seconds. Memory was measured by hand.
+- Speed. test/large.stet plans, refuses and rebuilds a million requests, plans ten million splits, plans as much with marks and with `even_cuts`, prints the times, and fails if one is over 20 seconds.
+- Memory. slow/memory.sh compares the peak resident memory of a native build with the figures above, in shapes that strain each of planning's lists. They were measured on Linux.
+- That a program which adds the package can be proved and released, with an empty cache. test/caller.sh tries one that makes every call, with many kinds of unit, and slow/readme_examples.sh tries the three examples here.
 
-The tests also compare plans with searches over the legal fetches, with marks and without, in tests/model.tests, at positions and costs up to the largest Int. They compare even cuts with dealing out a chain's blocks one at a time. Those use none of the claims' terms, so they're a check on what they say.
+The tests also compare plans with searches over the legal fetches, with marks and without, in tests/model.tests, at positions and costs up to the largest Int. They compare even cuts with dealing out a chain's blocks one at a time, and stepping each cut out of the marks. Those use none of the claims' terms, so they're a check on what they say. `stet test --scripts` doesn't run the scripts in slow/, so run those by hand, from this folder.

@@ -20,7 +20,9 @@ const store = Source { cost_per_fetch: 100, cost_per_unit: 1, max_fetch_size: 10
 
 // README.md's figure, in bytes.
 fn allowance(case: Case, settings: Settings) -> Int {
-  case.source.max_splits * if settings is :plain { 50 } else { 150 }
+  (per_split, per_range) = if settings is :plain { (80, 300) } else { (160, 500) }
+  ranges = case.requests.size + case.source.forbidden.size
+  10_000_000 + per_split * case.source.max_splits + per_range * ranges
 }
 
 fn loose(start: Int, size: Int) -> Request { Request { range: Range { start, end: start + size } } }
