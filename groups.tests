@@ -1,13 +1,9 @@
-const last = Int.max_value()
-const remote = Prices { per_fetch: 100, per_unit: 1, longest: 10 }
+import ./stretches { loose, whole }
+import ./tests/helpers { last, span }
 
-fn span(start: Int, end: Int) -> Range { Range { start, end } }
+const usual_prices = Prices { per_fetch: 100, per_unit: 1, longest: 10 }
 
-fn whole(start: Int, end: Int) -> Stretch { Stretch { range: span(start, end), is_whole: true } }
-
-fn loose(start: Int, end: Int) -> Stretch { Stretch { range: span(start, end), is_whole: false } }
-
-fn chosen(row: [Stretch], forbidden: [Range] = [], prices: Prices = remote) -> List<Range> {
+fn chosen(row: [Stretch], forbidden: [Range] = [], prices: Prices = usual_prices) -> List<Range> {
   cheapest_whole(row, forbidden, prices) else panic("the cost overflowed")
 }
 

@@ -1,6 +1,4 @@
-const last = Int.max_value()
-
-fn span(start: Int, end: Int) -> Range { Range { start, end } }
+import ./tests/helpers { last, span }
 
 test "numbers from outside make a range only if they're sound" {
   expect Range.at(3, 4) == span(3, 7)

@@ -1,4 +1,4 @@
-fn span(start: Int, end: Int) -> Range { Range { start, end } }
+import ./tests/helpers { span }
 
 test "fetches are joined if they touch or overlap, for as long as they fit in one" {
   source = Source { cost_per_fetch: 0, cost_per_unit: 1, max_fetch_size: 10 }

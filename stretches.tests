@@ -1,9 +1,11 @@
-fn whole(start: Int, end: Int) -> Stretch {
-  Stretch { range: Range { start, end }, is_whole: true }
+import ./tests/helpers { span }
+
+pub fn whole(start: Int, end: Int) -> Stretch {
+  Stretch { range: span(start, end), is_whole: true }
 }
 
-fn loose(start: Int, end: Int) -> Stretch {
-  Stretch { range: Range { start, end }, is_whole: false }
+pub fn loose(start: Int, end: Int) -> Stretch {
+  Stretch { range: span(start, end), is_whole: false }
 }
 
 test "loose stretches are joined, and give way to whole ones" {
@@ -25,8 +27,7 @@ fn has_position(stretches: [Stretch], position: Int) -> Bool {
 test "a row needs what its stretches did, whatever their order" (
   made: List<(Position, Position, Bool)>,
 ) {
-  needed =
-    made.map(((a, b, is_whole)) => Stretch { range: loose(min(a, b), max(a, b)).range, is_whole })
+  needed = made.map(((a, b, is_whole)) => Stretch { range: span(min(a, b), max(a, b)), is_whole })
   row = in_a_row(needed)
   expect in_a_row(needed.reversed() + needed) == row
   for position in 0..=12 {

@@ -2,6 +2,7 @@
 // which includes the requests themselves, is over README.md's figure.
 import readplan { Range, Request, Source }
 import unix { Process }
+import /tests/helpers { loose, remote, span, whole }
 
 table Settings | has_marks: Bool | even_cuts: Bool {
   plain        | false           | false
@@ -16,7 +17,6 @@ type Failure = bad_arguments | no_measurement | over_the_figure
 data Case { requests: List<Request>, source: Source }
 
 const splits = 10_000_000
-const store = Source { cost_per_fetch: 100, cost_per_unit: 1, max_fetch_size: 10 }
 
 // README.md's figure, in bytes.
 fn allowance(case: Case, settings: Settings) -> Int {
@@ -25,15 +25,17 @@ fn allowance(case: Case, settings: Settings) -> Int {
   10_000_000 + per_split * case.source.max_splits + per_range * ranges
 }
 
-fn loose(start: Int, size: Int) -> Request { Request { range: Range { start, end: start + size } } }
-fn whole(start: Int, size: Int) -> Request { Request { ..loose(start, size), is_whole: true } }
+// Unmarked requests of one size, each `step` further on than the one before it.
+fn spaced(count: Size, first: Range, step: Int) -> List<Request> {
+  List.filled_by(count, i => loose(first.start + i * step, first.end + i * step))
+}
 
 // Each request has this many fetches to itself.
 fn separate(fetches: Int) -> Case {
   step = (10 * fetches).round_up(1000)
-  var requests = List.filled_by(splits / (fetches - 1), i => loose(i * step, 10 * fetches - 9))
+  var requests = spaced(splits / (fetches - 1), span(0, 10 * fetches - 9), step)
   requests.push(whole(0, 2))
-  Case { requests, source: store }
+  Case { requests, source: remote }
 }
 
 // With these, the even cuts give a request too many pieces, so the whole plan is made again.
@@ -46,29 +48,32 @@ const free = Source {
 
 const too_many_pieces: List<Request> = [
   whole(0, 130),
-  whole(120, 20),
-  whole(200, 20),
+  whole(120, 140),
+  whole(200, 220),
   loose(0, 280),
-  loose(110, 130),
+  loose(110, 240),
 ]
 
 // Separate requests again, in a plan that's made twice.
 fn recut(fetches: Int) -> Case {
-  requests =
-    List.filled_by(splits / (fetches - 1), i => loose(1000 + i * 140 * fetches, 130 * fetches - 9))
+  requests = spaced(splits / (fetches - 1), span(1000, 1000 + 130 * fetches - 9), 140 * fetches)
   Case { requests: requests + too_many_pieces, source: free }
 }
 
 // Each request would need this many fetches alone, and the marks give it twice as many pieces.
 fn crowded(fetches: Int) -> Case {
-  marks = List.filled_by(2 * fetches, i => whole(1000 + 66 * i, 66))
-  requests = List.filled(splits / (fetches - 1), loose(1065, 130 * fetches))
+  marks = List.filled_by(2 * fetches, i => whole(1000 + 66 * i, 1000 + 66 * (i + 1)))
+  requests = List.filled(splits / (fetches - 1), loose(1065, 1065 + 130 * fetches))
   Case { requests: requests + marks + too_many_pieces, source: free }
 }
 
 // There are no splits. The gaps shrink, so the search for groups has to remember every start.
 fn tiny(count: Int) -> Case {
-  requests = List.filled_by(count, i => whole(i * (2 * count - i), 2))
+  requests = List.filled_by(count, i => {
+    start = i * (2 * count - i)
+    whole(start, start + 2)
+  })
+
   Case {
     requests: requests.reversed(),
     source: Source { cost_per_fetch: 1_000_000_000, cost_per_unit: 1, max_splits: 0 },
@@ -76,8 +81,8 @@ fn tiny(count: Int) -> Case {
 }
 
 fn forbidden(count: Int) -> Case {
-  regions = List.filled_by(count, i => loose(3 * (count - i), 1).range)
-  Case { requests: [whole(0, 2)], source: Source { ..store, forbidden: regions, max_splits: 0 } }
+  regions = List.filled_by(count, i => span(3 * (count - i), 3 * (count - i) + 1))
+  Case { requests: [whole(0, 2)], source: Source { ..remote, forbidden: regions, max_splits: 0 } }
 }
 
 fn main() {

@@ -1,8 +1,8 @@
 import readplan { Piece, Plan, PlanError, Range, Request, Source, plan, plan_marked }
-import ./model { loose, span, whole }
+import ./helpers { last, loose, remote, span, whole }
+import ./model
 
-const last = Int.max_value()
-const even = Source { cost_per_fetch: 100, cost_per_unit: 1, max_fetch_size: 10, even_cuts: true }
+const even = Source { ..remote, even_cuts: true }
 
 test "a range just over the maximum is fetched in halves, but only if that's asked for" {
   wanted = [span(0, 9_000_000)]

@@ -1,7 +1,5 @@
 import readplan { Piece, PlanError, Source, plan }
-import ./model { span }
-
-const last = Int.max_value()
+import ./helpers { last, span }
 
 // Only the units cost anything, so no gap is worth reading.
 const metered = Source { cost_per_fetch: 0, cost_per_unit: 1 }
@@ -105,25 +103,25 @@ test "the largest sizes and costs don't overflow" {
 }
 
 // A fetch costs as much as ten units.
-const remote = Source { cost_per_fetch: 10, cost_per_unit: 1 }
+const nearby = Source { cost_per_fetch: 10, cost_per_unit: 1 }
 
 test "a gap is read through only if that saves something" {
-  expect plan([span(0, 5), span(14, 20)], remote).fetches == [span(0, 20)]
-  expect plan([span(0, 5), span(15, 20)], remote).fetches == [span(0, 5), span(15, 20)]
+  expect plan([span(0, 5), span(14, 20)], nearby).fetches == [span(0, 20)]
+  expect plan([span(0, 5), span(15, 20)], nearby).fetches == [span(0, 5), span(15, 20)]
 }
 
 test "a forbidden gap isn't read through, however small" {
-  source = Source { ..remote, forbidden: [span(5, 6)] }
+  source = Source { ..nearby, forbidden: [span(5, 6)] }
   expect plan([span(0, 5), span(6, 9)], source).fetches == [span(0, 5), span(6, 9)]
 }
 
 test "it does better than filling each fetch from the left" {
-  planned = plan([span(0, 1), span(8, 9), span(10, 11)], Source { ..remote, max_fetch_size: 10 })
+  planned = plan([span(0, 1), span(8, 9), span(10, 11)], Source { ..nearby, max_fetch_size: 10 })
   expect planned.fetches == [span(0, 1), span(8, 11)]
 }
 
 test "a request that would fit in one fetch is split if that saves a fetch" {
-  planned = plan([span(0, 6), span(7, 13), span(14, 20)], Source { ..remote, max_fetch_size: 10 })
+  planned = plan([span(0, 6), span(7, 13), span(14, 20)], Source { ..nearby, max_fetch_size: 10 })
   expect planned.fetches == [span(0, 10), span(10, 20)]
 }
 

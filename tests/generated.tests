@@ -1,6 +1,7 @@
 import random
 import readplan { PlanError, Range, Request, Source, plan, plan_marked }
-import ./model { span }
+import ./helpers { last, loose, span, whole }
+import ./model
 
 data Case { wanted: List<Range>, source: Source }
 
@@ -67,8 +68,6 @@ test "no plan is cheaper, or as cheap with fewer units" (seed: u32) {
     expect_cheapest(wanted, source)
   }
 }
-
-const last = Int.max_value()
 
 // A number from 0 to `most`, which is as likely to have few digits as many, and is often near
 // `most`.
@@ -421,11 +420,11 @@ fn random_chain_case(edit rng: random.Rng) -> MarkedCase {
   size = max_fetch_size + rng.below(5 * max_fetch_size)
   marks = List.filled_by(1 + rng.below(12), _ => {
     start = rng.below(size)
-    model.whole(start, start + 2 + rng.below(1 + rng.below(max_fetch_size)))
+    whole(start, start + 2 + rng.below(1 + rng.below(max_fetch_size)))
   })
 
   source = Source { cost_per_fetch: rng.below(2), cost_per_unit: 1, block_size, max_fetch_size }
-  MarkedCase { requests: marks + [model.loose(0, size)], source }
+  MarkedCase { requests: marks + [loose(0, size)], source }
 }
 
 test "each even cut of a long chain moves to the nearest place that's in no mark" (seed: u32) {

@@ -1,18 +1,13 @@
 import readplan {
   CostOverflow, Piece, Plan, PlanError, RebuildError, Request, Source, plan, plan_marked,
 }
-import ./model { loose, span, whole }
-
-const last = Int.max_value()
-const remote = Source { cost_per_fetch: 100, cost_per_unit: 1, max_fetch_size: 10 }
+import ./helpers { answers, last, loose, remote, span, whole }
 
 fn piece_counts(planned: Plan) -> List<Int> {
   planned.outcomes.filter_map(outcome => {
     if outcome is :pieces(pieces) { some(pieces.size) } else { none }
   })
 }
-
-fn answers(texts: [Str]) -> List<List<u8>> { texts.map(text => copy text.bytes) }
 
 test "a poll of marked values is cut between two of them, at no extra cost" {
   meter = Source { ..remote, max_fetch_size: 125 }

@@ -1,14 +1,7 @@
 // The spec's rules, written out one position and one block at a time. Nothing here calls the
 // package's code.
 import readplan { Piece, Plan, Range, Request, Source }
-
-pub fn span(start: Int, end: Int) -> Range { Range { start, end } }
-
-pub fn whole(start: Int, end: Int) -> Request {
-  Request { range: span(start, end), is_whole: true }
-}
-
-pub fn loose(start: Int, end: Int) -> Request { Request { range: span(start, end) } }
+import ./helpers { span }
 
 fn positions(range: Range) -> List<Int> {
   List.filled_by(range.end - range.start, i => range.start + i)

@@ -1,5 +1,5 @@
 import readplan { Plan, RebuildError, Source, plan }
-import ./model { span }
+import ./helpers { answers, span }
 
 // The fetches are 0..4 and 4..8. Request 0 is in both, 1 is in the first and 2 is forbidden.
 fn sample() -> Plan {
@@ -13,8 +13,6 @@ fn sample() -> Plan {
 
   plan([span(2, 6), span(0, 1), span(8, 9)], source)
 }
-
-fn answers(texts: [Str]) -> List<List<u8>> { texts.map(text => copy text.bytes) }
 
 test "a request is joined from its pieces" {
   expect sample().rebuild(0, answers(["abcd", "efgh"])) == "cdef".bytes

@@ -1,32 +1,29 @@
 import readplan { Source, plan }
-import ./model { span }
+import ./helpers { answers, last, span }
 
-const last = Int.max_value()
 const file = "The quick brown fox jumps over the lazy dog."
 const sized = Source { cost_per_fetch: 100, cost_per_unit: 1, block_size: 4, size: 44 }
-
-fn one_answer(text: Str) -> List<List<u8>> { [copy text.bytes] }
 
 test "a request past the end doesn't let the whole file pass for another's answer" {
   planned = plan([span(4, 9), span(40, 50)], sized)
   expect planned.fetches == [span(4, 12)] and planned.cost == 108
   expect planned.outcomes[1] == :past_end
-  expect planned.rebuild(1, one_answer("quick br")) fails :past_end
-  expect planned.rebuild(0, one_answer("quick br")) == "quick".bytes
-  expect planned.rebuild(0, one_answer(file)) fails :too_long(0)
+  expect planned.rebuild(1, answers(["quick br"])) fails :past_end
+  expect planned.rebuild(0, answers(["quick br"])) == "quick".bytes
+  expect planned.rebuild(0, answers([file])) fails :too_long(0)
 }
 
 test "the whole file is a right answer to a fetch of all of it" {
   planned = plan([span(4, 9), span(40, 44)], Source { ..sized, block_size: 8 })
   expect planned.fetches == [span(0, 48)]
-  expect planned.rebuild(0, one_answer(file)) == "quick".bytes
+  expect planned.rebuild(0, answers([file])) == "quick".bytes
 }
 
 test "the last block is fetched and charged in full, and its answer may be short or padded" {
   planned = plan([span(40, 44), span(100, 100), span(43, 45)], Source { ..sized, block_size: 8 })
   expect planned.fetches == [span(40, 48)] and planned.cost == 108
-  expect planned.rebuild(0, one_answer("dog.")) == "dog.".bytes
-  expect planned.rebuild(0, one_answer("dog.\0\0\0\0")) == "dog.".bytes
+  expect planned.rebuild(0, answers(["dog."])) == "dog.".bytes
+  expect planned.rebuild(0, answers(["dog.\0\0\0\0"])) == "dog.".bytes
   expect planned.outcomes[1] == :pieces([]) and planned.outcomes[2] == :past_end
 }
 

@@ -1,8 +1,5 @@
 import readplan { Source, plan }
-import ./model { span }
-
-const last = Int.max_value()
-const remote = Source { cost_per_fetch: 100, cost_per_unit: 1 }
+import ./helpers { last, remote, span }
 
 test "by default, a request that takes over ten million splits gets an error and not a plan" {
   expect remote.max_splits == 10_000_000
@@ -21,21 +18,20 @@ test "a repeated request's splits count each time" {
 }
 
 test "the splits may reach the limit, and the request that takes them over is named" {
-  source = Source { ..remote, max_fetch_size: 10 }
   wanted = [span(0, 25), span(100, 115)]
-  planned = plan(wanted, Source { ..source, max_splits: 3 })
+  planned = plan(wanted, Source { ..remote, max_splits: 3 })
   expect planned.fetches.size == 5 and planned.cost == 540
-  expect plan(wanted, Source { ..source, max_splits: 2 }) fails :too_many_splits(1)
-  expect plan(wanted, Source { ..source, max_splits: 1 }) fails :too_many_splits(0)
+  expect plan(wanted, Source { ..remote, max_splits: 2 }) fails :too_many_splits(1)
+  expect plan(wanted, Source { ..remote, max_splits: 1 }) fails :too_many_splits(0)
 }
 
 test "a cut that's only due to a neighbor isn't a split" {
-  source = Source { ..remote, max_fetch_size: 10, max_splits: 0 }
+  source = Source { ..remote, max_splits: 0 }
   expect plan([span(0, 6), span(6, 12)], source).fetches == [span(0, 10), span(10, 12)]
 }
 
 // A fetch holds two blocks, and 3..10 is in three.
-const unsplit = Source { ..remote, block_size: 4, max_fetch_size: 10, max_splits: 0 }
+const unsplit = Source { ..remote, block_size: 4, max_splits: 0 }
 
 test "splits are counted in whole blocks" {
   expect plan([span(3, 10)], unsplit) fails :too_many_splits(0)
