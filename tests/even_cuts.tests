@@ -1,5 +1,5 @@
 import readplan { Piece, Plan, PlanError, Range, Request, Source, plan, plan_marked }
-import ./helpers { last, loose, remote, span, whole }
+import ./helpers { answers, last, loose, remote, span, whole }
 import ./model
 
 const even = Source { ..remote, even_cuts: true }
@@ -204,4 +204,32 @@ test "whether two fetches would fit in one is judged after the cuts have moved" 
     == [span(0, 14), span(14, 17), span(17, 25), span(25, 33)]
   expect plan_marked(requests + [loose(12, 27)], source).fetches
     == [span(0, 4), span(4, 16), span(16, 31), span(31, 33)]
+}
+
+test "the last even fetch may run past the end, and its answer may be padded part of the way" {
+  planned = plan([span(0, 18)], Source { ..even, block_size: 4, max_fetch_size: 16, size: 18 })
+  expect planned.fetches == [span(0, 12), span(12, 20)] and planned.cost == 220
+
+  first = "abcdefghijkl"
+  expect planned.rebuild(0, answers([first, each("mnopqr", "mnopqr_")]))
+    == "abcdefghijklmnopqr".bytes
+  expect planned.rebuild(0, answers([first, "mnopq"])) fails :incomplete(1)
+  expect planned.rebuild(0, answers([first, "mnopqr___"])) fails :too_long(1)
+}
+
+test "a mark that's past the end or forbidden moves no cut, though another mark is kept" {
+  requests = [loose(0, 12), whole(5, 13), whole(0, 1)]
+  sized = plan_marked(requests, Source { ..even, size: 12 })
+  fenced = plan_marked(requests, Source { ..even, forbidden: [span(12, 13)] })
+  expect sized.outcomes[1] == :past_end and fenced.outcomes[1] == :forbidden
+  for planned in [sized, fenced] {
+    expect planned.fetches == [span(0, 6), span(6, 12)] and planned.cost == 212
+  }
+}
+
+test "a mark that moved a cut is rebuilt from its one answer" {
+  planned = plan_marked([loose(0, 12), whole(5, 7)], even)
+  expect planned.fetches == [span(0, 7), span(7, 12)]
+  expect planned.rebuild(1, answers(["abcdefg"])) == "fg".bytes
+  expect planned.rebuild(0, answers(["abcdefg"])) fails :incomplete(1)
 }

@@ -1,5 +1,5 @@
-import readplan { Piece, PlanError, Source, plan }
-import ./helpers { last, span }
+import readplan { Piece, PlanError, Range, Source, plan }
+import ./helpers { last, remote, span }
 
 // Only the units cost anything, so no gap is worth reading.
 const metered = Source { cost_per_fetch: 0, cost_per_unit: 1 }
@@ -135,4 +135,12 @@ test "the largest costs are compared exactly, at the far end of the positions" {
   source = Source { cost_per_fetch: last, cost_per_unit: last - 1, max_fetch_size: 3 }
   planned = plan([span(0, 1), span(last - 3, last - 2), span(last - 1, last)], source)
   expect planned.fetches == [span(0, 1), span(last - 3, last)]
+}
+
+test "forbidden regions may overlap and be in any order" {
+  forbidden: List<Range> = [span(30, 31), span(9, 13), span(8, 10)]
+  source = Source { ..remote, block_size: 4, max_fetch_size: 40, forbidden }
+  planned = plan([span(0, 8), span(13, 14), span(16, 18), span(24, 28)], source)
+  expect planned.outcomes[1] == :forbidden
+  expect planned.fetches == [span(0, 8), span(16, 28)] and planned.cost == 220
 }

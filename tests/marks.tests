@@ -130,3 +130,19 @@ test "the errors that marks add say what's wrong" {
     == "the request is marked as whole, and doesn't fit in one fetch"
   expect "{CostOverflow {}}" == "the plan costs more than the largest i128"
 }
+
+test "if everything is free, neighbors share a fetch and no gap is read, with marks or without" {
+  is_whole = each(false, true)
+  requests = [span(6, 8), span(0, 2), span(2, 4)].map(range => Request { range, is_whole })
+  planned = plan_marked(requests, Source { ..remote, cost_per_fetch: 0, cost_per_unit: 0 })
+  expect planned.fetches == [span(0, 4), span(6, 8)] and planned.cost == 0
+}
+
+test "a range that's wanted both with a mark and without is rebuilt from one answer both times" {
+  planned = plan_marked([loose(0, 6), loose(6, 12), whole(6, 12)], remote)
+  expect planned.fetches == [span(0, 6), span(6, 12)] and planned.cost == 212
+
+  given = answers(["", "ghijkl"])
+  expect planned.rebuild(0, given) fails :incomplete(0)
+  expect planned.rebuild(each(1, 2), given) == "ghijkl".bytes
+}
