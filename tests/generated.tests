@@ -32,7 +32,7 @@ fn random_ranges(edit rng: random.Rng, most: Int, file_size: Int) -> List<Range>
 test "a plan keeps every rule" (seed: u32) {
   var rng = random.new(seed)
   Case { wanted, source } = random_case(edit rng)
-  model.expect_sound(plan(wanted, source), wanted, source)
+  model.expect_cut_from_left(plan(wanted, source), wanted, source)
 }
 
 test "every limit below the requests' splits is refused, at the first request that passes it" (
@@ -50,7 +50,7 @@ test "every limit below the requests' splits is refused, at the first request th
   }
 
   just_enough = Source { ..source, max_splits }
-  model.expect_sound(plan(wanted, just_enough), wanted, just_enough)
+  model.expect_cut_from_left(plan(wanted, just_enough), wanted, just_enough)
   expect plan(wanted, just_enough).fetches == plan(wanted, source).fetches
 }
 
@@ -115,7 +115,7 @@ test "a plan is sound and cheapest at any position and any cost" (seed: u32) {
       size: near.source.size.map(size => offset + size),
     }
 
-    model.expect_sound(plan(wanted, source), wanted, source)
+    model.expect_cut_from_left(plan(wanted, source), wanted, source)
     expect_cheapest(wanted, source)
   }
 }
@@ -153,7 +153,7 @@ test "every set of wanted positions in a tiny file gets a sound and cheapest pla
   for chosen in 0..256 {
     units = List.filled_by(8, position => span(position, position + 1))
     wanted = units.filter(unit => ((chosen >> unit.start) & 1) == 1)
-    model.expect_sound(plan(wanted, source), wanted, source)
+    model.expect_cut_from_left(plan(wanted, source), wanted, source)
     expect_cheapest(wanted, source)
   }
 }
@@ -274,7 +274,7 @@ fn random_marked_case(edit rng: random.Rng) -> MarkedCase {
 
 fn expect_best_with_marks(requests: [Request], source: Source) {
   planned = plan_marked(requests, source)
-  model.expect_sound_with_marks(planned, requests, source)
+  model.expect_sound(planned, requests, source)
   (cost, units) = model.least_with_marks(requests, source)
   expect planned.cost == cost and planned.fetches.sum(fetch => fetch.size()) == units
 

@@ -15,4 +15,6 @@ pub fn whole(start: Int, end: Int) -> Request {
 
 pub fn loose(start: Int, end: Int) -> Request { Request { range: span(start, end) } }
 
+pub fn unmarked(wanted: [Range]) -> List<Request> { wanted.map(range => Request { range }) }
+
 pub fn answers(texts: [Str]) -> List<List<u8>> { texts.map(text => copy text.bytes) }

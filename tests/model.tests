@@ -1,7 +1,7 @@
 // The spec's rules, written out one position and one block at a time. Nothing here calls the
 // package's code.
-import readplan { Piece, Plan, Range, Request, Source }
-import ./helpers { span }
+import readplan { Outcome, Piece, Plan, Range, Request, Source }
+import ./helpers { span, unmarked }
 
 fn positions(range: Range) -> List<Int> {
   List.filled_by(range.end - range.start, i => range.start + i)
@@ -23,51 +23,93 @@ fn is_refused(request: Range, source: Source) -> Bool {
   touches_forbidden_block(request, source) or is_past_end(request, source)
 }
 
-pub fn expect_sound(plan: Plan, wanted: [Range], source: Source) {
-  var cost: i128 = 0
-  for index, fetch in plan.fetches {
+fn is_too_large(request: Request, source: Source) -> Bool {
+  request.is_whole
+    and not is_refused(request.range, source)
+    and blocks(request.range, source).size * source.block_size > source.max_fetch_size
+}
+
+fn pieces_from(fetches: [Range], request: Range) -> List<Piece> {
+  var pieces = List<Piece>(), at = request.start
+  while at < request.end {
+    fetch = fetches.find_last_where(range => range.start <= at < range.end)
+      else panic("no fetch holds {at}")
+    end = min(fetches[fetch].end, request.end)
+    pieces.push(Piece { fetch, start: at - fetches[fetch].start, end: end - fetches[fetch].start })
+    at = end
+  }
+
+  pieces
+}
+
+fn outcome_for(request: Request, fetches: [Range], source: Source) -> Outcome {
+  if touches_forbidden_block(request.range, source) { return :forbidden }
+  if is_past_end(request.range, source) { return :past_end }
+  if is_too_large(request, source) { return :too_large }
+  :pieces(pieces_from(fetches, request.range))
+}
+
+fn expect_legal(fetches: [Range], source: Source) {
+  for index, fetch in fetches {
     expect fetch.start % source.block_size == 0 and fetch.end % source.block_size == 0
     expect 0 < fetch.end - fetch.start <= source.max_fetch_size
     expect not touches_forbidden_block(fetch, source)
-    expect index == 0 or plan.fetches[index - 1].end <= fetch.start
     if source.size is some(size) { expect fetch.end - source.block_size < size }
 
-    // A fetch that the next one adjoins has as many blocks as the maximum holds.
-    if plan.fetches.get(index + 1)?.start == fetch.end {
-      expect blocks(fetch, source).size == source.max_fetch_size / source.block_size
-    }
+    for earlier in fetches[..index] {
+      expect earlier.start < fetch.start and earlier.end < fetch.end
 
-    cost += price(1, fetch.end - fetch.start, source)
+      // Even cuts keep the number of fetches, which needn't be the least if fetches are free.
+      if source.even_cuts and source.cost_per_fetch == 0 and earlier.end == fetch.start { continue }
+      expect earlier.end < fetch.start or fetch.end - earlier.start > source.max_fetch_size
+    }
   }
+}
 
-  expect plan.cost == cost
-  expect plan.outcomes.size == wanted.size
+// Checks the rules that every plan keeps.
+pub fn expect_sound(plan: Plan, requests: [Request], source: Source) {
+  expect_legal(plan.fetches, source)
+  expect plan.cost == plan.fetches.sum(fetch => price(1, fetch.end - fetch.start, source))
+  expect plan.outcomes == requests.map(request => outcome_for(request, plan.fetches, source))
 
-  largest_fetch = source.max_fetch_size - source.max_fetch_size % source.block_size
-  var used = Set<Int>(), piece_count = 0
-  for index, request in wanted {
-    match plan.outcomes[index] {
-      :forbidden => expect touches_forbidden_block(request, source)
-      :past_end => {
-        expect is_past_end(request, source) and not touches_forbidden_block(request, source)
-      }
-      :too_large => panic("only a marked request can be too large")
-      :pieces(pieces) => {
-        expect not is_refused(request, source)
-        expect pieces.all(piece => piece.start < piece.end)
-        expect Set.of(pieces.map(piece => piece.fetch)).size == pieces.size
-        expect pieces.size <= 2 + (request.end - request.start) / largest_fetch
-        expect positions(request) == pieces.flat_map(piece => {
-          copy positions(plan.fetches[piece.fetch])[piece.start..piece.end]
-        })
+  var used = Set<Int>()
+  for index, Request { range, is_whole } in requests {
+    :pieces(pieces) = plan.outcomes[index] else continue
+    expect pieces.all(piece => piece.start < piece.end)
+    expect Set.of(pieces.map(piece => piece.fetch)).size == pieces.size
+    expect pieces.size <= if is_whole { 1 } else { 3 * (splits(range, source) + 1) }
+    expect positions(range) == pieces.flat_map(piece => {
+      copy positions(plan.fetches[piece.fetch])[piece.start..piece.end]
+    })
 
-        for piece in pieces { used.add(piece.fetch) }
-        piece_count += pieces.size
-      }
-    }
+    for piece in pieces { used.add(piece.fetch) }
   }
 
   expect used.size == plan.fetches.size
+}
+
+// Checks those, and the stricter rules for a plan with neither marks nor even cuts.
+pub fn expect_cut_from_left(plan: Plan, wanted: [Range], source: Source) {
+  expect_sound(plan, unmarked(wanted), source)
+
+  for index, fetch in plan.fetches {
+    next = plan.fetches.get(index + 1) else break
+    expect fetch.end <= next.start
+
+    // A fetch that the next one adjoins has as many blocks as the maximum holds.
+    if fetch.end == next.start {
+      expect blocks(fetch, source).size == source.max_fetch_size / source.block_size
+    }
+  }
+
+  largest_fetch = source.max_fetch_size - source.max_fetch_size % source.block_size
+  var piece_count = 0
+  for index, request in wanted {
+    :pieces(pieces) = plan.outcomes[index] else continue
+    expect pieces.size <= 2 + (request.end - request.start) / largest_fetch
+    piece_count += pieces.size
+  }
+
   expect piece_count - 2 * wanted.size <= source.max_splits
 }
 
@@ -123,12 +165,6 @@ pub fn least_cost_and_units(wanted: [Range], source: Source) -> (i128, Int) {
 
 // The rules for marked requests.
 
-fn is_too_large(request: Request, source: Source) -> Bool {
-  request.is_whole
-    and not is_refused(request.range, source)
-    and blocks(request.range, source).size * source.block_size > source.max_fetch_size
-}
-
 // The requests that aren't empty or refused.
 pub fn planned_for(requests: [Request], source: Source) -> List<Request> {
   requests.filter(request => {
@@ -136,59 +172,6 @@ pub fn planned_for(requests: [Request], source: Source) -> List<Request> {
       and not is_refused(request.range, source)
       and not is_too_large(request, source)
   })
-}
-
-fn pieces_from(fetches: [Range], request: Range) -> List<Piece> {
-  var pieces = List<Piece>(), at = request.start
-  while at < request.end {
-    fetch = fetches.find_last_where(range => range.start <= at < range.end)
-      else panic("no fetch holds {at}")
-    end = min(fetches[fetch].end, request.end)
-    pieces.push(Piece { fetch, start: at - fetches[fetch].start, end: end - fetches[fetch].start })
-    at = end
-  }
-
-  pieces
-}
-
-pub fn expect_sound_with_marks(plan: Plan, requests: [Request], source: Source) {
-  for index, fetch in plan.fetches {
-    expect fetch.start % source.block_size == 0 and fetch.end % source.block_size == 0
-    expect 0 < fetch.end - fetch.start <= source.max_fetch_size
-    expect not touches_forbidden_block(fetch, source)
-    if source.size is some(size) { expect fetch.end - source.block_size < size }
-
-    for earlier in plan.fetches[..index] {
-      expect earlier.start < fetch.start and earlier.end < fetch.end
-
-      // Even cuts keep the number of fetches, which needn't be the least if fetches are free.
-      if source.even_cuts and source.cost_per_fetch == 0 and earlier.end == fetch.start { continue }
-      expect earlier.end < fetch.start or fetch.end - earlier.start > source.max_fetch_size
-    }
-  }
-
-  expect plan.cost == plan.fetches.sum(fetch => price(1, fetch.end - fetch.start, source))
-  expect plan.outcomes.size == requests.size
-
-  var used = Set<Int>()
-  for index, request in requests {
-    outcome = plan.outcomes[index]
-    if touches_forbidden_block(request.range, source) {
-      expect outcome == :forbidden
-    } else if is_past_end(request.range, source) {
-      expect outcome == :past_end
-    } else if is_too_large(request, source) {
-      expect outcome == :too_large
-    } else {
-      pieces = pieces_from(plan.fetches, request.range)
-      expect outcome == :pieces(pieces)
-      expect pieces.size
-        <= if request.is_whole { 1 } else { 3 * (splits(request.range, source) + 1) }
-      for piece in pieces { used.add(piece.fetch) }
-    }
-  }
-
-  expect used.size == plan.fetches.size
 }
 
 // Each range of block numbers that has to be inside one fetch, in order of their ends.
@@ -331,5 +314,5 @@ pub fn expect_evened(on: Plan, off: Plan, requests: [Request], source: Source) {
   }
 
   expect on.fetches == evened(off.fetches, planned_for(requests, source), source)
-  expect_sound_with_marks(on, requests, source)
+  expect_sound(on, requests, source)
 }
