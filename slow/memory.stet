@@ -2,7 +2,7 @@
 // which includes the requests themselves, is over README.md's figure.
 import readplan { Range, Request, Source }
 import unix { Process }
-import /tests/helpers { loose, remote, span, whole }
+import /tests/helpers { loose, ranges_in, remote, span, whole }
 
 table Settings | has_marks: Bool | even_cuts: Bool {
   plain        | false           | false
@@ -103,7 +103,7 @@ fn main() {
   plan = if settings.has_marks {
     readplan.plan_marked(case.requests, source)
   } else {
-    readplan.plan(case.requests.map(request => request.range), source)
+    readplan.plan(ranges_in(case.requests), source)
   }
 
   :ok(_, _, peak) = Process.resource_usage() else fail Failure.no_measurement

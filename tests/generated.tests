@@ -1,37 +1,16 @@
 import random
 import readplan { PlanError, Range, Request, Source, plan, plan_marked }
-import ./helpers { last, loose, span, whole }
+import ./generators {
+  Case, any_magnitude, case_size, moved, moved_far, random_chain_case, random_marked_case,
+  random_unmarked_case,
+}
+import ./helpers { last, ranges_in, span, whole }
 import ./model
-
-data Case { wanted: List<Range>, source: Source }
-
-// The file is short, so that requests, limits and forbidden regions often meet.
-fn random_case(edit rng: random.Rng) -> Case {
-  block_size = 1 + rng.below(4)
-  file_size = block_size * (1 + rng.below(100))
-  source = Source {
-    cost_per_fetch: rng.below(60),
-    cost_per_unit: rng.below(4),
-    block_size,
-    max_fetch_size: block_size + rng.below(block_size * 20),
-    forbidden: random_ranges(edit rng, 3, file_size),
-    size: if rng.below(2) == 0 { none } else { file_size - rng.below(file_size / 4 + 2) },
-  }
-
-  Case { wanted: random_ranges(edit rng, 25, file_size), source }
-}
-
-fn random_ranges(edit rng: random.Rng, most: Int, file_size: Int) -> List<Range> {
-  List.filled_by(rng.below(most + 1), _ => {
-    start = rng.below(file_size)
-    longest = if rng.below(8) == 0 { 40 } else { 4 }
-    span(start, start + rng.below(longest + 1))
-  })
-}
 
 test "a plan keeps every rule" (seed: u32) {
   var rng = random.new(seed)
-  Case { wanted, source } = random_case(edit rng)
+  Case { requests, source } = random_unmarked_case(edit rng)
+  wanted = ranges_in(requests)
   model.expect_cut_from_left(plan(wanted, source), wanted, source)
 }
 
@@ -39,7 +18,8 @@ test "every limit below the requests' splits is refused, at the first request th
   seed: u32,
 ) {
   var rng = random.new(seed)
-  Case { wanted, source } = random_case(edit rng)
+  Case { requests, source } = random_unmarked_case(edit rng)
+  wanted = ranges_in(requests)
 
   var max_splits = 0
   for index, request in wanted {
@@ -64,57 +44,18 @@ fn expect_cheapest(wanted: [Range], source: Source) {
 test "no plan is cheaper, or as cheap with fewer units" (seed: u32) {
   var rng = random.new(seed)
   for _ in 0..5 {
-    Case { wanted, source } = random_case(edit rng)
+    Case { requests, source } = random_unmarked_case(edit rng)
+    wanted = ranges_in(requests)
     expect_cheapest(wanted, source)
   }
 }
 
-// A number from 0 to `most`, which is as likely to have few digits as many, and is often near
-// `most`.
-fn any_magnitude(edit rng: random.Rng, most: Int) -> Int {
-  if rng.below(4) == 0 { return most - rng.below(4) }
-  rng.below(most) >> rng.below(63)
-}
-
-// Half of the time a fetch costs as much as a few blocks, give or take 1, so that plans tie or
-// nearly do.
-fn with_large_costs(edit rng: random.Rng, source: Source) -> Source {
-  if rng.below(2) == 0 {
-    return Source {
-      ..source,
-      cost_per_fetch: any_magnitude(edit rng, last),
-      cost_per_unit: any_magnitude(edit rng, last),
-    }
-  }
-
-  units = source.block_size * rng.between(1, 8)
-  cost_per_unit = any_magnitude(edit rng, (last - 1) / units)
-  Source {
-    ..source,
-    cost_per_unit,
-    cost_per_fetch: max(cost_per_unit * units + rng.between(-1, 1), 0),
-  }
-}
-
-fn moved(ranges: [Range], to: fn(Int) -> Int) -> List<Range> {
-  ranges.map(range => span(to(range.start), to(range.end)))
-}
-
-// No block of a random case ends past this.
-const case_size = 440
-
 test "a plan is sound and cheapest at any position and any cost" (seed: u32) {
   var rng = random.new(seed)
   for _ in 0..5 {
-    near = random_case(edit rng)
-    offset = any_magnitude(edit rng, last - case_size - near.source.block_size)
-    wanted = moved(near.wanted, position => offset + position)
-    source = Source {
-      ..with_large_costs(edit rng, near.source),
-      forbidden: moved(near.source.forbidden, position => offset + position),
-      size: near.source.size.map(size => offset + size),
-    }
-
+    near = random_unmarked_case(edit rng)
+    Case { requests, source } = moved_far(edit rng, near)
+    wanted = ranges_in(requests)
     model.expect_cut_from_left(plan(wanted, source), wanted, source)
     expect_cheapest(wanted, source)
   }
@@ -124,8 +65,9 @@ test "a plan is sound and cheapest at any position and any cost" (seed: u32) {
 // the cost of a fetch, then so are the least cost and its units.
 test "a plan is cheapest for requests, gaps and blocks of any size" (seed: u32) {
   var rng = random.new(seed)
-  small = random_case(edit rng)
-  (cost, units) = model.least_cost_and_units(small.wanted, Source { ..small.source, block_size: 1 })
+  small = random_unmarked_case(edit rng)
+  wanted = ranges_in(small.requests)
+  (cost, units) = model.least_cost_and_units(wanted, Source { ..small.source, block_size: 1 })
 
   scale = 1 + any_magnitude(edit rng, last / case_size - 1)
   for block_size in [1, scale] {
@@ -138,7 +80,7 @@ test "a plan is cheapest for requests, gaps and blocks of any size" (seed: u32) 
       size: small.source.size.map(size => size * scale),
     }
 
-    planned = plan(moved(small.wanted, position => position * scale), source)
+    planned = plan(moved(wanted, position => position * scale), source)
     expect planned.cost == cost * i128(scale)
     expect planned.fetches.sum(fetch => fetch.size()) == units * scale
   }
@@ -162,7 +104,8 @@ test "the fetches don't depend on the requests' order, or on repeated, empty or 
   seed: u32,
 ) {
   var rng = random.new(seed)
-  Case { wanted, source } = random_case(edit rng)
+  Case { requests, source } = random_unmarked_case(edit rng)
+  wanted = ranges_in(requests)
   planned = plan(wanted, source)
 
   var allowed = List<Range>()
@@ -177,7 +120,8 @@ test "the fetches don't depend on the requests' order, or on repeated, empty or 
 
 fn expect_rebuilt<T: Copy + Owned + Equal + Shown>(seed: u32, unit_at: fn(Int) -> T) {
   var rng = random.new(seed)
-  Case { wanted, source } = random_case(edit rng)
+  Case { requests, source } = random_unmarked_case(edit rng)
+  wanted = ranges_in(requests)
   file =
     List.filled_by(wanted.map(request => request.end).max() else 0, position => unit_at(position))
   planned = plan(wanted, source)
@@ -194,7 +138,8 @@ test "with the true size, a request is rebuilt right unless a whole file is too 
   seed: u32,
 ) {
   var rng = random.new(seed)
-  Case { wanted, source } = random_case(edit rng)
+  Case { requests, source } = random_unmarked_case(edit rng)
+  wanted = ranges_in(requests)
 
   // The file is about as large as a fetch, so that it could pass for one.
   file = List.filled_by(rng.below(2 * source.max_fetch_size), position => position)
@@ -219,7 +164,8 @@ test "with the true size, a request is rebuilt right unless a whole file is too 
 
 test "stray answers, anywhere among a whole round's, never get a request wrong units" (seed: u32) {
   var rng = random.new(seed)
-  Case { wanted, source } = random_case(edit rng)
+  Case { requests, source } = random_unmarked_case(edit rng)
+  wanted = ranges_in(requests)
   file = List.filled_by(case_size, position => position)
   planned = plan(wanted, source)
 
@@ -247,38 +193,13 @@ test "each request that isn't refused is rebuilt from a file that ends with the 
   })
 }
 
-data MarkedCase { requests: List<Request>, source: Source }
-
-// Fetches are short and requests are crowded, so that marks overlap and are in the way of cuts.
-fn random_marked_case(edit rng: random.Rng) -> MarkedCase {
-  block_size = 1 + rng.below(3)
-  file_size = block_size * (1 + rng.below(50))
-  source = Source {
-    cost_per_fetch: rng.below(4) * rng.below(20),
-    cost_per_unit: rng.below(4),
-    block_size,
-    max_fetch_size: block_size + rng.below(block_size * 9),
-    forbidden: random_ranges(edit rng, 1, file_size),
-    size: if rng.below(2) == 0 { none } else { file_size - rng.below(file_size / 4 + 2) },
-  }
-
-  requests = List.filled_by(rng.below(16), _ => {
-    start = rng.below(file_size)
-    is_whole = rng.below(2) == 0
-    longest = if not is_whole and rng.below(3) == 0 { 40 } else { source.max_fetch_size + 1 }
-    Request { range: span(start, start + rng.below(longest + 1)), is_whole }
-  })
-
-  MarkedCase { requests, source }
-}
-
 fn expect_best_with_marks(requests: [Request], source: Source) {
   planned = plan_marked(requests, source)
   model.expect_sound(planned, requests, source)
   (cost, units) = model.least_with_marks(requests, source)
   expect planned.cost == cost and planned.fetches.sum(fetch => fetch.size()) == units
 
-  allowed = model.planned_for(requests, source).map(request => request.range)
+  allowed = ranges_in(model.planned_for(requests, source))
   expect planned.cost <= model.separate_cost(allowed, source)
 }
 
@@ -287,32 +208,15 @@ test "a plan with marks keeps every rule, and no other that keeps them whole is 
 ) {
   var rng = random.new(seed)
   for _ in 0..3 {
-    MarkedCase { requests, source } = random_marked_case(edit rng)
+    Case { requests, source } = random_marked_case(edit rng)
     expect_best_with_marks(requests, source)
   }
-}
-
-// The same case at any position, and with any costs.
-fn moved_far(edit rng: random.Rng, near: MarkedCase) -> MarkedCase {
-  offset = any_magnitude(edit rng, last - case_size - near.source.block_size)
-  requests = near.requests.map(request => Request {
-    ..request,
-    range: span(offset + request.range.start, offset + request.range.end),
-  })
-
-  source = Source {
-    ..with_large_costs(edit rng, near.source),
-    forbidden: moved(near.source.forbidden, position => offset + position),
-    size: near.source.size.map(size => offset + size),
-  }
-
-  MarkedCase { requests, source }
 }
 
 test "a plan with marks is sound and cheapest at any position and any cost" (seed: u32) {
   var rng = random.new(seed)
   near = random_marked_case(edit rng)
-  MarkedCase { requests, source } = moved_far(edit rng, near)
+  Case { requests, source } = moved_far(edit rng, near)
   expect_best_with_marks(requests, source)
 }
 
@@ -322,7 +226,7 @@ test "every set of marked pairs in a tiny file gets a sound and cheapest plan" {
   background = Request { range: span(0, each(0, 4, 8)) }
 
   for chosen in 0..128 {
-    pairs = List.filled_by(7, start => Request { range: span(start, start + 2), is_whole: true })
+    pairs = List.filled_by(7, start => whole(start, start + 2))
     marks = pairs.filter(pair => ((chosen >> pair.range.start) & 1) == 1)
     source = Source { cost_per_fetch, cost_per_unit, max_fetch_size }
     expect_best_with_marks(marks + [background], source)
@@ -333,7 +237,7 @@ test "with marks, the fetches don't depend on order, or on repeated, empty or re
   seed: u32,
 ) {
   var rng = random.new(seed)
-  MarkedCase { requests, source } = random_marked_case(edit rng)
+  Case { requests, source } = random_marked_case(edit rng)
   allowed = model.planned_for(requests, source)
   var twice = allowed + allowed
   rng.shuffle(edit twice)
@@ -344,18 +248,18 @@ test "if every mark is empty or refused, the other requests get the plan that th
   seed: u32,
 ) {
   var rng = random.new(seed)
-  MarkedCase { requests, source } = random_marked_case(edit rng)
+  Case { requests, source } = random_marked_case(edit rng)
   wanted = requests.filter(request => not request.is_whole)
   idle = requests.filter(request => model.planned_for([request], source).is_empty())
 
   planned = plan_marked(wanted + idle, source)
-  alone = plan(wanted.map(request => request.range), source)
+  alone = plan(ranges_in(wanted), source)
   expect planned.fetches == alone.fetches and planned.outcomes[..wanted.size] == alone.outcomes
 }
 
 test "with marks, the first request whose splits pass the limit is named" (seed: u32) {
   var rng = random.new(seed)
-  MarkedCase { requests, source } = random_marked_case(edit rng)
+  Case { requests, source } = random_marked_case(edit rng)
 
   var max_splits = 0
   for index, request in requests {
@@ -374,7 +278,7 @@ test "with marks, the first request whose splits pass the limit is named" (seed:
 
 test "if the file changes after each fetch, a marked request is still from one moment" (seed: u32) {
   var rng = random.new(seed)
-  MarkedCase { requests, source } = random_marked_case(edit rng)
+  Case { requests, source } = random_marked_case(edit rng)
   planned = plan_marked(requests, source)
   answers = List.filled_by(planned.fetches.size, moment => {
     List.filled_by(planned.fetches[moment].size(), i => (planned.fetches[moment].start + i, moment))
@@ -391,9 +295,9 @@ test "if the file changes after each fetch, a marked request is still from one m
 test "even cuts share out each chain's blocks, and change nothing else" (seed: u32) {
   var rng = random.new(seed)
   for _ in 0..3 {
-    Case { wanted, source } = random_case(edit rng)
+    Case { requests, source } = random_unmarked_case(edit rng)
+    wanted = ranges_in(requests)
     even = Source { ..source, even_cuts: true }
-    requests = wanted.map(range => Request { range })
     model.expect_evened(plan(wanted, even), plan(wanted, source), requests, even)
   }
 }
@@ -407,31 +311,17 @@ test "with marks, even cuts share out each chain that they can, at any position"
   var rng = random.new(seed)
   for _ in 0..3 {
     near = random_marked_case(edit rng)
-    for MarkedCase { requests, source } in [near, moved_far(edit rng, near)] {
+    for Case { requests, source } in [near, moved_far(edit rng, near)] {
       expect_evened_with_marks(requests, source)
     }
   }
-}
-
-// One long request makes long chains, and the marks on it are in the way of many of their cuts.
-fn random_chain_case(edit rng: random.Rng) -> MarkedCase {
-  block_size = 1 + rng.below(3)
-  max_fetch_size = 3 * block_size + rng.below(block_size * 12)
-  size = max_fetch_size + rng.below(5 * max_fetch_size)
-  marks = List.filled_by(1 + rng.below(12), _ => {
-    start = rng.below(size)
-    whole(start, start + 2 + rng.below(1 + rng.below(max_fetch_size)))
-  })
-
-  source = Source { cost_per_fetch: rng.below(2), cost_per_unit: 1, block_size, max_fetch_size }
-  MarkedCase { requests: marks + [loose(0, size)], source }
 }
 
 test "each even cut of a long chain moves to the nearest place that's in no mark" (seed: u32) {
   var rng = random.new(seed)
   for _ in 0..3 {
     near = random_chain_case(edit rng)
-    for MarkedCase { requests, source } in [near, moved_far(edit rng, near)] {
+    for Case { requests, source } in [near, moved_far(edit rng, near)] {
       expect_evened_with_marks(requests, source)
     }
   }

@@ -17,4 +17,6 @@ pub fn loose(start: Int, end: Int) -> Request { Request { range: span(start, end
 
 pub fn unmarked(wanted: [Range]) -> List<Request> { wanted.map(range => Request { range }) }
 
+pub fn ranges_in(requests: [Request]) -> List<Range> { requests.map(request => request.range) }
+
 pub fn answers(texts: [Str]) -> List<List<u8>> { texts.map(text => copy text.bytes) }
