@@ -15,6 +15,10 @@ pub fn whole(start: Int, end: Int) -> Request {
 
 pub fn loose(start: Int, end: Int) -> Request { Request { range: span(start, end) } }
 
+pub fn marked(wanted: [Range]) -> List<Request> {
+  wanted.map(range => Request { range, is_whole: true })
+}
+
 pub fn unmarked(wanted: [Range]) -> List<Request> { wanted.map(range => Request { range }) }
 
 pub fn ranges_in(requests: [Request]) -> List<Range> { requests.map(request => request.range) }
