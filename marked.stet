@@ -237,75 +237,3 @@ fn plan_with(
   proof unjoinable_keep_piece_limit(filled, wanted, fetches, source)
   Plan { outcomes: filled, fetches, cost }
 }
-
-// Returns the cheapest fetches that hold the needed blocks and keep the marks whole, or none if
-// their cost doesn't fit in an i128.
-fn fetches_around(
-  marks: [Range],
-  needed: [Range],
-  wanted: ProofOnly<[Range]>,
-  forbidden: [Range],
-  source: Source,
-) -> List<Range>? {
-  require source.max_fetch_size >= source.block_size
-  proved require is_merged(forbidden, source) and are_marks(marks, wanted, source)
-  proved require are_needed(needed, wanted, source)
-  claim if result is none { all_overflow(marks, wanted, source) }
-  claim if result is some(fetches) {
-    are_best(fetches, marks, wanted, source) and cannot_be_joined(fetches, source)
-  }
-
-  claim if result is some(fetches) {
-    total_cost(fetches, source)
-      <= min(groups.total_price(needed, source.prices()), i128.max_value())
-  }
-
-  row = row_of(marks, needed, proof_only(wanted), source)
-  proof row_can_be_covered(row, marks, needed, wanted, forbidden, source)
-  proof needed_is_a_rival(row, marks, needed, wanted, forbidden, source)
-
-  // Any rival plan is one of the covers that the chosen groups are no dearer than.
-  prove every others: List<Range> {
-    if would_serve_marks(others, marks, wanted, source) {
-      groups.is_whole_cover(others, row, forbidden, source.prices())
-        and groups.total_price(others, source.prices()) <= total_cost(others, source)
-    }
-  } by {
-    serving_covers_row(others, row, marks, needed, wanted, forbidden, source)
-    legal_costs_its_price(others, source)
-  }
-
-  chosen = try groups.cheapest_whole(row, forbidden, source.prices())
-  cut = split(chosen, source)
-  fetches = joined(cut, source)
-  proof fewer_cost_no_more(fetches, cut, source)
-  proof fetches_are_legal(fetches, chosen, row, needed, wanted, forbidden, source)
-  proof fetches_serve_marks(fetches, cut, chosen, row, marks, needed, wanted, source)
-  fetches
-}
-
-fn row_of(
-  marks: [Range],
-  needed: [Range],
-  wanted: ProofOnly<[Range]>,
-  source: Source,
-) -> List<Stretch> {
-  proved require are_marks(marks, wanted, source) and are_needed(needed, wanted, source)
-  claim is_row_for(result, marks, needed, source)
-
-  var all = needed.map(range => Stretch { range, is_whole: false })
-  for at, mark in marks {
-    invariant every i in 0..at {
-      all[needed.size + i].is_whole and is_widening(all[needed.size + i].range, marks[i], source)
-    }
-
-    invariant every stretch in all { needed.has(stretch.range) }
-
-    all.push(Stretch { range: ranges.whole_blocks(mark, source.block_size), is_whole: true })
-  }
-
-  spec given = all
-  row = stretches.in_a_row(all)
-  proof row_stands_for(row, given, marks, needed, source)
-  row
-}
