@@ -14,7 +14,7 @@ import ./stretches { Stretch }
 
 part marked, screening, fetches, even_cuts, pieces, rebuild
 part rules
-part proofs/readplan, proofs/marked, proofs/even_cuts
+part proofs/screening, proofs/fetches, proofs/pieces, proofs/marked, proofs/even_cuts
 
 // The positions from `start` up to, but not including, `end`.
 pub type Range = ranges.Range

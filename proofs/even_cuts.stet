@@ -563,13 +563,6 @@ proof fn even_cut_is_at_most(sharing: Sharing, taken: Int, most: Int, block_size
   if taken > 0 { even_cut_is_at_most(sharing, taken - 1, most, block_size) }
 }
 
-proof fn cut_from_left_cannot_be_joined(fetches: [Range], source: Source) {
-  require are_in_order(fetches)
-    and are_cut_from_left(fetches, source)
-    and all_aligned(fetches, source)
-  claim cannot_be_joined(fetches, source)
-}
-
 proof fn unmarked_chain_is_shared(
   fetches: [Range],
   before: [Range],

@@ -1,39 +1,5 @@
-// Why a plan with marks keeps the rules.
+// Why a plan with marks keeps the rules. `plan` needs none of this.
 part of readplan
-
-spec fn is_mark(stretch: Stretch) -> Bool {
-  stretch.is_whole and stretch.range.start < stretch.range.end
-}
-
-spec fn start_in_order(fetches: [Range]) -> Bool {
-  every j, fetch in fetches {
-    every i in 0..j { fetches[i].start <= fetch.start }
-  }
-}
-
-spec fn all_start_by(fetches: [Range], position: Int) -> Bool {
-  every fetch in fetches { fetch.start <= position }
-}
-
-// Whether the index is that of the last fetch that starts by this one's end.
-spec fn is_successor(index: Int, fetch: Range, fetches: [Range]) -> Bool {
-  every i, other in fetches { (i <= index) == (other.start <= fetch.end) }
-}
-
-spec fn are_successors(successors: [Size], fetches: [Range]) -> Bool {
-  successors.size == fetches.size and every i, fetch in fetches {
-    successors[i] < fetches.size and is_successor(successors[i], fetch, fetches)
-  }
-}
-
-spec fn can_be_cut(fetches: [Range], successors: [Size]) -> Bool {
-  are_staggered(fetches)
-    and if successors.is_empty() {
-      are_in_order(fetches)
-    } else {
-      are_successors(successors, fetches)
-    }
-}
 
 // Whether the marks are the ranges of just those requests that are kept whole.
 spec fn are_marks_of(marks: [Range], requests: [Request], source: Source) -> Bool {
@@ -53,16 +19,6 @@ spec fn are_marks(marks: [Range], wanted: [Range], source: Source) -> Bool {
       and not is_refused(mark, source)
       and fits_in_a_fetch(mark, source)
   }
-}
-
-spec fn would_serve_marks(
-  fetches: [Range],
-  marks: [Range],
-  wanted: [Range],
-  source: Source,
-) -> Bool {
-  would_serve(fetches, wanted, source)
-    and every mark in marks { ranges.is_inside_one(mark, fetches) }
 }
 
 spec fn are_best(fetches: [Range], marks: [Range], wanted: [Range], source: Source) -> Bool {
@@ -299,73 +255,5 @@ proof fn fetches_serve_marks(
 
   prove every position: Int {
     if ranges.holds(needed, position) { ranges.holds(fetches, position) }
-  }
-}
-
-// Of three pieces in a row, the second's fetch starts after the first piece does, and touches the
-// third's. Those two wouldn't fit in one fetch, so the three hold more than one does.
-proof fn three_pieces_outrun_a_fetch(
-  pieces: [Piece],
-  range: Range,
-  fetches: [Range],
-  source: Source,
-  threes: Int,
-) {
-  require make_up(pieces, range.start, range.end, fetches)
-  require cannot_be_joined(fetches, source) and 0 <= 3 * threes < pieces.size
-
-  spec piece = pieces[3 * threes]
-  claim range.start + threes * source.max_fetch_size <= fetches[piece.fetch].start + piece.start
-
-  decreases threes
-
-  if threes > 0 {
-    three_pieces_outrun_a_fetch(pieces, range, fetches, source, threes - 1)
-
-    // This is the argument above, for the three pieces before this one.
-    prove fetches[pieces[3 * threes - 1].fetch].end - fetches[pieces[3 * threes - 2].fetch].start
-      > source.max_fetch_size
-  }
-}
-
-proof fn three_pieces_for_each_fetch(
-  pieces: [Piece],
-  range: Range,
-  fetches: [Range],
-  source: Source,
-) {
-  require source.max_fetch_size >= source.block_size and not is_refused(range, source)
-  require make_up(pieces, range.start, range.end, fetches)
-  require cannot_be_joined(fetches, source)
-  claim pieces.size <= 3 * (splits_alone(range, source) + 1)
-
-  if pieces.size > 3 {
-    threes = (pieces.size - 1) / 3
-    three_pieces_outrun_a_fetch(pieces, range, fetches, source, threes)
-    blocks = (range.end - 1) / source.block_size + 1 - range.start / source.block_size
-    prove threes * source.prices().longest < blocks * source.block_size
-  }
-}
-
-proof fn unjoinable_keep_piece_limit(
-  outcomes: [Outcome],
-  wanted: [Range],
-  fetches: [Range],
-  source: Source,
-) {
-  require source.max_fetch_size >= source.block_size and outcomes.size == wanted.size
-  require every index, request in wanted { is_right(outcomes[index], request, fetches, source) }
-  claim if cannot_be_joined(fetches, source) { keep_piece_limit(outcomes, wanted, source) }
-
-  if cannot_be_joined(fetches, source) {
-    prove every index, request in wanted {
-      if outcomes[index] is :pieces(pieces) {
-        pieces.size <= 3 * (splits_alone(request, source) + 1)
-      }
-    } by {
-      if outcomes[index] is :pieces(pieces) {
-        three_pieces_for_each_fetch(pieces, request, fetches, source)
-      }
-    }
   }
 }
