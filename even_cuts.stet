@@ -2,17 +2,19 @@
 // and the chain goes on for as long as that holds.
 part of readplan
 
+// A short pair is two neighbors in a chain that would fit in one fetch.
+type ShortPairs = allow_short_pairs | avoid_short_pairs
+
 // Shares each chain's blocks equally among its fetches, and moves the cuts out of the marks. A
-// chain stays as it is if `recut` refuses it, or with `must_stay_long`, if two of its new fetches
-// would fit in one.
+// chain stays as it is if `recut` refuses it, or if that avoids a short pair that isn't allowed.
 fn evened(
   take fetches: List<Range>,
   marks: [Range],
   source: Source,
-  must_stay_long: Bool = false,
+  short_pairs: ShortPairs,
 ) -> List<Range> {
   proved require are_whole_blocks(fetches, source) and can_be_widened(marks, source)
-  claim are_evened(result, old fetches, result.size, marks, source, must_stay_long)
+  claim are_evened(result, old fetches, result.size, marks, source, short_pairs)
   claim are_recut(result, old fetches, marks, source)
     and only_cuts_moved(result, old fetches, marks)
 
@@ -24,7 +26,7 @@ fn evened(
     invariant 0 <= first <= fetches.size and not follows_on(given, first)
     invariant are_recut(fetches, given, marks, source) and only_cuts_moved(fetches, given, marks)
     invariant are_unchanged(fetches, given, first, given.size)
-    invariant are_evened(fetches, given, first, marks, source, must_stay_long)
+    invariant are_evened(fetches, given, first, marks, source, short_pairs)
     decreases fetches.size - first
 
     end = chain_end(fetches, first)
@@ -33,14 +35,12 @@ fn evened(
     spec before = fetches
     proof chain_stands_alone(fetches[first..end], given, first, end, marks, source)
     if recut(fetches[first..end], insides, proof_only(marks), source) is some(shares)
-        and not (must_stay_long and are_short(shares, source)) {
+        and not (short_pairs is :avoid_short_pairs and are_short(shares, source)) {
       for i, share in shares { fetches[first + i] = share }
       proof shares_stand_in(fetches, before, shares, first, marks, source)
     }
 
-    proof one_more_chain_is_evened(
-      fetches, before, given, first, end, marks, source, must_stay_long,
-    )
+    proof one_more_chain_is_evened(fetches, before, given, first, end, marks, source, short_pairs)
     first = end
   }
 
@@ -200,21 +200,4 @@ fn are_short(chain: [Range], source: Source) -> Bool {
   claim result == have_short_pair(chain, source)
 
   any i in 1..chain.size { chain[i].end - chain[i - 1].start <= source.max_fetch_size }
-}
-
-// Whether a request has at most three pieces for each fetch that it would need alone.
-fn has_few_pieces(outcome: Outcome, request: Range, source: Source) -> Bool {
-  require source.max_fetch_size >= source.block_size
-  proved require is_screened(outcome, request, source) and not cannot_be_aligned(request, source)
-  claim if outcome is :pieces(all) {
-    result == (all.size <= 3 * (splits_alone(request, source) + 1))
-  } else {
-    result
-  }
-
-  proof widening_is_exact(request, source)
-  proof splits_follow_from_size(request, source)
-  :pieces(pieces) = outcome else return true
-  splits = splits_of(ranges.whole_blocks(request, source.block_size), source.prices().longest)
-  pieces.size <= 3 * (i128(splits) + 1)
 }

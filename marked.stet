@@ -192,48 +192,44 @@ fn plan_around(marks: [Range], wanted: [Range], forbidden: [Range], source: Sour
   Screened { outcomes, needed } = screen(wanted, forbidden, source)
   fetches = fetches_around(marks, needed, proof_only(wanted), forbidden, source)
     else fail CostOverflow {}
-  if not source.even_cuts { return plan_with(fetches, outcomes, wanted, source) }
-
-  shared_out = evened(fetches, marks, source)
-  proof evened_stay_best(shared_out, fetches, marks, wanted, source)
-  even = plan_with(shared_out, outcomes, wanted, source)
-  for index, request in wanted {
-    // If fetches are free, a chain may have more than its blocks need. Equal shares can then be so
-    // short that they break the limit on pieces, which holds as long as no two fit in one fetch.
-    if not has_few_pieces(even.outcomes[index], request, source) {
-      spec uneven = fetches
-      longer = evened(fetches, marks, source, must_stay_long: true)
-      proof evened_stay_best(longer, uneven, marks, wanted, source)
-      proof long_cannot_be_joined(longer, uneven, marks, source)
-      return plan_with(longer, take even.outcomes, wanted, source)
-    }
-  }
-
-  even
+  if source.even_cuts { return evened_plan(fetches, outcomes, marks, wanted, source) }
+  plan_with(fetches, successors_of(fetches), outcomes, wanted, source)
 }
 
-// Completes a plan whose fetches may overlap. Any pieces that the outcomes have are replaced.
-fn plan_with(
+// Evens out the best fetches for some marks, as far as the limit on pieces allows, and finishes the
+// plan.
+fn evened_plan(
   take fetches: List<Range>,
   take outcomes: List<Outcome>,
+  marks: [Range],
   wanted: [Range],
   source: Source,
 ) -> Plan {
   require source.max_fetch_size >= source.block_size
-  proved require are_staggered(fetches) and would_serve(fetches, wanted, source)
-  proved require are_screened(outcomes, wanted, source)
-    and total_cost(fetches, source) <= i128.max_value()
-  claim result.fetches == old fetches and result.cost == total_cost(result.fetches, source)
+  proved require are_marks(marks, wanted, source) and are_screened(outcomes, wanted, source)
+  proved require every request in wanted { not cannot_be_aligned(request, source) }
+  proved require are_best(fetches, marks, wanted, source) and cannot_be_joined(fetches, source)
+  proved require total_cost(fetches, source) <= i128.max_value()
+  claim are_evened_for_marks(result.fetches, old fetches, marks, source)
+  claim are_best(result.fetches, marks, wanted, source)
+  claim gain_nothing_by_joining(result.fetches, source)
+  claim result.cost == total_cost(result.fetches, source)
   claim result.outcomes.size == wanted.size and every index, request in wanted {
     is_right(result.outcomes[index], request, result.fetches, source)
   }
 
-  claim if cannot_be_joined(result.fetches, source) {
-    keep_piece_limit(result.outcomes, wanted, source)
-  }
+  claim keep_piece_limit(result.outcomes, wanted, source)
 
-  cost = cost_of(fetches, source)
-  filled = with_pieces(outcomes, wanted, fetches, successors_of(fetches))
-  proof unjoinable_keep_piece_limit(filled, wanted, fetches, source)
-  Plan { outcomes: filled, fetches, cost }
+  spec before = fetches
+  even = evened(fetches, marks, source, :allow_short_pairs)
+  proof evened_stay_best(even, before, marks, wanted, source)
+  planned = plan_with(even, successors_of(even), outcomes, wanted, source)
+  if have_few_pieces(planned.outcomes, wanted, source) { return planned }
+
+  // If fetches are free, a chain may have more than its blocks need. Equal shares can then be so
+  // short that they break the limit on pieces, which holds as long as no two fit in one fetch.
+  longer = evened(fetches, marks, source, :avoid_short_pairs)
+  proof evened_stay_best(longer, before, marks, wanted, source)
+  proof long_cannot_be_joined(longer, before, marks, source)
+  plan_with(longer, successors_of(longer), take planned.outcomes, wanted, source)
 }

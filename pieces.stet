@@ -1,12 +1,44 @@
 // Finishes a plan whose fetches are chosen, by cutting each request out of them.
 part of readplan
 
+// Where a request has its next piece, if it runs on past the end of a fetch.
+type Successors =
+  | next_fetch          // This is right if no fetches overlap, and takes no time or memory.
+  | listed(List<Size>)  // For each fetch, the index of the last that starts by its end.
+
+// Every plan is finished here. Any pieces that the outcomes have are replaced.
+fn plan_with(
+  take fetches: List<Range>,
+  successors: Successors,
+  take outcomes: List<Outcome>,
+  wanted: [Range],
+  source: Source,
+) -> Plan {
+  require source.max_fetch_size >= source.block_size
+  proved require can_be_cut(fetches, successors) and would_serve(fetches, wanted, source)
+  proved require are_screened(outcomes, wanted, source)
+    and total_cost(fetches, source) <= i128.max_value()
+  claim result.fetches == old fetches and result.cost == total_cost(result.fetches, source)
+  claim result.outcomes.size == wanted.size and every index, request in wanted {
+    is_right(result.outcomes[index], request, result.fetches, source)
+  }
+
+  claim if cannot_be_joined(result.fetches, source) {
+    keep_piece_limit(result.outcomes, wanted, source)
+  }
+
+  cost = cost_of(fetches, source)
+  filled = with_pieces(outcomes, wanted, fetches, successors)
+  proof unjoinable_keep_piece_limit(filled, wanted, fetches, source)
+  Plan { outcomes: filled, fetches, cost }
+}
+
 // Fills in the pieces of each request that isn't refused.
 fn with_pieces(
   take outcomes: List<Outcome>,
   wanted: [Range],
   fetches: [Range],
-  successors: [Size],
+  successors: Successors,
 ) -> List<Outcome> {
   proved require outcomes.size == wanted.size and can_be_cut(fetches, successors)
   proved require every index, request in wanted {
@@ -27,9 +59,8 @@ fn with_pieces(
   outcomes
 }
 
-// Cuts a request out of fetches that cover it. `successors` is what `successors_of` returns for
-// them, and may be left empty if none overlap.
-fn pieces_of(request: Range, fetches: [Range], successors: [Size]) -> List<Piece> {
+// Cuts a request out of fetches that cover it.
+fn pieces_of(request: Range, fetches: [Range], successors: Successors) -> List<Piece> {
   proved require can_be_cut(fetches, successors)
   proved require every position in request.start..request.end { ranges.holds(fetches, position) }
   claim make_up(result, request.start, request.end, fetches)
@@ -54,17 +85,20 @@ fn pieces_of(request: Range, fetches: [Range], successors: [Size]) -> List<Piece
     end = min(request.end, fetch.end)
     pieces.push(Piece { fetch: index, start: start - fetch.start, end: end - fetch.start })
     start = end
-    index = if successors.is_empty() { index + 1 } else { successors[index] }
+    index = match successors {
+      :next_fetch => index + 1
+      :listed(indexes) => indexes[index]
+    }
   }
 
   pieces
 }
 
-// For each fetch, the index of the last that starts by its end. A request that runs on from it has
-// its next piece there. With this list, a piece takes the same time however many fetches it skips.
-fn successors_of(fetches: [Range]) -> List<Size> {
+// Lists the successors of fetches that may overlap, so that a piece takes the same time however
+// many fetches it skips.
+fn successors_of(fetches: [Range]) -> Successors {
   proved require are_staggered(fetches)
-  claim are_successors(result, fetches)
+  claim can_be_cut(fetches, result)
 
   var successors = List<Size>(), last = 0
   for at, fetch in fetches {
@@ -77,7 +111,7 @@ fn successors_of(fetches: [Range]) -> List<Size> {
     successors.push(last)
   }
 
-  successors
+  :listed(successors)
 }
 
 fn cost_of(fetches: [Range], source: Source) -> i128 {
@@ -87,4 +121,24 @@ fn cost_of(fetches: [Range], source: Source) -> i128 {
   proof cost_follows_from_size(fetches, source)
   units = fetches.sum(fetch => i128(fetch.size()))
   i128(source.cost_per_fetch) * i128(fetches.size) + i128(source.cost_per_unit) * units
+}
+
+// Whether each request has at most three pieces for each fetch that it would need alone.
+fn have_few_pieces(outcomes: [Outcome], wanted: [Range], source: Source) -> Bool {
+  require source.max_fetch_size >= source.block_size
+  proved require are_screened(outcomes, wanted, source)
+  proved require every request in wanted { not cannot_be_aligned(request, source) }
+  claim result == keep_piece_limit(outcomes, wanted, source)
+
+  longest = source.prices().longest
+  for index, request in wanted {
+    proof widening_is_exact(request, source)
+    proof splits_follow_from_size(request, source)
+    :pieces(pieces) = outcomes[index] else continue
+    splits = splits_of(ranges.whole_blocks(request, source.block_size), longest)
+    prove splits == splits_alone(request, source)
+    if pieces.size > 3 * (i128(splits) + 1) { return false }
+  }
+
+  true
 }

@@ -150,14 +150,11 @@ pub fn plan(wanted: [Range], source: Source) -> Plan fails PlanError {
   var fetches = fetches_from_left(needed, proof_only(wanted), forbidden, source)
   if source.even_cuts {
     spec from_left = fetches
-    fetches = evened(fetches, [], source)
+    fetches = evened(fetches, [], source, :allow_short_pairs)
     proof recut_is_as_good(fetches, from_left, [], wanted, source)
     proof evened_stay_in_order(fetches, from_left, source)
   }
 
   proof cost_fits(fetches, source)
-  cost = cost_of(fetches, source)
-  filled = with_pieces(outcomes, wanted, fetches, [])
-  proof unjoinable_keep_piece_limit(filled, wanted, fetches, source)
-  Plan { outcomes: filled, fetches, cost }
+  plan_with(fetches, :next_fetch, outcomes, wanted, source)
 }

@@ -77,13 +77,13 @@ spec fn is_evened(
   end: Int,
   marks: [Range],
   source: Source,
-  must_stay_long: Bool,
+  short_pairs: ShortPairs,
 ) -> Bool {
   require 0 <= first < end <= before.size
 
   sharing = sharing_of(before, first, end)
   if can_be_moved(before, first, end, marks, source)
-      and not (must_stay_long and would_be_short(sharing, marks, source)) {
+      and not (short_pairs is :avoid_short_pairs and would_be_short(sharing, marks, source)) {
     are_moved_shares(fetches, first, sharing, marks, source)
   } else {
     are_unchanged(fetches, before, first, end)
@@ -97,12 +97,12 @@ spec fn are_evened(
   done: Int,
   marks: [Range],
   source: Source,
-  must_stay_long: Bool,
+  short_pairs: ShortPairs,
 ) -> Bool {
   every first in 0..done {
     every end in 0..=before.size {
       if is_chain(before, first, end) {
-        is_evened(fetches, before, first, end, marks, source, must_stay_long)
+        is_evened(fetches, before, first, end, marks, source, short_pairs)
       }
     }
   }
@@ -418,13 +418,13 @@ proof fn one_more_chain_is_evened(
   end: Int,
   marks: [Range],
   source: Source,
-  must_stay_long: Bool,
+  short_pairs: ShortPairs,
 ) {
   require is_chain(given, first, end) and fetches.size == given.size and before.size == given.size
-  require are_evened(before, given, first, marks, source, must_stay_long)
+  require are_evened(before, given, first, marks, source, short_pairs)
   require are_unchanged(fetches, before, 0, first)
-  require is_evened(fetches, given, first, end, marks, source, must_stay_long)
-  claim are_evened(fetches, given, end, marks, source, must_stay_long)
+  require is_evened(fetches, given, first, end, marks, source, short_pairs)
+  claim are_evened(fetches, given, end, marks, source, short_pairs)
 
   // Chains don't share fetches.
   prove every other in 0..end {
@@ -571,7 +571,7 @@ proof fn unmarked_chain_is_shared(
   source: Source,
 ) {
   require is_chain(before, first, end) and are_whole_blocks(before, source)
-  require are_evened(fetches, before, before.size, [], source, false)
+  require are_evened(fetches, before, before.size, [], source, :allow_short_pairs)
   claim are_shares(fetches, first, sharing_of(before, first, end), source)
 
   no_marks_move_nothing(before[first..end], [], source)
@@ -580,7 +580,7 @@ proof fn unmarked_chain_is_shared(
 proof fn evened_stay_in_order(fetches: [Range], before: [Range], source: Source) {
   require are_in_order(before) and are_cut_from_left(before, source)
   require every fetch in before { is_legal(fetch, source) }
-  require are_evened(fetches, before, fetches.size, [], source, false)
+  require are_evened(fetches, before, fetches.size, [], source, :allow_short_pairs)
   require only_cuts_moved(fetches, before, []) and are_whole_blocks(fetches, source)
   claim are_in_order(fetches) and cannot_be_joined(fetches, source)
   claim every first in 0..before.size {
@@ -616,9 +616,9 @@ spec fn are_evened_for_marks(
 ) -> Bool {
   read_the_same(fetches, before)
     and total_cost(fetches, source) == total_cost(before, source)
-    and (are_evened(fetches, before, fetches.size, marks, source, false)
+    and (are_evened(fetches, before, fetches.size, marks, source, :allow_short_pairs)
       or (source.cost_per_fetch == 0
-        and are_evened(fetches, before, fetches.size, marks, source, true)))
+        and are_evened(fetches, before, fetches.size, marks, source, :avoid_short_pairs)))
 }
 
 spec fn follow_setting_around(
@@ -752,7 +752,7 @@ proof fn evened_stay_best(
 
 proof fn long_cannot_be_joined(fetches: [Range], before: [Range], marks: [Range], source: Source) {
   require cannot_be_joined(before, source) and are_whole_blocks(before, source)
-  require are_evened(fetches, before, fetches.size, marks, source, true)
+  require are_evened(fetches, before, fetches.size, marks, source, :avoid_short_pairs)
     and only_cuts_moved(fetches, before, marks)
   require are_staggered(fetches) and gain_nothing_by_joining(fetches, source)
   claim cannot_be_joined(fetches, source)
@@ -763,6 +763,6 @@ proof fn long_cannot_be_joined(fetches: [Range], before: [Range], marks: [Range]
     first = chain_from(before, i)
     end = chain_until(before, i)
     prove is_chain(before, first, end)
-      and is_evened(fetches, before, first, end, marks, source, true)
+      and is_evened(fetches, before, first, end, marks, source, :avoid_short_pairs)
   }
 }

@@ -22,13 +22,11 @@ spec fn are_successors(successors: [Size], fetches: [Range]) -> Bool {
   }
 }
 
-spec fn can_be_cut(fetches: [Range], successors: [Size]) -> Bool {
-  are_staggered(fetches)
-    and if successors.is_empty() {
-      are_in_order(fetches)
-    } else {
-      are_successors(successors, fetches)
-    }
+spec fn can_be_cut(fetches: [Range], successors: Successors) -> Bool {
+  are_staggered(fetches) and match successors {
+    :next_fetch => are_in_order(fetches)
+    :listed(indexes) => are_successors(indexes, fetches)
+  }
 }
 
 // Of three pieces in a row, the second's fetch starts after the first piece does, and touches the
