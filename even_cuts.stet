@@ -14,8 +14,8 @@ fn evened(
   short_pairs: ShortPairs,
 ) -> List<Range> {
   proved require are_whole_blocks(fetches, source) and can_be_widened(marks, source)
-  claim are_evened(result, old fetches, result.size, marks, source, short_pairs)
-  claim are_recut(result, old fetches, marks, source)
+  claim each_chain_moves_or_stays(result, old fetches, result.size, marks, source, short_pairs)
+  claim keep_units_and_marks(result, old fetches, marks, source)
     and only_cuts_moved(result, old fetches, marks)
 
   insides = insides_of(marks, source)
@@ -24,9 +24,10 @@ fn evened(
   var first = 0
   while first < fetches.size {
     invariant 0 <= first <= fetches.size and not follows_on(given, first)
-    invariant are_recut(fetches, given, marks, source) and only_cuts_moved(fetches, given, marks)
+    invariant keep_units_and_marks(fetches, given, marks, source)
+      and only_cuts_moved(fetches, given, marks)
     invariant are_unchanged(fetches, given, first, given.size)
-    invariant are_evened(fetches, given, first, marks, source, short_pairs)
+    invariant each_chain_moves_or_stays(fetches, given, first, marks, source, short_pairs)
     decreases fetches.size - first
 
     end = chain_end(fetches, first)
@@ -35,9 +36,9 @@ fn evened(
     spec before = fetches
     proof chain_stands_alone(fetches[first..end], given, first, end, marks, source)
     if recut(fetches[first..end], insides, proof_only(marks), source) is some(shares)
-        and not (short_pairs is :avoid_short_pairs and are_short(shares, source)) {
+        and not (short_pairs is :avoid_short_pairs and has_short_pair(shares, source)) {
       for i, share in shares { fetches[first + i] = share }
-      proof shares_stand_in(fetches, before, shares, first, marks, source)
+      proof shares_keep_units_and_marks(fetches, before, shares, first, marks, source)
     }
 
     proof one_more_chain_is_evened(fetches, before, given, first, end, marks, source, short_pairs)
@@ -99,7 +100,7 @@ fn recut(
   }
 
   claim if result is some(moved) {
-    have_short_pair(moved, source) == would_be_short(sharing, marks, source)
+    two_fit_in_one(moved, source) == would_get_short_pair(sharing, marks, source)
   }
 
   var shares = shared_equally(chain, source)
@@ -196,8 +197,8 @@ fn shared_equally(chain: [Range], source: Source) -> List<Range> {
 }
 
 // Whether two neighbors in a chain would fit in one fetch.
-fn are_short(chain: [Range], source: Source) -> Bool {
-  claim result == have_short_pair(chain, source)
+fn has_short_pair(chain: [Range], source: Source) -> Bool {
+  claim result == two_fit_in_one(chain, source)
 
   any i in 1..chain.size { chain[i].end - chain[i - 1].start <= source.max_fetch_size }
 }

@@ -64,7 +64,7 @@ fn fetches_from_left(
 
 // Returns the cheapest fetches that hold the needed blocks and keep the marks whole, or none if
 // their cost doesn't fit in an i128.
-fn fetches_around(
+fn fetches_with_marks(
   marks: [Range],
   needed: [Range],
   wanted: ProofOnly<[Range]>,

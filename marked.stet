@@ -76,7 +76,7 @@ pub fn plan_marked(requests: [Request], source: Source) -> Plan fails PlanError 
 
   // Even cuts only move the cuts of fetches that are chosen without regard to them.
   claim if succeeds and not has_marks(requests, source) {
-    follow_setting(result.fetches, asked, source)
+    follow_setting_without_marks(result.fetches, asked, source)
   }
 
   claim if succeeds and has_marks(requests, source) {
@@ -90,12 +90,13 @@ pub fn plan_marked(requests: [Request], source: Source) -> Plan fails PlanError 
   var planned = if marks.is_empty() {
     plan(wanted, source)
   } else {
-    plan_around(marks, wanted, forbidden, source)
-  }
-
-  prove every before: List<Range> {
-    if are_evened_for_marks(planned.fetches, before, marks, source) {
-      are_all_evened_around(planned.fetches, before, requests, source)
+    Screened { outcomes, needed } = screen(wanted, forbidden, source)
+    fetches = fetches_with_marks(marks, needed, proof_only(wanted), forbidden, source)
+      else fail CostOverflow {}
+    if source.even_cuts {
+      evened_plan(fetches, outcomes, marks, wanted, source)
+    } else {
+      plan_with(fetches, successors_of(fetches), outcomes, wanted, source)
     }
   }
 
@@ -158,44 +159,6 @@ fn Plan.refuse(edit self, too_large: [Size]) {
   for index in too_large { @outcomes[index] = :too_large }
 }
 
-// Plans for the wanted ranges, given those of them that have to be in a single fetch.
-fn plan_around(marks: [Range], wanted: [Range], forbidden: [Range], source: Source) -> Plan
-    fails PlanError | CostOverflow {
-  require source.max_fetch_size >= source.block_size
-  proved require is_merged(forbidden, source) and are_marks(marks, wanted, source)
-  claim (fails PlanError(_))
-    == (any request in wanted { cannot_be_aligned(request, source) }
-      or total_splits(wanted, source) > source.max_splits)
-  claim never fails PlanError.no_block_fits
-  claim if fails PlanError.too_far(index) { is_first_too_far(index, wanted, source) }
-  claim if fails PlanError.too_many_splits(index) { is_first_over_limit(index, wanted, source) }
-  claim if fails CostOverflow(_) { all_overflow(marks, wanted, source) }
-  claim if succeeds { are_best(result.fetches, marks, wanted, source) }
-  claim if succeeds { result.cost == total_cost(result.fetches, source) }
-  claim if succeeds {
-    result.cost <= wanted.sum(request => cost_alone(request, source))
-  }
-
-  claim if succeeds {
-    result.outcomes.size == wanted.size and every index, request in wanted {
-      is_right(result.outcomes[index], request, result.fetches, source)
-    }
-  }
-
-  claim if succeeds { gain_nothing_by_joining(result.fetches, source) }
-  claim if succeeds and not source.even_cuts { cannot_be_joined(result.fetches, source) }
-  claim if succeeds { keep_piece_limit(result.outcomes, wanted, source) }
-  claim if succeeds {
-    follow_setting_around(result.fetches, marks, wanted, forbidden, source)
-  }
-
-  Screened { outcomes, needed } = screen(wanted, forbidden, source)
-  fetches = fetches_around(marks, needed, proof_only(wanted), forbidden, source)
-    else fail CostOverflow {}
-  if source.even_cuts { return evened_plan(fetches, outcomes, marks, wanted, source) }
-  plan_with(fetches, successors_of(fetches), outcomes, wanted, source)
-}
-
 // Evens out the best fetches for some marks, as far as the limit on pieces allows, and finishes the
 // plan.
 fn evened_plan(
@@ -210,7 +173,7 @@ fn evened_plan(
   proved require every request in wanted { not cannot_be_aligned(request, source) }
   proved require are_best(fetches, marks, wanted, source) and cannot_be_joined(fetches, source)
   proved require total_cost(fetches, source) <= i128.max_value()
-  claim are_evened_for_marks(result.fetches, old fetches, marks, source)
+  claim are_evened_with_marks(result.fetches, old fetches, marks, source)
   claim are_best(result.fetches, marks, wanted, source)
   claim gain_nothing_by_joining(result.fetches, source)
   claim result.cost == total_cost(result.fetches, source)

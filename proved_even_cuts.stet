@@ -52,7 +52,7 @@ pub proof fn marked_even_cuts_cost_nothing(requests: [Request], source: Source) 
   if readplan.plan_marked(requests, source) returns on
       and readplan.plan_marked(requests, turned_off(source)) returns off {
     if not readplan.has_marks(requests, source) {
-      prove readplan.are_all_evened(on.fetches, off.fetches, source)
+      prove readplan.are_evened_without_marks(on.fetches, off.fetches, source)
     }
   }
 }
@@ -62,8 +62,10 @@ pub proof fn marked_even_cuts_cost_nothing(requests: [Request], source: Source) 
 // are free and two would fit in one.
 pub proof fn marked_plan_is_evened(requests: [Request], source: Source) {
   require source.even_cuts and readplan.has_marks(requests, source)
+
+  spec marks = readplan.marks_of(requests, source)
   claim if readplan.plan_marked(requests, source) returns on
       and readplan.plan_marked(requests, turned_off(source)) returns off {
-    readplan.are_all_evened_around(on.fetches, off.fetches, requests, source)
+    readplan.are_evened_with_marks(on.fetches, off.fetches, marks, source)
   }
 }

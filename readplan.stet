@@ -13,7 +13,7 @@ import ./ranges
 import ./stretches { Stretch }
 
 part marked, screening, fetches, even_cuts, pieces, rebuild
-part rules
+part rules, even_cut_rules
 part proofs/screening, proofs/fetches, proofs/pieces, proofs/marked, proofs/even_cuts
 
 // The positions from `start` up to, but not including, `end`.
@@ -142,7 +142,7 @@ pub fn plan(wanted: [Range], source: Source) -> Plan fails PlanError {
   }
 
   // Even cuts only move the cuts of fetches that are chosen without regard to them.
-  claim if succeeds { follow_setting(result.fetches, wanted, source) }
+  claim if succeeds { follow_setting_without_marks(result.fetches, wanted, source) }
 
   if source.max_fetch_size < source.block_size { fail :no_block_fits }
   forbidden = ranges.merged(source.forbidden)
@@ -151,7 +151,7 @@ pub fn plan(wanted: [Range], source: Source) -> Plan fails PlanError {
   if source.even_cuts {
     spec from_left = fetches
     fetches = evened(fetches, [], source, :allow_short_pairs)
-    proof recut_is_as_good(fetches, from_left, [], wanted, source)
+    proof evened_are_as_good(fetches, from_left, [], wanted, source)
     proof evened_stay_in_order(fetches, from_left, source)
   }
 

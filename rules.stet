@@ -1,4 +1,5 @@
-// The terms in which the package's claims are stated. None of this is compiled.
+// The terms in which the package's claims are stated, apart from those in even_cut_rules.stet. None
+// of this is compiled.
 part of readplan
 
 spec fn size_of(range: Range) -> Int { range.end - range.start }
@@ -215,6 +216,10 @@ pub spec fn has_marks(requests: [Request], source: Source) -> Bool {
   any request in requests { is_kept_whole(request, source) }
 }
 
+pub spec fn marks_of(requests: [Request], source: Source) -> [Range] {
+  requests.filter(request => is_kept_whole(request, source)).map(request => request.range)
+}
+
 // The requests' ranges, with an empty one for each that's too large. So in the terms above, such a
 // request needs nothing, costs nothing, has no splits and isn't too far.
 pub spec fn ranges_of(requests: [Request], source: Source) -> [Range] {
@@ -289,225 +294,4 @@ pub spec fn is_no_worse(fetches: [Range], others: [Range], source: Source) -> Bo
   total_cost(fetches, source) < total_cost(others, source)
     or (total_cost(fetches, source) == total_cost(others, source)
       and ranges.total_size(fetches) <= ranges.total_size(others))
-}
-
-// The terms for even cuts.
-
-// Whether the fetch with this index starts where the one before it ends.
-spec fn follows_on(fetches: [Range], index: Int) -> Bool {
-  0 < index < fetches.size and fetches[index - 1].end == fetches[index].start
-}
-
-// Whether the fetches with the indexes `first..end` are all of a chain, or one that's in none.
-pub spec fn is_chain(fetches: [Range], first: Int, end: Int) -> Bool {
-  0 <= first < end <= fetches.size
-    and not follows_on(fetches, first)
-    and not follows_on(fetches, end)
-    and every i in first + 1..end { follows_on(fetches, i) }
-}
-
-// The positions from `start` up to `end`, to be shared among `count` fetches.
-pub spec data Sharing { start: Int, end: Int, count: Int }
-
-pub spec fn sharing_of(fetches: [Range], first: Int, end: Int) -> Sharing {
-  require 0 <= first < end <= fetches.size
-
-  Sharing { start: fetches[first].start, end: fetches[end - 1].end, count: end - first }
-}
-
-// The position after the first `taken` equal shares. The earliest get the blocks left over.
-spec fn even_cut(sharing: Sharing, taken: Int, block_size: Int) -> Int {
-  opaque
-
-  if sharing.count <= 0 or block_size <= 0 { return sharing.start }
-  blocks = (sharing.end - sharing.start) / block_size
-  sharing.start
-    + (taken * (blocks / sharing.count) + min(taken, blocks % sharing.count)) * block_size
-}
-
-// Whether the fetches from the index `first` on are the equal shares.
-pub spec fn are_shares(fetches: [Range], first: Int, sharing: Sharing, source: Source) -> Bool {
-  0 <= first and first + sharing.count <= fetches.size and every i in first..first + sharing.count {
-    fetches[i].start == even_cut(sharing, i - first, source.block_size)
-      and fetches[i].end == even_cut(sharing, i + 1 - first, source.block_size)
-  }
-}
-
-pub spec fn marks_of(requests: [Request], source: Source) -> [Range] {
-  requests.filter(request => is_kept_whole(request, source)).map(request => request.range)
-}
-
-spec fn is_boundary(position: Int, source: Source) -> Bool { position % source.block_size == 0 }
-
-spec fn is_in_a_mark(cut: Int, marks: [Range]) -> Bool {
-  any mark in marks { mark.start < cut < mark.end }
-}
-
-// These go back or on from a cut, a block at a time, until it's inside no mark.
-spec fn moved_back(cut: Int, marks: [Range], source: Source) -> Int {
-  claim not is_in_a_mark(result, marks)
-  claim if is_boundary(cut, source) { is_boundary(result, source) }
-  decreases max(cut, 0)
-
-  if is_in_a_mark(cut, marks) { moved_back(cut - source.block_size, marks, source) } else { cut }
-}
-
-spec fn moved_on(cut: Int, marks: [Range], source: Source) -> Int {
-  claim not is_in_a_mark(result, marks)
-  claim if is_boundary(cut, source) { is_boundary(result, source) }
-  decreases max(Int.max_value() - cut, 0)
-
-  if is_in_a_mark(cut, marks) { moved_on(cut + source.block_size, marks, source) } else { cut }
-}
-
-// The same as `even_cut`, but moved to the nearest block boundary that's inside no mark, or the
-// later one on a tie. The chain's own start and end don't move.
-spec fn moved_cut(sharing: Sharing, taken: Int, marks: [Range], source: Source) -> Int {
-  opaque
-
-  cut = even_cut(sharing, taken, source.block_size)
-  if not 0 < taken < sharing.count { return cut }
-  earlier = moved_back(cut, marks, source)
-  later = moved_on(cut, marks, source)
-  if cut - earlier < later - cut { earlier } else { later }
-}
-
-// Whether the fetches from the index `first` on are those that the moved cuts make.
-spec fn are_moved_shares(
-  fetches: [Range],
-  first: Int,
-  sharing: Sharing,
-  marks: [Range],
-  source: Source,
-) -> Bool {
-  0 <= first and first + sharing.count <= fetches.size and every i in first..first + sharing.count {
-    fetches[i].start == moved_cut(sharing, i - first, marks, source)
-      and fetches[i].end == moved_cut(sharing, i + 1 - first, marks, source)
-  }
-}
-
-// Whether none of the fetches that the moved cuts make of the chain `first..end` would be empty,
-// backward or longer than the chain's longest.
-spec fn can_be_moved(
-  before: [Range],
-  first: Int,
-  end: Int,
-  marks: [Range],
-  source: Source,
-) -> Bool {
-  require 0 <= first < end <= before.size
-
-  sharing = sharing_of(before, first, end)
-  every taken in 0..sharing.count {
-    any i in first..end {
-      0 < moved_size(sharing, taken, marks, source) <= size_of(before[i])
-    }
-  }
-}
-
-spec fn moved_size(sharing: Sharing, taken: Int, marks: [Range], source: Source) -> Int {
-  opaque
-
-  moved_cut(sharing, taken + 1, marks, source) - moved_cut(sharing, taken, marks, source)
-}
-
-// Whether two neighbors among those fetches would fit in one.
-spec fn would_be_short(sharing: Sharing, marks: [Range], source: Source) -> Bool {
-  any taken in 1..sharing.count {
-    moved_cut(sharing, taken + 1, marks, source) - moved_cut(sharing, taken - 1, marks, source)
-      <= source.max_fetch_size
-  }
-}
-
-pub spec fn are_unchanged(fetches: [Range], before: [Range], first: Int, end: Int) -> Bool {
-  0 <= first
-    and end <= min(fetches.size, before.size)
-    and every i in first..end { fetches[i] == before[i] }
-}
-
-// Whether the fetches are as many as the others and read the same units, and none is longer than
-// the longest of those.
-pub spec fn read_the_same(fetches: [Range], others: [Range]) -> Bool {
-  fetches.size == others.size
-    and ranges.total_size(fetches) == ranges.total_size(others)
-    and (every position: Int {
-      ranges.holds(fetches, position) == ranges.holds(others, position)
-    })
-    and every fetch in fetches {
-      any other in others { size_of(fetch) <= size_of(other) }
-    }
-}
-
-// Whether the fetches are those from before, with each chain shared equally.
-pub spec fn are_all_evened(fetches: [Range], before: [Range], source: Source) -> Bool {
-  read_the_same(fetches, before)
-    and total_cost(fetches, source) == total_cost(before, source)
-    and every first in 0..before.size {
-      every end in 0..=before.size {
-        if is_chain(before, first, end) {
-          are_shares(fetches, first, sharing_of(before, first, end), source)
-        }
-      }
-    }
-}
-
-// Whether the chain `first..end` is unchanged if its cuts can't be moved. Otherwise it has to have
-// the moved cuts, unless fetches are free and two of those that they make would fit in one.
-pub spec fn is_evened_around(
-  fetches: [Range],
-  before: [Range],
-  first: Int,
-  end: Int,
-  requests: [Request],
-  source: Source,
-) -> Bool {
-  require 0 <= first < end <= before.size
-
-  sharing = sharing_of(before, first, end)
-  marks = marks_of(requests, source)
-  stays = are_unchanged(fetches, before, first, end)
-  if not can_be_moved(before, first, end, marks, source) { return stays }
-
-  are_moved_shares(fetches, first, sharing, marks, source)
-    or (stays and source.cost_per_fetch == 0 and would_be_short(sharing, marks, source))
-}
-
-pub spec fn are_all_evened_around(
-  fetches: [Range],
-  before: [Range],
-  requests: [Request],
-  source: Source,
-) -> Bool {
-  read_the_same(fetches, before)
-    and total_cost(fetches, source) == total_cost(before, source)
-    and every first in 0..before.size {
-      every end in 0..=before.size {
-        if is_chain(before, first, end) {
-          is_evened_around(fetches, before, first, end, requests, source)
-        }
-      }
-    }
-}
-
-// Whether the fetches are those chosen without regard to `even_cuts`, and evened out if it's on.
-pub spec fn follow_setting(fetches: [Range], wanted: [Range], source: Source) -> Bool {
-  opaque
-
-  unevened(wanted, source) is some(before)
-    and if source.even_cuts { are_all_evened(fetches, before, source) } else { fetches == before }
-}
-
-pub spec fn follow_setting_with_marks(
-  fetches: [Range],
-  requests: [Request],
-  source: Source,
-) -> Bool {
-  opaque
-
-  unevened_marked(requests, source) is some(before)
-    and if source.even_cuts {
-      are_all_evened_around(fetches, before, requests, source)
-    } else {
-      fetches == before
-    }
 }

@@ -1,38 +1,6 @@
 // Why a plan still keeps the rules once its cuts are moved.
 part of readplan
 
-// The fetches that `plan` has before it evens them out. Only claims call this. It never reads
-// `even_cuts`, so it links the plan with that on to the one with it off.
-//
-// Its result is optional so that a claim that it's `some` also tells a proof that the call returns.
-fn unevened(wanted: [Range], source: Source) -> List<Range>? {
-  if source.max_fetch_size < source.block_size { return none }
-  forbidden = ranges.merged(source.forbidden)
-  screened = screen(wanted, forbidden, source) catch _ { return none }
-  fetches_from_left(screened.needed, proof_only(wanted), forbidden, source)
-}
-
-// The same for `plan_marked`, if any marks are left.
-fn unevened_marked(requests: [Request], source: Source) -> List<Range>? {
-  if source.max_fetch_size < source.block_size { return none }
-  forbidden = ranges.merged(source.forbidden)
-  sorted_out = sort_out(requests, forbidden, source)
-  unevened_around(sorted_out.marks, sorted_out.wanted, forbidden, source)
-}
-
-fn unevened_around(
-  marks: [Range],
-  wanted: [Range],
-  forbidden: [Range],
-  source: Source,
-) -> List<Range>? {
-  require source.max_fetch_size >= source.block_size
-  proved require is_merged(forbidden, source) and are_marks(marks, wanted, source)
-
-  screened = screen(wanted, forbidden, source) catch _ { return none }
-  fetches_around(marks, screened.needed, proof_only(wanted), forbidden, source)
-}
-
 spec fn are_whole_blocks(fetches: [Range], source: Source) -> Bool {
   every fetch in fetches { fetch.start < fetch.end and is_aligned(fetch, source) }
 }
@@ -52,7 +20,12 @@ spec fn can_replace(shares: [Range], chain: [Range], source: Source) -> Bool {
     }
 }
 
-spec fn are_recut(fetches: [Range], before: [Range], marks: [Range], source: Source) -> Bool {
+spec fn keep_units_and_marks(
+  fetches: [Range],
+  before: [Range],
+  marks: [Range],
+  source: Source,
+) -> Bool {
   read_the_same(fetches, before) and are_whole_blocks(fetches, source) and every mark in marks {
     if ranges.is_inside_one(mark, before) { ranges.is_inside_one(mark, fetches) }
   }
@@ -66,45 +39,6 @@ spec fn only_cuts_moved(fetches: [Range], before: [Range], marks: [Range]) -> Bo
         or (follows_on(before, i) and not is_in_a_mark(fetch.start, marks)))
       and (fetch.end == before[i].end
         or (follows_on(before, i + 1) and not is_in_a_mark(fetch.end, marks)))
-  }
-}
-
-// Whether the chain `first..end` has the moved cuts, or is unchanged if it has to stay.
-spec fn is_evened(
-  fetches: [Range],
-  before: [Range],
-  first: Int,
-  end: Int,
-  marks: [Range],
-  source: Source,
-  short_pairs: ShortPairs,
-) -> Bool {
-  require 0 <= first < end <= before.size
-
-  sharing = sharing_of(before, first, end)
-  if can_be_moved(before, first, end, marks, source)
-      and not (short_pairs is :avoid_short_pairs and would_be_short(sharing, marks, source)) {
-    are_moved_shares(fetches, first, sharing, marks, source)
-  } else {
-    are_unchanged(fetches, before, first, end)
-  }
-}
-
-// Whether that holds of each chain that begins among the first `done` fetches.
-spec fn are_evened(
-  fetches: [Range],
-  before: [Range],
-  done: Int,
-  marks: [Range],
-  source: Source,
-  short_pairs: ShortPairs,
-) -> Bool {
-  every first in 0..done {
-    every end in 0..=before.size {
-      if is_chain(before, first, end) {
-        is_evened(fetches, before, first, end, marks, source, short_pairs)
-      }
-    }
   }
 }
 
@@ -294,7 +228,7 @@ proof fn cut_leaves_its_run(
   }
 }
 
-spec fn have_short_pair(chain: [Range], source: Source) -> Bool {
+spec fn two_fit_in_one(chain: [Range], source: Source) -> Bool {
   any i in 1..chain.size { not outrun_a_fetch(chain, i, source) }
 }
 
@@ -322,7 +256,7 @@ proof fn moved_shares_are_fit(shares: [Range], chain: [Range], marks: [Range], s
   }
 
   claim if are_moved {
-    have_short_pair(shares, source) == would_be_short(sharing, marks, source)
+    two_fit_in_one(shares, source) == would_get_short_pair(sharing, marks, source)
   }
 
   if are_moved {
@@ -383,7 +317,7 @@ proof fn chain_stands_alone(
     == can_be_moved(fetches, first, end, marks, source)
 }
 
-proof fn shares_stand_in(
+proof fn shares_keep_units_and_marks(
   fetches: [Range],
   before: [Range],
   shares: [Range],
@@ -398,7 +332,7 @@ proof fn shares_stand_in(
   require every mark in marks { mark.start < mark.end }
   require every i in 1..shares.size { not is_in_a_mark(shares[i].start, marks) }
 
-  claim are_recut(fetches, before, marks, source)
+  claim keep_units_and_marks(fetches, before, marks, source)
 
   chain = before[first..end]
   chain_is_one_range(shares)
@@ -421,10 +355,10 @@ proof fn one_more_chain_is_evened(
   short_pairs: ShortPairs,
 ) {
   require is_chain(given, first, end) and fetches.size == given.size and before.size == given.size
-  require are_evened(before, given, first, marks, source, short_pairs)
+  require each_chain_moves_or_stays(before, given, first, marks, source, short_pairs)
   require are_unchanged(fetches, before, 0, first)
-  require is_evened(fetches, given, first, end, marks, source, short_pairs)
-  claim are_evened(fetches, given, end, marks, source, short_pairs)
+  require chain_moves_or_stays(fetches, given, first, end, marks, source, short_pairs)
+  claim each_chain_moves_or_stays(fetches, given, end, marks, source, short_pairs)
 
   // Chains don't share fetches.
   prove every other in 0..end {
@@ -451,14 +385,14 @@ proof fn same_units_serve(fetches: [Range], before: [Range], wanted: [Range], so
   ranges.stays_clear(before, source.forbidden, fetches, source.forbidden)
 }
 
-proof fn recut_is_as_good(
+proof fn evened_are_as_good(
   fetches: [Range],
   before: [Range],
   marks: [Range],
   wanted: [Range],
   source: Source,
 ) {
-  require are_recut(fetches, before, marks, source)
+  require keep_units_and_marks(fetches, before, marks, source)
   require would_serve_marks(before, marks, wanted, source) and stop_at_last_block(before, source)
   claim would_serve_marks(fetches, marks, wanted, source) and stop_at_last_block(fetches, source)
   claim total_cost(fetches, source) == total_cost(before, source)
@@ -571,7 +505,7 @@ proof fn unmarked_chain_is_shared(
   source: Source,
 ) {
   require is_chain(before, first, end) and are_whole_blocks(before, source)
-  require are_evened(fetches, before, before.size, [], source, :allow_short_pairs)
+  require each_chain_moves_or_stays(fetches, before, before.size, [], source, :allow_short_pairs)
   claim are_shares(fetches, first, sharing_of(before, first, end), source)
 
   no_marks_move_nothing(before[first..end], [], source)
@@ -580,7 +514,7 @@ proof fn unmarked_chain_is_shared(
 proof fn evened_stay_in_order(fetches: [Range], before: [Range], source: Source) {
   require are_in_order(before) and are_cut_from_left(before, source)
   require every fetch in before { is_legal(fetch, source) }
-  require are_evened(fetches, before, fetches.size, [], source, :allow_short_pairs)
+  require each_chain_moves_or_stays(fetches, before, fetches.size, [], source, :allow_short_pairs)
   require only_cuts_moved(fetches, before, []) and are_whole_blocks(fetches, source)
   claim are_in_order(fetches) and cannot_be_joined(fetches, source)
   claim every first in 0..before.size {
@@ -607,39 +541,6 @@ proof fn evened_stay_in_order(fetches: [Range], before: [Range], source: Source)
 }
 
 // The rest is for plans with marks, whose fetches may overlap.
-
-spec fn are_evened_for_marks(
-  fetches: [Range],
-  before: [Range],
-  marks: [Range],
-  source: Source,
-) -> Bool {
-  read_the_same(fetches, before)
-    and total_cost(fetches, source) == total_cost(before, source)
-    and (are_evened(fetches, before, fetches.size, marks, source, :allow_short_pairs)
-      or (source.cost_per_fetch == 0
-        and are_evened(fetches, before, fetches.size, marks, source, :avoid_short_pairs)))
-}
-
-spec fn follow_setting_around(
-  fetches: [Range],
-  marks: [Range],
-  wanted: [Range],
-  forbidden: [Range],
-  source: Source,
-) -> Bool {
-  opaque
-
-  source.max_fetch_size >= source.block_size
-    and is_merged(forbidden, source)
-    and are_marks(marks, wanted, source)
-    and unevened_around(marks, wanted, forbidden, source) is some(before)
-    and if source.even_cuts {
-      are_evened_for_marks(fetches, before, marks, source)
-    } else {
-      fetches == before
-    }
-}
 
 // `are_best` only compares fetches with rivals that a List can hold, so a lemma that builds a rival
 // has to require this. The package's own proof finds it unasked, but a caller's doesn't.
@@ -723,11 +624,12 @@ proof fn evened_stay_best(
   source: Source,
 ) {
   require are_best(before, marks, wanted, source) and fit_in_a_list(before)
-  require are_recut(fetches, before, marks, source) and only_cuts_moved(fetches, before, marks)
+  require keep_units_and_marks(fetches, before, marks, source)
+    and only_cuts_moved(fetches, before, marks)
   claim are_best(fetches, marks, wanted, source) and gain_nothing_by_joining(fetches, source)
   claim total_cost(fetches, source) == total_cost(before, source)
 
-  recut_is_as_good(fetches, before, marks, wanted, source)
+  evened_are_as_good(fetches, before, marks, wanted, source)
 
   // No cut has moved into a mark, so none has moved into a neighbor that overlaps its chain.
   prove every i in 1..fetches.size {
@@ -752,8 +654,9 @@ proof fn evened_stay_best(
 
 proof fn long_cannot_be_joined(fetches: [Range], before: [Range], marks: [Range], source: Source) {
   require cannot_be_joined(before, source) and are_whole_blocks(before, source)
-  require are_evened(fetches, before, fetches.size, marks, source, :avoid_short_pairs)
-    and only_cuts_moved(fetches, before, marks)
+  require each_chain_moves_or_stays(
+    fetches, before, fetches.size, marks, source, :avoid_short_pairs,
+  ) and only_cuts_moved(fetches, before, marks)
   require are_staggered(fetches) and gain_nothing_by_joining(fetches, source)
   claim cannot_be_joined(fetches, source)
 
@@ -763,6 +666,6 @@ proof fn long_cannot_be_joined(fetches: [Range], before: [Range], marks: [Range]
     first = chain_from(before, i)
     end = chain_until(before, i)
     prove is_chain(before, first, end)
-      and is_evened(fetches, before, first, end, marks, source, :avoid_short_pairs)
+      and chain_moves_or_stays(fetches, before, first, end, marks, source, :avoid_short_pairs)
   }
 }
