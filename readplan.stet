@@ -14,7 +14,9 @@ import ./stretches { Stretch }
 
 part marked, screening, fetches, even_cuts, pieces, rebuild
 part rules, even_cut_rules
-part proofs/screening, proofs/fetches, proofs/pieces, proofs/marked, proofs/even_cuts
+part proofs/screening, proofs/fetches, proofs/pieces, proofs/marked
+part proofs/even_cuts/shares, proofs/even_cuts/moved_cuts, proofs/even_cuts/chains
+part proofs/even_cuts/without_marks, proofs/even_cuts/with_marks
 
 // The positions from `start` up to, but not including, `end`.
 pub type Range = ranges.Range
