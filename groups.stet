@@ -11,7 +11,8 @@
 // its end minus a term for its start. So only two starts need to be tried: the best of all, and the
 // best of those whose phase is at least the end's.
 import ./ranges { Range }
-import ./staircase { Offer, Score, Staircase }
+import ./scoring { Offer, Score }
+import ./staircase { Staircase }
 import ./stretches { Stretch }
 import ./tournament { Tournament }
 
@@ -23,8 +24,9 @@ pub data Prices {
   longest: Int where it >= 1,  // The size of the largest fetch.
 }
 
-// The cheapest cover of the runs up to one of them: where its last group starts, and its score.
-type Cover { first_run: Size, score: ProofOnly<Score> }
+// The cheapest way to cover the runs, or with marks the stretches, up to one of them. `first` is
+// the index of the one with which its last group starts.
+type Cover { first: Size, score: ProofOnly<Score> }
 
 // Returns the groups that cover the runs most cheaply without overlapping a forbidden range, in
 // order. Of equally cheap answers, it chooses one that reads the fewest units.
@@ -58,7 +60,7 @@ pub fn cheapest(runs: [Range], forbidden: [Range], prices: Prices) -> List<Range
       == bill_before(covers, runs.size)
     decreases left
 
-    first = covers[left - 1].first_run
+    first = covers[left - 1].first
     groups.push(Range { start: runs[first].start, end: runs[left - 1].end })
     left = first
   }
@@ -136,7 +138,7 @@ fn cheapest_covers(runs: [Range], forbidden: [Range], prices: Prices) -> List<Co
 
     prove earliest <= start.id <= index and offers[start.id] == start
     spec before = covers
-    covers.push(Cover { first_run: start.id, score: proof_only(so_far) })
+    covers.push(Cover { first: start.id, score: proof_only(so_far) })
     prove is_cheapest(covers, index, runs, forbidden, prices)
     proof earlier_covers_stay(before, covers, runs, forbidden, prices)
   }
@@ -144,15 +146,16 @@ fn cheapest_covers(runs: [Range], forbidden: [Range], prices: Prices) -> List<Co
   covers
 }
 
-// Offers a start for a group, given the score of covering the runs before it.
-fn start_at(start: Int, run: Size, before: Score, prices: Prices) -> Offer {
+// Offers a start for a group, given the score of covering all that's before it. The offer's key is
+// the start's phase, and its score is the part of a cover's that doesn't depend on the group's end.
+fn start_at(start: Int, index: Size, before: Score, prices: Prices) -> Offer {
   require start >= 0
   proved require before.cost >= 0 and before.units >= 0
   claim if is_within(before, start, prices) { is_modest(result, start, prices) }
-  claim result.id == run and result.key >= 0 and is_start(result, start, bill_of(before), prices)
+  claim result.id == index and result.key >= 0 and is_start(result, start, bill_of(before), prices)
 
   score = Score { cost: before.cost - term(start, prices), units: before.units - start }
-  Offer { key: start % prices.longest, score, id: run }
+  Offer { key: start % prices.longest, score, id: index }
 }
 
 fn best_start(starts: Staircase, end: Int, prices: Prices) -> Offer {
@@ -184,8 +187,15 @@ fn score_up_to(end: Int, start: Offer, prices: Prices) -> Score {
   claim is_within(result, end, prices)
   claim bill_of(result) == bill_up_to(end, start, prices)
 
+  Score { cost: start.score.cost + end_cost(end, start, prices), units: start.score.units + end }
+}
+
+// What a group's end adds to the cost in the offer for its start.
+fn end_cost(end: Int, start: Offer, prices: Prices) -> i128 {
+  require end >= 0
+
   extra_fetch = if end % prices.longest > start.key { prices.per_fetch } else { 0 }
-  Score { cost: start.score.cost + term(end, prices) + extra_fetch, units: start.score.units + end }
+  term(end, prices) + extra_fetch
 }
 
 fn term(position: Int, prices: Prices) -> i128 {

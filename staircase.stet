@@ -1,14 +1,6 @@
 // Finds the best of the offers whose key is at least some number, in logarithmic time.
 import sorted
-
-// A lower cost is better, and of two equal costs, the one with fewer units.
-pub data Score { cost: i128, units: i128 }
-
-pub fn Score.beats(self, other: Score) -> Bool {
-  @cost < other.cost or (@cost == other.cost and @units < other.units)
-}
-
-pub data Offer { key: Int, score: Score, id: Size }
+import ./scoring { Offer }
 
 // An offer is dropped once another is as good and has a key as high, since it can never be the only
 // best. So the scores of those that are left get worse as their keys rise.

@@ -1,3 +1,5 @@
+import ./scoring { Score }
+
 type Small = Int where 0 <= it <= 5
 
 test "it agrees with a search of every offer" (made: List<(Small, Small, Small)>) {

@@ -1,7 +1,7 @@
 // Finds the best of the offers whose keys are in a range, and drops such offers, in logarithmic
 // time for each. A Staircase can't do the second, since it has forgotten those that would then be
 // best.
-import ./staircase { Offer }
+import ./scoring { Offer }
 
 // `nodes[keys.size + i]` is the leaf for `keys[i]`, and holds the best offer with that key. Any
 // other node `n`, from 1 up, holds the better of nodes `2 * n` and `2 * n + 1`.
@@ -137,7 +137,7 @@ fn put(edit nodes: List<Offer?>, leaf: Int, offer: Offer?) {
 }
 
 // Returns the better of two offers, or the first if they tie.
-pub fn better(one: Offer?, other: Offer?) -> Offer? {
+fn better(one: Offer?, other: Offer?) -> Offer? {
   claim result == one or result == other
   claim is_as_good(result, one) and is_as_good(result, other)
 

@@ -1,4 +1,4 @@
-import ./staircase { Score }
+import ./scoring { Score }
 
 type Small = Int where 0 <= it <= 6
 type Step = add(Small, Small, Small) | drop(Small, Small)

@@ -73,7 +73,7 @@ fn groups_of(
       == bill_before(covers, row.size)
     decreases left
 
-    first = covers[left - 1].first_run
+    first = covers[left - 1].first
     group = Range { start: row[first].range.start, end: row[left - 1].range.end }
     proof group_serves(row, first, left - 1, group, forbidden, prices)
     groups.push(group)
@@ -117,14 +117,20 @@ fn cheapest_whole_covers(row: [Stretch], forbidden: [Range], prices: Prices) -> 
       price_from_terms(row[i].range.start, end, prices)
     }
 
-    best = best_offer(starts, end, prices) else return covers
+    best = best_ending(starts, end, prices) else return covers
 
-    prove may_group(row, best.id, index, forbidden, prices)
-    prove bill_of(best.score) == bill_via(covers, row, best.id, end, prices)
-    proof less_costs_less(row[best.id].range.start, end, row[best.id].range.start, end, prices)
+    prove may_group(row, best.first, index, forbidden, prices)
+    prove bill_of(best.score) == bill_via(covers, row, best.first, end, prices)
+    proof less_costs_less(
+      row[best.first].range.start,
+      end,
+      row[best.first].range.start,
+      end,
+      prices,
+    )
     so_far = best.score
     spec before = covers
-    covers.push(Cover { first_run: best.id, score: proof_only(so_far) })
+    covers.push(Cover { first: best.first, score: proof_only(so_far) })
     prove is_cheapest_whole(covers, index, row, forbidden, prices)
     proof earlier_whole_covers_stay(before, covers, offers, row, forbidden, prices)
   }
@@ -180,9 +186,12 @@ fn advance(
   }
 }
 
-// Returns the best start for a group that ends at `end`, with the score of covering all up to
-// there. It returns none if that score overflows for every start.
-fn best_offer(starts: Tournament, end: Int, prices: Prices) -> Offer? {
+// A way to cover all up to some end: the stretch with which its last group starts, and its score.
+// Unlike a Cover's, this score is there at run time.
+data Ending { first: Size, score: Score }
+
+// Returns the best way to cover all up to `end`, or none if the cost overflows for every start.
+fn best_ending(starts: Tournament, end: Int, prices: Prices) -> Ending? {
   require end >= 0
   proved require every offer: Offer {
     if starts.has(offer) { has_few_units(offer) }
@@ -191,7 +200,7 @@ fn best_offer(starts: Tournament, end: Int, prices: Prices) -> Offer? {
   claim if result is some(best) {
     any offer: Offer {
       starts.has(offer)
-        and best.id == offer.id
+        and best.first == offer.id
         and bill_of(best.score) == bill_up_to(end, offer, prices)
     }
   }
@@ -207,25 +216,23 @@ fn best_offer(starts: Tournament, end: Int, prices: Prices) -> Offer? {
   }
 
   phase = end % prices.longest
-  tournament.better(
-    ended_at(end, starts.best_in(0, phase), prices),
-    ended_at(end, starts.best_in(phase, prices.longest), prices),
-  )
+  low = ended_at(end, starts.best_in(0, phase), prices)
+  high = ended_at(end, starts.best_in(phase, prices.longest), prices) else return low
+  if low is some(rival) and not high.score.beats(rival.score) { rival } else { high }
 }
 
-fn ended_at(end: Int, start: Offer?, prices: Prices) -> Offer? {
+fn ended_at(end: Int, start: Offer?, prices: Prices) -> Ending? {
   require end >= 0
   proved require if start is some(offer) { has_few_units(offer) }
   claim (result is not none)
     == (start is some(offer) and cost_up_to(end, offer, prices) <= i128.max_value())
   claim if result is some(ended) and start is some(offer) {
-    ended.id == offer.id and bill_of(ended.score) == bill_up_to(end, offer, prices)
+    ended.first == offer.id and bill_of(ended.score) == bill_up_to(end, offer, prices)
   }
 
   offer = try start
-  extra_fetch = if end % prices.longest > offer.key { prices.per_fetch } else { 0 }
-  cost = try offer.score.cost.checked_add(term(end, prices) + extra_fetch)
-  Offer { ..offer, score: Score { cost, units: offer.score.units + end } }
+  cost = try offer.score.cost.checked_add(end_cost(end, offer, prices))
+  Ending { first: offer.id, score: Score { cost, units: offer.score.units + end } }
 }
 
 // The terms that claims use.

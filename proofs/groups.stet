@@ -51,7 +51,7 @@ spec fn is_cheapest(
   prices: Prices,
 ) -> Bool {
   if not 0 <= last < covers.size <= runs.size { return false }
-  first = covers[last].first_run
+  first = covers[last].first
   own = bill_of(covers[last].score)
   end = runs[last].end
 

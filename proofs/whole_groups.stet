@@ -32,7 +32,7 @@ spec fn is_cheapest_whole(
   prices: Prices,
 ) -> Bool {
   if not 0 <= last < covers.size <= row.size { return false }
-  first = covers[last].first_run
+  first = covers[last].first
   own = bill_of(covers[last].score)
   end = row[last].range.end
 
