@@ -51,26 +51,51 @@ pub fn cheapest(runs: [Range], forbidden: [Range], prices: Prices) -> List<Range
   }
 
   covers = cheapest_covers(runs, forbidden, prices)
-
-  var groups = List<Range>(), left = runs.size
-  while left > 0 {
-    invariant every group in groups { left == 0 or runs[left - 1].end < group.start }
-    invariant every i in left..runs.size { ranges.is_inside_one(runs[i], groups) }
-    invariant bill_before(covers, left).plus(total_bill(groups, prices))
-      == bill_before(covers, runs.size)
-    decreases left
-
-    first = covers[left - 1].first
-    groups.push(Range { start: runs[first].start, end: runs[left - 1].end })
-    left = first
-  }
-
   prove every others: List<Range> {
     if is_cover(others, runs, forbidden) {
       bill_before(covers, runs.size).is_at_most(total_bill(others, prices))
     }
   } by {
     no_cover_is_cheaper(covers, runs, forbidden, prices, others)
+  }
+
+  groups = groups_of(covers, runs, run => run, proof_only(prices))
+  proof groups_hold_runs(groups, covers, runs, forbidden, prices)
+  groups
+}
+
+// Follows the covers back from the last, and returns their groups in order. The members are the
+// runs or stretches that they cover.
+fn groups_of<Member: Plain>(
+  covers: [Cover],
+  members: [Member],
+  range_of: pure fn(Member) -> Range,
+  prices: ProofOnly<Prices>,
+) -> List<Range> {
+  spec covered = members.map(member => range_of(member))
+  proved require can_be_followed(covers, covered, prices)
+  claim follow_covers(result, covers, covered)
+  claim total_bill(result, prices) == bill_before(covers, covers.size)
+
+  var groups = List<Range>(), left = covers.size
+  while left > 0 {
+    invariant 0 <= left <= covers.size
+    invariant if groups.last() is some(next) {
+      left < covers.size and next.start == covered[left].start
+    }
+
+    invariant every group in groups { ends_some_cover(group, covers, covered) }
+    invariant every i in 1..groups.size { are_neighbors(groups[i], groups[i - 1], covers, covered) }
+    invariant every i in left..covers.size { is_grouped(i, groups, covers, covered) }
+    invariant bill_before(covers, left).plus(total_bill(groups, prices))
+      == bill_before(covers, covers.size)
+    decreases left
+
+    first = covers[left - 1].first
+    group = Range { start: range_of(members[first]).start, end: range_of(members[left - 1]).end }
+    prove is_last_group(group, left - 1, covers, covered)
+    groups.push(group)
+    left = first
   }
 
   groups.reverse()

@@ -45,42 +45,8 @@ pub fn cheapest_whole(row: [Stretch], forbidden: [Range], prices: Prices) -> Lis
   }
 
   if covers.size < row.size { return none }
-  groups_of(covers, row, proof_only(forbidden), prices)
-}
-
-// Follows the covers back from the last stretch.
-fn groups_of(
-  covers: [Cover],
-  row: [Stretch],
-  forbidden: ProofOnly<[Range]>,
-  prices: Prices,
-) -> List<Range> {
-  proved require covers.size == row.size and stretches.is_row(row)
-  proved require are_cheapest_whole(covers, row, forbidden, prices)
-  claim are_groups_of(result, row, forbidden) and are_chained(result, prices)
-  claim every stretch in row { is_served(stretch, result, prices) }
-  claim total_bill(result, prices) == bill_before(covers, row.size)
-
-  var groups = List<Range>(), left = row.size
-  while left > 0 {
-    invariant if groups.last() is some(next) {
-      left < row.size and next.start == row[left].range.start
-    }
-
-    invariant every i in 1..groups.size { leads_to(groups[i], groups[i - 1], prices) }
-    invariant every i in left..row.size { is_served(row[i], groups, prices) }
-    invariant bill_before(covers, left).plus(total_bill(groups, prices))
-      == bill_before(covers, row.size)
-    decreases left
-
-    first = covers[left - 1].first
-    group = Range { start: row[first].range.start, end: row[left - 1].range.end }
-    proof group_serves(row, first, left - 1, group, forbidden, prices)
-    groups.push(group)
-    left = first
-  }
-
-  groups.reverse()
+  groups = groups_of(covers, row, stretch => stretch.range, proof_only(prices))
+  proof groups_serve_row(groups, covers, row, forbidden, prices)
   groups
 }
 

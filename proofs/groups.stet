@@ -69,6 +69,69 @@ spec fn are_cheapest(covers: [Cover], runs: [Range], forbidden: [Range], prices:
   every last in 0..covers.size { is_cheapest(covers, last, runs, forbidden, prices) }
 }
 
+// Whether each cover's score is that of its last group and the cover before that.
+spec fn can_be_followed(covers: [Cover], covered: [Range], prices: Prices) -> Bool {
+  covers.size == covered.size and every last, cover in covers {
+    cover.first <= last
+      and covered[cover.first].start <= covered[last].end
+      and bill_of(cover.score) == bill_before(covers, cover.first)
+        .plus(bill(covered[cover.first].start, covered[last].end, prices))
+  }
+}
+
+// Whether a group is the last of the cover with the index `last`.
+spec fn is_last_group(group: Range, last: Int, covers: [Cover], covered: [Range]) -> Bool {
+  0 <= last < covers.size <= covered.size
+    and covers[last].first <= last
+    and group.start == covered[covers[last].first].start
+    and group.end == covered[last].end
+}
+
+spec fn ends_some_cover(group: Range, covers: [Cover], covered: [Range]) -> Bool {
+  any last in 0..covers.size { is_last_group(group, last, covers, covered) }
+}
+
+// Whether the next group starts with the run or stretch after this one's last.
+spec fn are_neighbors(group: Range, next: Range, covers: [Cover], covered: [Range]) -> Bool {
+  any last in 0..covered.size - 1 {
+    is_last_group(group, last, covers, covered) and next.start == covered[last + 1].start
+  }
+}
+
+// Whether the run or stretch with this index is a member of one of the groups.
+spec fn is_grouped(index: Int, groups: [Range], covers: [Cover], covered: [Range]) -> Bool {
+  any group in groups {
+    any last in index..covers.size {
+      is_last_group(group, last, covers, covered) and covers[last].first <= index
+    }
+  }
+}
+
+spec fn follow_covers(groups: [Range], covers: [Cover], covered: [Range]) -> Bool {
+  (every group in groups { ends_some_cover(group, covers, covered) })
+    and (every i in 1..groups.size { are_neighbors(groups[i - 1], groups[i], covers, covered) })
+    and every i in 0..covers.size { is_grouped(i, groups, covers, covered) }
+}
+
+proof fn groups_hold_runs(
+  groups: [Range],
+  covers: [Cover],
+  runs: [Range],
+  forbidden: [Range],
+  prices: Prices,
+) {
+  require covers.size == runs.size and are_cheapest(covers, runs, forbidden, prices)
+  require ranges.are_runs(runs) and follow_covers(groups, covers, runs)
+  claim ranges.are_runs(groups) and ranges.all_clear(groups, forbidden)
+  claim every run in runs { ranges.is_inside_one(run, groups) }
+
+  prove every group in groups { group.start < group.end }
+  prove every i in 1..groups.size { groups[i - 1].end < groups[i].start }
+  prove every i, run in runs { ranges.is_inside_one(run, groups) } by {
+    prove is_grouped(i, groups, covers, runs)
+  }
+}
+
 proof fn earlier_covers_stay(
   before: [Cover],
   after: [Cover],

@@ -167,6 +167,39 @@ proof fn group_serves(
   }
 }
 
+proof fn groups_serve_row(
+  groups: [Range],
+  covers: [Cover],
+  row: [Stretch],
+  forbidden: [Range],
+  prices: Prices,
+) {
+  spec covered = row.map(stretch => stretch.range)
+
+  require covers.size == row.size and are_cheapest_whole(covers, row, forbidden, prices)
+  require stretches.is_row(row) and follow_covers(groups, covers, covered)
+
+  claim are_groups_of(groups, row, forbidden) and are_chained(groups, prices)
+  claim every stretch in row { is_served(stretch, groups, prices) }
+
+  prove every group in groups {
+    every last in 0..row.size {
+      if is_last_group(group, last, covers, covered) {
+        ranges.is_clear(forbidden, group.start, group.end)
+          and (every i in covers[last].first..last + 1 { serves(group, row[i], prices) })
+          and (last + 1 == row.size
+            or not has_cut(group.start, row[last + 1].range.start, group.end, prices))
+      }
+    }
+  } by {
+    group_serves(row, covers[last].first, last, group, forbidden, prices)
+  }
+
+  prove every i, stretch in row { is_served(stretch, groups, prices) } by {
+    prove is_grouped(i, groups, covers, covered)
+  }
+}
+
 proof fn earlier_whole_covers_stay(
   before: [Cover],
   after: [Cover],
