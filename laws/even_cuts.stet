@@ -1,4 +1,4 @@
-// The laws for even cuts.
+// The laws that compare a plan with `even_cuts` on to the one with it off.
 part of proved
 
 spec fn turned_off(source: Source) -> Source { Source { ..source, even_cuts: false } }
@@ -10,31 +10,6 @@ pub proof fn even_cuts_cost_nothing(wanted: [Range], source: Source) {
   claim if readplan.plan(wanted, source) returns on
       and readplan.plan(wanted, turned_off(source)) returns off {
     on.cost == off.cost and readplan.read_the_same(on.fetches, off.fetches)
-  }
-}
-
-// Without marks, every chain is shared equally. The only share of a lone fetch is that fetch.
-pub proof fn chains_are_shared_equally(wanted: [Range], source: Source, first: Size, end: Size) {
-  require source.even_cuts
-  claim if readplan.plan(wanted, source) returns on
-      and readplan.plan(wanted, turned_off(source)) returns off
-      and readplan.is_chain(off.fetches, first, end) {
-    readplan.are_shares(on.fetches, first, readplan.sharing_of(off.fetches, first, end), source)
-  }
-}
-
-// With even cuts or without, a request has at most three pieces for each fetch that it would need
-// alone.
-pub proof fn even_pieces_are_few(wanted: [Range], source: Source, index: Size) {
-  require index < wanted.size
-  claim if readplan.plan(wanted, source) returns plan {
-    piece_count(plan.outcomes[index]) <= 3 * (readplan.splits_alone(wanted[index], source) + 1)
-  }
-}
-
-pub proof fn even_pieces_are_limited(wanted: [Range], source: Source) {
-  claim if readplan.plan(wanted, source) returns plan {
-    total_pieces(plan.outcomes) <= 3 * (source.max_splits + wanted.size)
   }
 }
 
@@ -54,6 +29,16 @@ pub proof fn marked_even_cuts_cost_nothing(requests: [Request], source: Source) 
     if not readplan.has_marks(requests, source) {
       prove readplan.are_evened_without_marks(on.fetches, off.fetches, source)
     }
+  }
+}
+
+// Without marks, every chain is shared equally. The only share of a lone fetch is that fetch.
+pub proof fn chains_are_shared_equally(wanted: [Range], source: Source, first: Size, end: Size) {
+  require source.even_cuts
+  claim if readplan.plan(wanted, source) returns on
+      and readplan.plan(wanted, turned_off(source)) returns off
+      and readplan.is_chain(off.fetches, first, end) {
+    readplan.are_shares(on.fetches, first, readplan.sharing_of(off.fetches, first, end), source)
   }
 }
 
