@@ -1,31 +1,16 @@
-// The laws about how many pieces there are.
+// The laws about how many pieces there are. The limit for each request of any plan is
+// `keep_piece_limit`, which `plan` and `plan_marked` claim themselves.
 part of proved
 
-// With even cuts or without, a request has at most three pieces for each fetch that it would need
-// alone.
-pub proof fn even_pieces_are_few(wanted: [Range], source: Source, index: Size) {
-  require index < wanted.size
-  claim if readplan.plan(wanted, source) returns plan {
-    piece_count(plan.outcomes[index]) <= 3 * (readplan.splits_alone(wanted[index], source) + 1)
-  }
-}
-
-// A request has at most three pieces for each fetch that it would need alone.
-pub proof fn marked_pieces_are_few(requests: [Request], source: Source, index: Size) {
-  require index < requests.size
-
-  spec range = readplan.range_of(requests[index], source)
-  claim if readplan.plan_marked(requests, source) returns plan {
-    piece_count(plan.outcomes[index]) <= 3 * (readplan.splits_alone(range, source) + 1)
-  }
-}
-
-pub proof fn even_pieces_are_limited(wanted: [Range], source: Source) {
+// No request, however large, makes a plan larger than the caller allowed, with even cuts or
+// without.
+pub proof fn unmarked_pieces_are_limited(wanted: [Range], source: Source) {
   claim if readplan.plan(wanted, source) returns plan {
     total_pieces(plan.outcomes) <= 3 * (source.max_splits + wanted.size)
   }
 }
 
+// The same limit holds with marks.
 pub proof fn marked_pieces_are_limited(requests: [Request], source: Source) {
   claim if readplan.plan_marked(requests, source) returns plan {
     total_pieces(plan.outcomes) <= 3 * (source.max_splits + requests.size)
@@ -35,15 +20,13 @@ pub proof fn marked_pieces_are_limited(requests: [Request], source: Source) {
     wanted = readplan.ranges_of(requests, source)
     prove every index, range in wanted {
       piece_count(plan.outcomes[index]) <= 3 * readplan.splits_alone(range, source) + 3
-    } by {
-      marked_pieces_are_few(requests, source, index)
     }
   }
 }
 
 // A request takes no more memory than its size calls for: without even cuts, only its first and
 // last pieces can be smaller than the largest fetch.
-pub proof fn pieces_are_few(wanted: [Range], source: Source, index: Size) {
+pub proof fn pieces_cut_from_left_are_few(wanted: [Range], source: Source, index: Size) {
   require index < wanted.size and not source.even_cuts
   claim if readplan.plan(wanted, source) returns plan and plan.outcomes[index] is :pieces(pieces) {
     (pieces.size - 2) * largest_fetch(source) <= wanted[index].end - wanted[index].start
@@ -56,8 +39,8 @@ pub proof fn pieces_are_few(wanted: [Range], source: Source, index: Size) {
   }
 }
 
-// No request, however large, makes a plan larger than the caller allowed.
-pub proof fn pieces_are_limited(wanted: [Range], source: Source) {
+// With neither marks nor even cuts, the limit on a whole plan is tighter too.
+pub proof fn pieces_cut_from_left_are_limited(wanted: [Range], source: Source) {
   require not source.even_cuts
   claim if readplan.plan(wanted, source) returns plan {
     total_pieces(plan.outcomes) <= source.max_splits + 2 * wanted.size

@@ -44,7 +44,7 @@ pub proof fn whole_file_never_misleads<T: Copy + Owned>(
 ) {
   require index < wanted.size and source.size is some(size) and size == file.size
   claim if readplan.plan(wanted, source) returns plan {
-    if are_ranges_or_whole(file, plan.fetches, answers)
+    if are_ranges_or_the_file(file, plan.fetches, answers)
         and plan.rebuild(index, answers) returns rebuilt {
       is_range_of(file, wanted[index].start, wanted[index].end, rebuilt)
     }
@@ -52,7 +52,7 @@ pub proof fn whole_file_never_misleads<T: Copy + Owned>(
 
   if readplan.plan(wanted, source) returns plan {
     if plan.outcomes[index] is :pieces(pieces)
-        and are_ranges_or_whole(file, plan.fetches, answers)
+        and are_ranges_or_the_file(file, plan.fetches, answers)
         and every piece in pieces { readplan.has_arrived(piece, answers, plan.fetches) } {
       // A fetch that skips the first block runs less than a block past the end, so the whole file
       // is too long for it. For any other fetch, the whole file is a right answer.
@@ -89,7 +89,8 @@ pub fn allowed_is_rebuilt<T: Copy + Owned>(
 
   _ = plan.rebuild(index, answers) catch _ {
     return proof_only(
-      readplan.is_refused(wanted[index], source) or not are_whole(file_size, plan.fetches, answers)
+      readplan.is_refused(wanted[index], source)
+        or not are_complete(file_size, plan.fetches, answers)
     )
   }
 
@@ -186,7 +187,7 @@ pub fn allowed_marked_is_rebuilt<T: Copy + Owned>(
     return proof_only(
       readplan.is_refused(request.range, source)
         or readplan.is_too_large(request, source)
-        or not are_whole(file_size, plan.fetches, answers)
+        or not are_complete(file_size, plan.fetches, answers)
     )
   }
 
@@ -210,7 +211,7 @@ spec fn come_from<T: Exact>(file: [T], fetches: [Range], answers: [List<T>]) -> 
 
 // Whether each answer is the whole file, or matches it from the start of its fetch for as long as
 // both go on.
-spec fn are_ranges_or_whole<T: Exact>(file: [T], fetches: [Range], answers: [List<T>]) -> Bool {
+spec fn are_ranges_or_the_file<T: Exact>(file: [T], fetches: [Range], answers: [List<T>]) -> Bool {
   every i in 0..min(fetches.size, answers.size) {
     identical(answers[i][..], file) or matches_from(file, fetches[i].start, answers[i])
   }
@@ -222,6 +223,7 @@ spec fn matches_from<T: Exact>(file: [T], start: Int, answer: [T]) -> Bool {
   }
 }
 
+// Whether the answers are of either kind that the laws for `plan` allow.
 spec fn are_tolerated<T: Exact>(
   file: [T],
   fetches: [Range],
@@ -231,10 +233,11 @@ spec fn are_tolerated<T: Exact>(
   come_from(file, fetches, answers)
     or (source.size is some(size)
       and size == file.size
-      and are_ranges_or_whole(file, fetches, answers))
+      and are_ranges_or_the_file(file, fetches, answers))
 }
 
-spec fn are_whole<T: Exact>(file_size: Int, fetches: [Range], answers: [List<T>]) -> Bool {
+// Whether each fetch has one answer, which isn't cut short or padded past the fetch's end.
+spec fn are_complete<T: Exact>(file_size: Int, fetches: [Range], answers: [List<T>]) -> Bool {
   answers.size == fetches.size and every i, fetch in fetches {
     min(fetch.end, file_size) <= fetch.start + answers[i].size <= fetch.end
   }
