@@ -85,10 +85,9 @@ fn pieces_of(request: Range, fetches: [Range], successors: Successors) -> List<P
     end = min(request.end, fetch.end)
     pieces.push(Piece { fetch: index, start: start - fetch.start, end: end - fetch.start })
     start = end
-    index = match successors {
-      :next_fetch => index + 1
-      :listed(indexes) => indexes[index]
-    }
+
+    // The compiler moves this test out of the loop, which it doesn't do for a `match`.
+    index = if successors is :listed(indexes) { indexes[index] } else { index + 1 }
   }
 
   pieces
