@@ -63,6 +63,11 @@ pub proof fn pieces_skip_no_fetch(wanted: [Range], source: Source, index: Size) 
   claim if readplan.plan(wanted, source) returns plan and plan.outcomes[index] is :pieces(pieces) {
     every i in 1..pieces.size { pieces[i].fetch == pieces[i - 1].fetch + 1 }
   }
+
+  if readplan.plan(wanted, source) returns plan and plan.outcomes[index] is :pieces(pieces) {
+    // Without this step, a search from an empty cache doesn't always find the proof.
+    pieces_are_consecutive(pieces, wanted[index], plan.fetches)
+  }
 }
 
 // A marked request has one piece, unless it's empty or refused. So has any other that lies inside a
