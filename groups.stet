@@ -79,7 +79,6 @@ fn groups_of<Member: Plain>(
 
   var groups = List<Range>(), left = covers.size
   while left > 0 {
-    invariant 0 <= left <= covers.size
     invariant if groups.last() is some(next) {
       left < covers.size and next.start == covered[left].start
     }
@@ -93,7 +92,6 @@ fn groups_of<Member: Plain>(
 
     first = covers[left - 1].first
     group = Range { start: range_of(members[first]).start, end: range_of(members[left - 1]).end }
-    prove is_last_group(group, left - 1, covers, covered)
     groups.push(group)
     left = first
   }

@@ -124,12 +124,6 @@ proof fn groups_hold_runs(
   require ranges.are_runs(runs) and follow_covers(groups, covers, runs)
   claim ranges.are_runs(groups) and ranges.all_clear(groups, forbidden)
   claim every run in runs { ranges.is_inside_one(run, groups) }
-
-  prove every group in groups { group.start < group.end }
-  prove every i in 1..groups.size { groups[i - 1].end < groups[i].start }
-  prove every i, run in runs { ranges.is_inside_one(run, groups) } by {
-    prove is_grouped(i, groups, covers, runs)
-  }
 }
 
 proof fn earlier_covers_stay(

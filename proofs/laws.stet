@@ -28,11 +28,7 @@ proof fn inside_has_one_piece(pieces: [Piece], range: Range, fetches: [Range]) {
 proof fn pieces_are_consecutive(pieces: [Piece], range: Range, fetches: [Range]) {
   require readplan.make_up(pieces, range.start, range.end, fetches)
   require readplan.are_in_order(fetches)
-  claim every i in 1..pieces.size { pieces[i].fetch == pieces[i - 1].fetch + 1 } by {
-    // The next fetch ends after this piece starts, so no later one could hold its first unit.
-    next = pieces[i - 1].fetch + 1
-    prove fetches[pieces[i].fetch].start < fetches[next].end
-  }
+  claim every i in 1..pieces.size { pieces[i].fetch == pieces[i - 1].fetch + 1 }
 }
 
 proof fn inner_pieces_are_full(

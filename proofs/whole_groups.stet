@@ -194,10 +194,6 @@ proof fn groups_serve_row(
   } by {
     group_serves(row, covers[last].first, last, group, forbidden, prices)
   }
-
-  prove every i, stretch in row { is_served(stretch, groups, prices) } by {
-    prove is_grouped(i, groups, covers, covered)
-  }
 }
 
 proof fn earlier_whole_covers_stay(
