@@ -1,7 +1,15 @@
 # readplan
-Fewer, larger reads. Fetching a hundred nearby slices of a remote file one at a time is slower than fetching a few big ones and discarding the filler. Give this Stet package the ranges that you want, what a fetch and a unit cost, a block size, a maximum fetch size and any forbidden regions. It returns the cheapest set of fetches, and the pieces to cut from them for each request. It does no I/O, so you do the fetching however you like.
+This Stet package turns many small reads into fewer, larger ones. Fetching a hundred nearby slices of a remote file one at a time is slower than fetching a few big ones and discarding the filler. Give it the ranges that you want, what a fetch and a unit cost, a block size, a maximum fetch size and any forbidden regions. It returns the cheapest set of fetches, and the pieces to cut from them for each request. It does no I/O, so you do the fetching however you like.
 
-Add it to a project with `stet add PATH/TO/readplan local/readplan`.
+## Your first plan
+Make a project and add the package to it, with this folder's path in place of `PATH/TO/readplan`.
+
+```sh
+stet new words tool empty
+cd words
+stet add PATH/TO/readplan local/readplan
+```
+The first command prints `Created an empty program in words.` and some advice. The last can take a minute the first time, and ends with `add: passed.` Now replace src/main.stet with this program, which reads three words in two fetches.
 
 ```stet
 import local/readplan { Range, Source }
@@ -31,7 +39,19 @@ fn main() {
   }
 }
 ```
-demo/main.stet is a longer one, with a forbidden region.
+Run it with `stet run`, and it prints:
+
+```text
+dog
+quick
+fox
+```
+To ship it, run `stet release`, which proves it and writes out/main. For a longer example with a forbidden region, run `stet run demo/main.stet` in the package's folder.
+
+## What you can rely on
+It's proved that every fetch is aligned, within your maximum and clear of forbidden regions, and that no other legal plan is cheaper. It's also proved that a request is only refused for a stated reason, and that otherwise its pieces are exactly the range that you asked for. [What's proved](#whats-proved) has the full list, and says where the proofs stop.
+
+Speed, memory and the wording of errors are [only tested](#whats-only-tested), along with a few finer points. The fetching is yours, and [some mistakes in it can't be caught](#mistakes-in-fetching-that-cant-be-caught). If the ranges come from a stranger, read [Time and memory](#time-and-memory) first.
 
 ## Keeping a value in one fetch
 `plan` may cut any request between two fetches, even a small one. If the source changes between them, you get a value that it never held. To rule that out, use `plan_marked`, and mark the requests that have to be whole.
@@ -73,15 +93,7 @@ fn main() {
   Console.print("{plan.fetches.map(fetch => fetch.size())}")  // [8, 8, 7], and not [10, 10, 3]
 }
 ```
-Fetches make a *chain* for as long as each ends exactly where the next one starts. A chain keeps its start, its end and its number of fetches, and they share its blocks equally, filler included. If some are left over, the earliest fetches get one more each. A fetch that's in no chain stays as it is.
-
-**The setting never changes what you pay, how many fetches there are, or which units are read.** But shorter fetches can give a request more pieces: up to three times as many as the fetches that it would need alone.
-
-With marks, each even cut that's inside a marked request moves to the nearest block boundary that's inside none, and to the later one on a tie. Marks that are empty or refused don't count, and a mark's own start and end aren't inside it. Moving one cut moves no other. So with a maximum of 125, 63 marked values of two registers each are cut at 64 and not at 63.
-
-**A chain can still be left uneven,** since that rule doesn't look for the most even cuts possible. And in two cases a chain stays as it is with the setting off, while the others are still evened out:
-- After its cuts have moved, a fetch would be empty or backward, or longer than the chain's longest with the setting off.
-- If `cost_per_fetch` is 0, a chain may have more fetches than its blocks need, and after its cuts have moved, two neighbors may fit in one. All such chains stay if evening out would give any request more pieces than the limit above.
+**The setting never changes what you pay, how many fetches there are, or which units are read.** But shorter fetches can give a request more pieces: up to three times as many as the fetches that it would need alone. And marks can leave fetches uneven. [Where even cuts fall](#where-even-cuts-fall) gives the exact rule.
 
 ## The interface
 A `Range` runs from `start` up to, but not including, `end`. Its units may be bytes, rows, registers or anything else. Building one that's negative or backward panics, so for numbers from outside use `Range.at(start, size)`, which returns none.
@@ -117,8 +129,18 @@ A `Range` runs from `start` up to, but not including, `end`. Its units may be by
 2. `:too_many_answers`, if there are more answers than fetches, even for an empty request.
 3. `:incomplete` if an answer that it needs is missing or too short for a piece, or `:too_long` if one is longer than its fetch. Those two hold the index of the first such fetch.
 
-Even with a `size`, the last fetch may run past the end of your file, to the end of its block, and is charged in full. Its answer may stop at the end of the file, or be padded to the end of the fetch. Without a `size`, a request that's past the end may put whole fetches there. Answer those with an empty list, and only the requests that need them fail.
+Even with a `size`, the last fetch may run past the end of your file, to the end of its block, and is charged in full. Its answer may stop at the end of the file, or be padded part or all of the way to the end of the fetch. Without a `size`, a request that's past the end may put whole fetches there. Answer those with an empty list, and only the requests that need them fail.
 
+## Where even cuts fall
+Fetches make a *chain* for as long as each ends exactly where the next one starts. A chain keeps its start, its end and its number of fetches, and they share its blocks equally, filler included. If some are left over, the earliest fetches get one more each. A fetch that's in no chain stays as it is.
+
+With marks, each even cut that's inside a marked request moves to the nearest block boundary that's inside none, and to the later one on a tie. Marks that are empty or refused don't count, and a mark's own start and end aren't inside it. Moving one cut moves no other. So with a maximum of 125, 63 marked values of two registers each are cut at 64 and not at 63.
+
+**A chain can still be left uneven,** since that rule doesn't look for the most even cuts possible. And in two cases a chain stays as it is with the setting off, while the others are still evened out:
+- After its cuts have moved, a fetch would be empty or backward, or longer than the chain's longest with the setting off.
+- If `cost_per_fetch` is 0, a chain may have more fetches than its blocks need, and after its cuts have moved, two neighbors may fit in one. All such chains stay if evening out would give any request more than three times as many pieces as the fetches that it would need alone.
+
+## Time and memory
 Planning takes O(n log n) time in the number of ranges, plus the time to write out the fetches and pieces. A million requests take about half a second, or up to about four seconds with marks.
 
 **If ranges come from a stranger, limit how many there are, and set `max_splits` to suit your memory.** Planning's peak, including the plan that it returns, stays under the figure below. `ranges` is the number of requests plus the number of forbidden regions, and counts those that are repeated, empty or refused.
@@ -142,7 +164,7 @@ Answers are plain lists without positions, so `rebuild` can't tell where one cam
 - Padding after the end of the file, which is returned as part of that request.
 
 ## What's proved
-For every input, with marks or without, and with `even_cuts` on or off:
+These hold for every input, with marks or without, and with `even_cuts` on or off:
 - Each request is reported as forbidden exactly when it touches a forbidden block. Any other is reported as past the end exactly when it isn't empty and ends after `size`, and any other as too large exactly when it's marked and its blocks don't fit in one fetch. Otherwise its pieces are that range exactly, with no gap or repeat, and no two are from the same fetch. Each is cut from the last fetch that holds its first unit, and runs to the end of that fetch or of the request.
 - A request has at most three times as many pieces as the fetches that it would need alone. So a plan has no more pieces than three times the sum of `max_splits` and the number of requests.
 - Every fetch has a piece of some request, so there are no more fetches than pieces.
@@ -153,32 +175,31 @@ For every input, with marks or without, and with `even_cuts` on or off:
 - Planning ends. It fails exactly for the reasons above, with the error and the index given there. It doesn't panic, short of running out of memory.
 - `Range.at` returns the range that was asked for, or none exactly when a number is negative or the end doesn't fit in an Int.
 
-For a plan without marks, which is one from `plan`, or from `plan_marked` if every marked request is empty or refused:
-- No fetch overlaps another.
+A plan is *without marks* if it's from `plan`, or from `plan_marked` when every marked request is empty or refused. No fetch of such a plan overlaps another.
 
-For a plan without marks, if `even_cuts` is off:
+These hold for a plan without marks, if `even_cuts` is off:
 - Neighboring requests are cut from the left: a fetch that ends where the next one starts has no room for another block.
 - A request for `n` units has at most `2 + n / largest` pieces, where `largest` is the maximum fetch size rounded down to whole blocks.
 - A plan has no more pieces than `max_splits` plus twice the number of requests.
 
-For `plan_marked`:
+These hold for `plan_marked`:
 - **A marked request has exactly one piece,** unless it's empty or refused. The same goes for an unmarked one that lies inside a single fetch.
 - Each fetch starts later and ends later than the one before it, and two that touch or overlap wouldn't fit in one. The exception is two that only touch, if `even_cuts` is on and `cost_per_fetch` is 0.
 - If every marked request is empty or refused, the fetches and pieces are those that `plan` gives for the same ranges, with an empty one in place of each that's too large.
 
-For a plan with `even_cuts` on, compared with the one with it off:
+These hold for a plan with `even_cuts` on, compared with the one with it off:
 - It costs the same, has as many fetches and reads the same units. Its longest fetch is no longer.
 - Without marks, each chain is shared equally as described above, and any other fetch stays as it is.
-- With marks, a chain stays as it is if its even cuts, once moved out of the marks as described above, would make a fetch that's empty, backward or longer than its longest. Any other has just those cuts, with one exception: it may stay as it is if `cost_per_fetch` is 0 and two of the fetches that they make would fit in one. When it does stay is only tested.
+- With marks, a chain stays as it is if its even cuts, once moved out of the marks as described above, would make a fetch that's empty, backward or longer than its longest. Any other has just those cuts, with one exception: it may stay as it is if `cost_per_fetch` is 0 and two of the fetches that they make would fit in one. Either all such chains stay or none does, but which of those happens is only tested.
 
-For `rebuild`, given the index of one of the plan's requests:
+These hold for `rebuild`, given the index of one of the plan's requests:
 - If each answer is what the file holds from the start of its own fetch, with no padding, it returns exactly the wanted range, or fails. That holds even if answers are cut short. With such answers, a request for units past the end of the file fails.
 - With the true `size`, all of that still holds if any of the answers are the whole file, or are padded past its end.
 - Whatever the answers are, what it returns for a marked request is a slice of just one of them.
 - It doesn't fail if the request is inside the file and isn't refused, and each fetch has one answer with all that the file has of it. An answer may be padded, but not past the end of its fetch.
 - It fails exactly for the reasons above, with the error and the index given there. It ends, and doesn't panic.
 
-The claims are on `plan` and `rebuild` in readplan.stet, on `plan_marked` in marked.stet, on `Range.at` in ranges.stet, and in proved.stet, proved_marked.stet and proved_even_cuts.stet. rules.stet defines most of their terms.
+The claims are on `plan` in readplan.stet, on `plan_marked` in marked.stet, on `rebuild` in rebuild.stet, on `Range.at` in ranges.stet, and in laws/. rules.stet and even_cut_rules.stet define most of their terms.
 
 ### Where the proofs stop
 - Stet proves generic code one type at a time. `rebuild` is proved for bytes, 16-bit registers, Ints, and rows that hold a number, a text, a float and a list. Any other unit runs the same code, which can only copy it, but has no proof of its own. To add one, name it in `use_laws_with_each_unit` in proved.stet.
@@ -189,12 +210,15 @@ The claims are on `plan` and `rebuild` in readplan.stet, on `plan_marked` in mar
 Each of these panics if it's wrong: that a `Range` isn't negative or backward, that a `Source`'s costs, `size` and `max_splits` are at least 0 and its block and fetch sizes at least 1, and that the index given to `rebuild` is a request's.
 
 ## What's only tested
-- That the fetches themselves, and not just their cost and units, don't depend on the order of the requests, or on those that are repeated, empty or refused.
-- That the time and memory of failing with `:too_many_splits` don't grow with the requests' sizes. The tests ask for plans that no memory could hold.
-- That with marks and a `cost_per_fetch` of 0, a chain stays because two of its new fetches would fit in one exactly when evening out the plan would give some request too many pieces.
-- The wording of the errors, and a `Source`'s defaults.
-- Speed. test/large.stet plans, refuses and rebuilds a million requests, plans ten million splits, plans as much with marks and with `even_cuts`, prints the times, and fails if one is over 20 seconds.
-- Memory. slow/memory.sh compares the peak resident memory of a native build with the figures above, in shapes that strain each of planning's lists. They were measured on Linux.
-- That a program which adds the package can be proved and released, with an empty cache. test/caller.sh tries one that makes every call, with many kinds of unit, and slow/readme_examples.sh tries the three examples here.
+- The fetches themselves, and not just their cost and units, don't depend on the order of the requests, or on those that are repeated, empty or refused.
+- The time and memory of failing with `:too_many_splits` don't grow with the requests' sizes. The tests ask for plans that no memory could hold.
+- With marks and a `cost_per_fetch` of 0, a chain stays because two of its new fetches would fit in one exactly when evening out the plan would give some request too many pieces.
+- The errors have the right wording, and a `Source` has the defaults given above.
+- Planning and rebuilding are fast. test/large.stet plans, refuses and rebuilds a million requests, plans ten million splits, plans as much with marks and with `even_cuts`, prints the times, and fails if one is over 20 seconds.
+- Planning stays within its memory. slow/memory.sh compares the peak resident memory of a native build with the figures above, in shapes that strain each of planning's lists. They were measured on Linux.
+- A program that adds the package can be proved and released, with an empty cache. test/caller.sh tries one that makes every call, with many kinds of unit, and slow/readme_examples.sh tries the three examples here.
 
-The tests also compare plans with searches over the legal fetches, with marks and without, in tests/model.tests, at positions and costs up to the largest Int. They compare even cuts with dealing out a chain's blocks one at a time, and stepping each cut out of the marks. Those use none of the claims' terms, so they're a check on what they say. `stet test --scripts` doesn't run the scripts in slow/, so run those by hand, from this folder.
+The tests also compare plans with searches over the legal fetches, with marks and without, in tests/model.tests, at positions and costs up to the largest Int. They compare even cuts with dealing out a chain's blocks one at a time, and stepping each cut out of the marks. Those use none of the claims' terms, so they're a check on what they say.
+
+## Changing the package
+From this folder, run `stet prove --thorough` and then `stet test --thorough --scripts`. Those don't run the scripts in slow/, so run each by hand, as in `sh slow/memory.sh`. Read AGENTS.md first. It says what's in each file, and why **a proof step that looks spare may be needed by a caller's proof**.
